@@ -20,3 +20,7 @@ test "another egg isn't counted as a bubble" {
 test "a notch lets the air further in" {
   expect safeties([(3, 3)], missing: [(3, 0), (3, 1)]) == [1]
 }
+
+test "a hole that's closed all round isn't the air" {
+  expect safeties([(3, 3)], missing: [(3, 2)]) == [3]
+}

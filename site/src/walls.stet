@@ -1,6 +1,7 @@
 // Presses round cells together into foam. Where two discs overlap, a flat wall runs between the
 // points at which their rims cross. (This is a power diagram, with each cell kept inside its disc.)
 import math { tau }
+import ./pockets { seal_pockets }
 import ./shape { Beyond, Shape, share_wall }
 import ./vector { Vector }
 
@@ -25,6 +26,7 @@ pub fn shapes_of(discs: [Disc]) -> List<Shape> {
   claim has_no_slivers(result)
 
   var shapes = List.filled_by(discs.size, cell => pressed_shape(discs, cell))
+  seal_pockets(edit shapes)
   while find_sliver(shapes) is some((a, b)) {
     cut_at_wall(edit shapes[a], discs[a], discs[b], parting, :liquid)
     cut_at_wall(edit shapes[b], discs[b], discs[a], parting, :liquid)

@@ -1,0 +1,125 @@
+// The bubbles and eggs that make up a nest, and how a word splits them.
+import math { tau }
+import random { Rng }
+import ./board { Board }
+import ./letters { deal_letter }
+import ./settle { settle }
+import ./vector { Vector }
+import ./walls { Disc, shapes_of }
+
+pub const egg_count = 6
+const first_bubble_count = 46
+
+const smallest_size = 4
+const egg_size = 5
+const golden_angle = 2.39996
+const letters_nearby = 6
+
+// Ids are handed out in order, so the lower of two belongs to the older bubble. `size` is an area.
+pub data Bubble { id: Int, letter: u8, size: Int, center: Vector }
+
+pub fn Bubble.disc(self) -> Disc { Disc { center: @center, radius: radius_for(@size) } }
+pub fn egg_disc(center: Vector) -> Disc { Disc { center, radius: radius_for(egg_size) } }
+
+fn radius_for(size: Int) -> F64 { 19.5 * F64(size).sqrt() }
+
+pub type Foam {
+  pub readonly bubbles: List<Bubble>,
+  pub readonly eggs: List<Vector>,
+  pub readonly next_id: Int,
+}
+  // The bubbles are in order of age, with the oldest first.
+  claim every later, bubble in @bubbles {
+    bubble.id < @next_id and (every earlier in 0..later { @bubbles[earlier].id < bubble.id })
+  }
+
+// The cells start out like the seeds of a sunflower. One egg lies at its heart and the rest in a
+// ring.
+pub fn first_foam(edit rng: Rng) -> Foam {
+  var places = List.filled_by(first_bubble_count + egg_count, i => {
+    Vector.at_angle(golden_angle * F64(i)) * (35.0 * (F64(i) + 0.5).sqrt())
+  })
+
+  turned = rng.float()
+  eggs = List.filled_by(egg_count, i => {
+    if i == 0 {
+      Vector {}
+    } else {
+      Vector.at_angle(tau * (F64(i) + turned) / F64(egg_count - 1)) * 110.0
+    }
+  })
+
+  for egg in eggs {
+    places.sort_by(place => -place.distance_to(egg))
+    _ = places.pop()
+  }
+
+  rng.shuffle(edit places)
+  var foam = Foam { bubbles: [], eggs, next_id: 0 }
+  for place in places { foam.blow(place, smallest_size + rng.below(3), edit rng) }
+  foam.settled()
+}
+
+fn Foam.blow(edit self, center: Vector, size: Int, edit rng: Rng) {
+  claim @bubbles.size == old @bubbles.size + 1
+    and identical(@bubbles[..old @bubbles.size], (old @bubbles)[..])
+  claim @bubbles[old @bubbles.size].id == old @next_id and @next_id == old @next_id + 1
+  claim identical(@eggs, old @eggs)
+
+  var nearest = @bubbles.sorted_by(bubble => bubble.center.distance_to(center))
+  nearest.truncate(letters_nearby)
+  letter = deal_letter(nearest.map(bubble => bubble.letter), edit rng)
+  @bubbles.push(Bubble { id: @next_id, letter, size, center })
+  @next_id += 1
+}
+
+pub fn Foam.discs(self) -> List<Disc> {
+  @bubbles.map(bubble => bubble.disc()) + @eggs.map(egg_disc)
+}
+
+pub fn Foam.board(self) -> Board {
+  Board { letters: @bubbles.map(bubble => bubble.letter), shapes: shapes_of(@discs()) }
+}
+
+pub fn Foam.settled(self) -> Foam {
+  // Settling only moves things.
+  claim result.bubbles.size == @bubbles.size and result.eggs.size == @eggs.size
+  claim every i, bubble in result.bubbles {
+    identical(bubble, Bubble { ..@bubbles[i], center: bubble.center })
+  }
+
+  centers = settle(@discs(), @bubbles.size)
+  bubbles = List.filled_by(@bubbles.size, i => Bubble { ..@bubbles[i], center: centers[i] })
+  Foam { bubbles, eggs: centers[bubbles.size..], next_id: @next_id }
+}
+
+// Puts two new bubbles in the place of each one that's traced. They're listed last, in pairs that
+// follow the trace.
+pub fn Foam.split(self, trace: [Int], edit rng: Rng) -> Foam {
+  var foam = Foam { ..self, bubbles: [] }
+  for i, bubble in @bubbles {
+    if not trace.has(i) { foam.bubbles.push(bubble) }
+  }
+
+  for traced in trace {
+    parent = @bubbles[traced]
+    offset = Vector.at_angle(tau * rng.float()) * (parent.disc().radius / 4.0)
+
+    // Whipping beats in more air, so the pair is larger than the bubble that it came from.
+    size = max(parent.size / 2, smallest_size)
+    foam.blow(parent.center - offset, size, edit rng)
+    foam.blow(parent.center + offset, size + rng.below(2), edit rng)
+  }
+
+  foam
+}
+
+// The bubble at `into` takes in the air of the one at `from`, and moves toward it.
+pub fn Foam.swell(edit self, into: Int, from: Int) {
+  Bubble { size, center, .. } = @bubbles[from]
+  edit bubble = @bubbles[into]
+  bubble.size += size
+  bubble.center = bubble.center.toward(center, F64(size) / F64(bubble.size))
+}
+
+pub fn Foam.remove_oldest(edit self, count: Int) { @bubbles.remove_range(0, count) }
