@@ -123,3 +123,5 @@ pub fn Foam.swell(edit self, into: Int, from: Int) {
 }
 
 pub fn Foam.remove_oldest(edit self, count: Int) { @bubbles.remove_range(0, count) }
+
+pub fn Foam.set_letter(edit self, bubble: Int, letter: u8) { @bubbles[bubble].letter = letter }
