@@ -5,7 +5,7 @@ import ./board { Board }
 import ./letters { deal_letter }
 import ./settle { settle }
 import ./vector { Vector }
-import ./walls { Disc, shapes_of }
+import ./walls { Disc, has_no_slivers, shapes_of }
 
 pub const egg_count = 6
 const first_bubble_count = 46
@@ -78,6 +78,8 @@ pub fn Foam.discs(self) -> List<Disc> {
 }
 
 pub fn Foam.board(self) -> Board {
+  claim result.letters.size == @bubbles.size and has_no_slivers(result.shapes)
+
   Board { letters: @bubbles.map(bubble => bubble.letter), shapes: shapes_of(@discs()) }
 }
 
@@ -96,12 +98,23 @@ pub fn Foam.settled(self) -> Foam {
 // Puts two new bubbles in the place of each one that's traced. They're listed last, in pairs that
 // follow the trace.
 pub fn Foam.split(self, trace: [Int], edit rng: Rng) -> Foam {
+  proved require every i, bubble in trace {
+    0 <= bubble < @bubbles.size and not trace[..i].has(bubble)
+  }
+
+  claim result.bubbles.size == @bubbles.size + trace.size and identical(result.eggs, @eggs)
+
   var foam = Foam { ..self, bubbles: [] }
   for i, bubble in @bubbles {
+    invariant foam.bubbles.size == i - trace.count(traced => traced < i)
+
+    proof one_more_below(trace, i)
     if not trace.has(i) { foam.bubbles.push(bubble) }
   }
 
-  for traced in trace {
+  for done, traced in trace {
+    invariant foam.bubbles.size == @bubbles.size - trace.size + 2 * done
+
     parent = @bubbles[traced]
     offset = Vector.at_angle(tau * rng.float()) * (parent.disc().radius / 4.0)
 
@@ -112,6 +125,14 @@ pub fn Foam.split(self, trace: [Int], edit rng: Rng) -> Foam {
   }
 
   foam
+}
+
+proof fn one_more_below(trace: [Int], place: Int) {
+  require every i, bubble in trace { not trace[..i].has(bubble) }
+  claim trace.count(traced => traced < place + 1)
+    == trace.count(traced => traced < place) + (if trace.has(place) { 1 } else { 0 })
+
+  if trace.size > 0 { one_more_below(trace[..trace.size - 1], place) }
 }
 
 // The bubble at `into` takes in the air of the one at `from`, and moves toward it.

@@ -1,32 +1,44 @@
-// Now and then a ring of cells leaves a hole between them. That's full of liquid, and isn't the
-// air.
-import ./shape { Shape }
-import ./vector { Vector }
+// A ring of cells can leave a hole between them. That's full of liquid, and isn't the air.
+import ./shape { Edge, Shape }
 
 // The rims are polygons, so where one ends and the next begins, they can be this far out of step.
-const seam = 6.0
+const seam = 9.0
 
 pub fn seal_pockets(edit shapes: [Shape]) {
-  coast = coast_of(shapes)
+  var bare = shapes.flat_map(outline => outline.edges.filter(edge => edge.beyond == :air))
+  var sealed = List<Edge>()
+  while bare.pop() is some(start) {
+    shore = follow_shore(start, edit bare)
+    if not runs_clockwise(shore) { sealed.append(shore) }
+  }
+
   for edit outline in shapes {
     for edit edge in outline.edges {
-      if edge.beyond == :air and not coast.has(edge.from) { edge.beyond = :liquid }
+      if sealed.has(edge) { edge.beyond = :liquid }
     }
   }
 }
 
-// The corners that can be reached along bare edges from the leftmost one, which must be outside.
-fn coast_of(shapes: [Shape]) -> List<Vector> {
-  var unreached = shapes.flat_map(outline => outline.edges.filter(edge => edge.beyond == :air))
-  leftmost = unreached.min_by(edge => edge.from.x)?.from else return []
-  var coast = List<Vector>(), frontier: List<Vector> = [leftmost]
-  while frontier.pop() is some(point) {
-    while unreached.find_where(edge => edge.from.distance_to(point) <= seam) is some(at) {
-      reached = unreached.swap_remove(at)
-      coast.push(reached.from)
-      frontier.push(reached.to)
+// Takes the edges that make a loop with `start` out of `bare`.
+fn follow_shore(start: Edge, edit bare: List<Edge>) -> List<Edge> {
+  var shore = List<Edge>(), frontier: List<Edge> = [start]
+  while frontier.pop() is some(edge) {
+    while bare.find_where(other => are_joined(edge, other)) is some(at) {
+      frontier.push(bare.swap_remove(at))
     }
+
+    shore.push(edge)
   }
 
-  coast
+  shore
+}
+
+fn are_joined(a: Edge, b: Edge) -> Bool {
+  a.to.distance_to(b.from) <= seam or b.to.distance_to(a.from) <= seam
+}
+
+// The shore runs clockwise round the outside of the foam, and the other way round a hole.
+fn runs_clockwise(shore: [Edge]) -> Bool {
+  origin = shore[0].from
+  shore.sum(edge => (edge.from - origin).cross(edge.to - origin)) > seam * seam
 }

@@ -23,6 +23,15 @@ pub spec fn leads_to(shapes: [Shape], bubble_count: Int, route: Route, cell: Int
     and route.bubbles == bubbles_crossed(route.cells, bubble_count)
 }
 
+pub spec fn is_shortest(shapes: [Shape], bubble_count: Int, route: Route, cell: Int) -> Bool {
+  leads_to(shapes, bubble_count, route, cell)
+    and (every cells: List<Int> {
+      if is_way_in(shapes, cells) and cells[cells.size - 1] == cell {
+        route.bubbles <= bubbles_crossed(cells, bubble_count)
+      }
+    })
+}
+
 // For each cell, the way in that crosses the fewest bubbles.
 pub fn shortest_routes(shapes: [Shape], bubble_count: Int) -> List<Route?> {
   claim result.size == shapes.size

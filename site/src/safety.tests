@@ -24,3 +24,7 @@ test "a notch lets the air further in" {
 test "a hole that's closed all round isn't the air" {
   expect safeties([(3, 3)], missing: [(3, 2)]) == [3]
 }
+
+test "an egg that has come away from the foam is in the air" {
+  expect safeties([(3, 3), (-3, 0), (9, 9)]) == [3, 0, 0]
+}

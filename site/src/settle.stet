@@ -7,10 +7,11 @@ import ./walls { Disc, pressed_shape }
 const squeeze = 0.72
 const stiffness = 0.22
 const inward_pull = 0.5
+const egg_weight = 0.016
 const packing_steps = 110
 
-// Eggs keep a bubble's width apart, so that each has a fate of its own.
-const egg_spacing = 104.0
+// Eggs keep out of each other's reach, so that each has a fate of its own.
+const egg_spacing = 94.0
 
 const comfortable_wall = 21.0
 const firming_steps = 8
@@ -21,7 +22,8 @@ pub fn settle(take discs: List<Disc>, bubble_count: Int) -> List<Vector> {
   claim result.size == old discs.size
 
   for _ in 0..packing_steps {
-    pull_inward(edit discs)
+    pull_inward(edit discs, bubble_count)
+    cling(edit discs, bubble_count)
     push_apart(edit discs, bubble_count)
   }
 
@@ -36,18 +38,35 @@ fn middle_of(discs: [Disc]) -> Vector {
   total / F64(discs.size)
 }
 
-fn pull_inward(edit discs: [Disc]) {
+// The bubbles gather round the eggs, and an egg that has been pushed far out works its way back in.
+fn pull_inward(edit discs: [Disc], bubble_count: Int) {
   middle = middle_of(discs)
-  for edit disc in discs {
-    disc.center += (middle - disc.center).direction() * inward_pull
+  clutch = middle_of(discs[bubble_count..])
+  for edit bubble in discs[..bubble_count] {
+    bubble.center += (clutch - bubble.center).direction() * inward_pull
+  }
+
+  for edit egg in discs[bubble_count..] { egg.center = egg.center.toward(middle, egg_weight) }
+}
+
+// An egg sticks to its nearest bubble, or else the other eggs could push it off the nest.
+fn cling(edit discs: [Disc], bubble_count: Int) {
+  for cell in bubble_count..discs.size {
+    egg = discs[cell]
+    nearest = discs[..bubble_count].min_by(bubble => slack(egg, bubble)) else return
+    pull = max(slack(egg, nearest), 0.0) * stiffness
+    discs[cell].center += (nearest.center - egg.center).direction() * pull
   }
 }
+
+fn resting_distance(a: Disc, b: Disc) -> F64 { (a.radius + b.radius) * squeeze }
+fn slack(a: Disc, b: Disc) -> F64 { a.center.distance_to(b.center) - resting_distance(a, b) }
 
 fn push_apart(edit discs: [Disc], bubble_count: Int) {
   for a in 0..discs.size {
     for b in 0..a {
       are_eggs = b >= bubble_count
-      rest = if are_eggs { egg_spacing } else { (discs[a].radius + discs[b].radius) * squeeze }
+      rest = if are_eggs { egg_spacing } else { resting_distance(discs[a], discs[b]) }
       offset = discs[b].center - discs[a].center
       if offset.dot(offset) >= rest * rest { continue }
       push = offset.direction() * ((rest - offset.length()) * stiffness)

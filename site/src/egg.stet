@@ -1,0 +1,34 @@
+// An egg, and how the air dries it.
+import ./safety { Route }
+
+pub const most_drops = 5
+
+pub type Drops = Int where 0 <= it <= most_drops
+
+// `route` is the air's shortest way to the egg.
+pub data Egg { drops: Drops, route: Route }
+
+pub fn Egg.safety(self) -> Int { @route.bubbles }
+pub fn Egg.is_alive(self) -> Bool { @drops > 0 }
+
+// An egg loses a drop of water for each bubble that it's short of. With one to spare, it gains a
+// drop.
+pub fn drops_after(drops: Drops, safety: Int, needed: Int) -> Drops {
+  claim if safety < needed { result == max(0, drops - (needed - safety)) }
+
+  // An egg that's deep enough is never harmed, and one that has dried out never comes back.
+  claim if safety >= needed { result >= drops }
+  claim if drops == 0 { result == 0 }
+
+  if drops == 0 { return 0 }
+  (drops + min(safety - needed, 1)).clamp(0, most_drops)
+}
+
+pub proof fn deeper_is_never_worse(drops: Drops, shallow: u16, deep: u16, needed: u16) {
+  claim if shallow <= deep {
+    drops_after(drops, shallow, needed) <= drops_after(drops, deep, needed)
+  }
+}
+
+expect [0, 1, 2, 3, 4].map(safety => drops_after(3, safety, 2)) == [1, 2, 3, 4, 4]
+expect drops_after(1, 5, 1) == 2 and drops_after(5, 5, 1) == 5

@@ -1,0 +1,137 @@
+// A game, and the turns that take it from laying to hatching.
+import random { Rng }
+import ./aging { Fate, age }
+import ./board { Board }
+import ./egg { Egg, drops_after, most_drops }
+import ./foam { Foam, first_foam }
+import ./reletter { has_word, reletter_if_stuck }
+import ./safety { Route, is_shortest, shortest_routes }
+import ./walls { has_no_slivers }
+import ./weather { bubbles_due, safety_needed, turn_count }
+import ./words { is_word, longest_word, shortest_word }
+
+// Aging stops here, so that there's always enough foam to trace a word in.
+const fewest_bubbles = 24
+
+pub type Refusal = game_over | not_a_chain | too_short | too_long | not_a_word
+
+pub data Move { trace: List<Int>, word: Text }
+
+pub type Game {
+  pub readonly nest_number: Int,
+  pub readonly foam: Foam,
+  pub readonly board: Board,
+  pub readonly eggs: List<Egg>,
+  pub readonly moves: List<Move>,
+  rng: Rng,
+}
+  claim @moves.size <= turn_count
+  claim @foam.bubbles.size >= fewest_bubbles
+  claim identical(@board, @foam.board()) and @board.letters.size == @foam.bubbles.size
+  claim has_no_slivers(@board.shapes)
+  claim has_word(@board)
+  claim every i, egg in @eggs {
+    is_shortest(@board.shapes, @board.letters.size, egg.route, @board.letters.size + i)
+  }
+
+// All that a word leads to, so that it can be forecast and then shown a stage at a time.
+pub data Turn {
+  just_split: Foam,
+  whipped: Foam,
+  fates: List<Fate>,
+  relettered: List<Int>,
+  after: Game,
+}
+
+// The same number always gives the same nest.
+pub fn Game.new(nest_number: Int) -> Game {
+  var rng = random.new(nest_number)
+  var nest = first_foam(edit rng)
+  _ = reletter_if_stuck(edit nest, edit rng)
+  first_board = nest.board()
+  eggs = routes_to_eggs(first_board).map(route => Egg { drops: most_drops, route })
+  Game { nest_number, foam: nest, board: first_board, eggs, moves: [], rng }
+}
+
+pub fn Game.turn(self) -> Int { @moves.size }
+pub fn Game.living_eggs(self) -> Int { @eggs.count(egg => egg.is_alive()) }
+pub fn Game.is_over(self) -> Bool { @turn() == turn_count or @living_eggs() == 0 }
+
+pub fn Game.refusal(self, trace: [Int]) -> Refusal? {
+  claim if result is none { @board.is_chain(trace) }
+
+  if @is_over() { return :game_over }
+  if not @board.is_chain(trace) { return :not_a_chain }
+  if trace.size < shortest_word { return :too_short }
+  if trace.size > longest_word { return :too_long }
+  if not is_word(@board.spell(trace)) { return :not_a_word }
+  none
+}
+
+// The bubbles that would merge or burst if this trace were played.
+pub fn Game.doomed(self, trace: [Int]) -> List<Int> {
+  var untouched = List.filled_by(@foam.bubbles.size, i => i).filter(bubble => not trace.has(bubble))
+  untouched.truncate(@losses(max(trace.size, shortest_word)))
+  untouched
+}
+
+fn Game.losses(self, word_size: Int) -> Int {
+  min(bubbles_due(@turn()), @foam.bubbles.size + word_size - fewest_bubbles)
+}
+
+pub fn Game.play(self, trace: [Int]) -> Turn {
+  claim succeeds
+    == (not @is_over()
+      and @board.is_chain(trace)
+      and 3 <= trace.size <= 8
+      and is_word(@board.spell(trace)))
+
+  // A word takes one turn, whether or not the frog reletters.
+  claim if succeeds { result.after.turn() == @turn() + 1 }
+
+  // Each letter adds a bubble, and some bubbles always go.
+  claim if succeeds {
+    3 <= result.fates.size <= 5
+      and result.after.foam.bubbles.size == @foam.bubbles.size + trace.size - result.fates.size
+  }
+
+  // An egg dries by the safety that it has once the foam has settled.
+  claim if succeeds {
+    every i, egg in result.after.eggs {
+      i < @eggs.size
+        and egg.drops == drops_after(@eggs[i].drops, egg.safety(), safety_needed(@turn()))
+    }
+  }
+
+  if @refusal(trace) is some(reason) { fail reason }
+
+  var rng = @rng
+  just_split = @foam.split(trace, edit rng)
+  whipped = just_split.settled()
+  var nest = copy whipped
+  fates = age(edit nest, @losses(trace.size))
+  nest = nest.settled()
+  relettered = reletter_if_stuck(edit nest, edit rng)
+
+  next_board = nest.board()
+  eggs = @dried_eggs(routes_to_eggs(next_board))
+  moves = @moves + [Move { trace, word: @board.spell(trace).utf8_lossy() }]
+  after = Game { nest_number: @nest_number, foam: nest, board: next_board, eggs, moves, rng }
+  Turn { just_split, whipped, fates, relettered, after }
+}
+
+fn Game.dried_eggs(self, routes: [Route]) -> List<Egg> {
+  needed = safety_needed(@turn())
+  List.filled_by(routes.size, i => {
+    Egg { drops: drops_after(@eggs[i].drops, routes[i].bubbles, needed), route: routes[i] }
+  })
+}
+
+fn routes_to_eggs(cells: Board) -> List<Route> {
+  claim every i, route in result {
+    is_shortest(cells.shapes, cells.letters.size, route, cells.letters.size + i)
+  }
+
+  routes = shortest_routes(cells.shapes, cells.letters.size)
+  routes[cells.letters.size..].map(route => route else panic("an egg has no walls and no air"))
+}

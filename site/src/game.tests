@@ -1,0 +1,77 @@
+import ./players { Style, all_moves, play_through }
+import ./shape { Shape, share_wall }
+import ./vector { Vector }
+
+// Walks round just outside `a`, a unit at a time, and counts the steps that land in `b`. This goes
+// by the outlines alone, as an eye would, and not by what their edges say is beyond them.
+fn seen_contact(a: Shape, b: Shape) -> Int {
+  var steps = 0
+  for edge in a.edges {
+    along = (edge.to - edge.from).direction()
+    for step in 0..edge.length().to_int_clamped() {
+      if b.contains(edge.from + along * (F64(step) + 0.5) + Vector(along.y, -along.x) * 0.2) {
+        steps += 1
+      }
+    }
+  }
+
+  steps
+}
+
+fn expect_plain_to_see(shapes: [Shape]) {
+  for a, outline in shapes {
+    expect outline.area() > 1000.0
+    for b in 0..a {
+      contact = seen_contact(outline, shapes[b])
+      expect if share_wall(shapes, a, b) { contact >= 9 } else { contact == 0 }
+    }
+  }
+}
+
+fn ids(nest: Foam) -> List<Int> { nest.bubbles.map(bubble => bubble.id) }
+
+test "all through a game, the walls that count are those that show, and each letter has room" {
+  set_time_limit(120s)
+  for position in play_through(each(0..3), each(Style.all)) {
+    expect_plain_to_see(position.board.shapes)
+  }
+}
+
+test "a turn removes just the traced bubbles and those that were marked as doomed" {
+  set_time_limit(120s)
+  history = play_through(5, each(Style.all))
+  for turn in 1..history.size {
+    (before, after) = (history[turn - 1], history[turn])
+    trace = after.moves[turn - 1].trace
+    gone = ids(before.foam).filter(id => not ids(after.foam).has(id))
+    expect gone == (trace + before.doomed(trace)).sorted().map(i => before.foam.bubbles[i].id)
+    expect before.doomed(trace).size == (if turn <= 8 { 3 } else if turn <= 16 { 4 } else { 5 })
+  }
+}
+
+test "a game ends after twenty turns, and long words save more eggs than short ones" {
+  set_time_limit(120s)
+  var margin = 0
+  for nest_number in 0..3 {
+    history = play_through(nest_number, :longest)
+    expect history.size == 21 and history[20].eggs.size == 6
+    expect history[20].play(all_moves(history[20])[0]) fails Refusal.game_over
+    margin += history[20].living_eggs()
+      - (play_through(nest_number, :shortest).last()?.living_eggs() else 6)
+  }
+
+  expect margin >= 3
+}
+
+test "a trace that can't be played is refused with the reason" {
+  position = Game(1)
+  trace = all_moves(position)[0]
+  expect position.play(trace[..2]) fails Refusal.too_short
+  expect position.play(trace + [trace[0]]) fails Refusal.not_a_chain
+  expect position.play([46, 47, 48]) fails Refusal.not_a_chain
+  expect position.play(trace.reversed()) fails Refusal.not_a_word
+}
+
+test "a nest's number decides its foam" {
+  expect Game(7).foam == Game(7).foam and Game(7).foam != Game(8).foam
+}
