@@ -6,7 +6,7 @@ import ./vector { Vector }
 pub const shortest_wall = 12.0
 
 // A pinhole that's narrower than this is sealed by the liquid between the bubbles.
-const shortest_opening = 6.0
+const shortest_opening = 12.0
 
 // What's on the other side of an edge. A cell is named by its place in the list of shapes.
 pub type Beyond = air | liquid | cell(Int)

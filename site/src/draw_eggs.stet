@@ -1,0 +1,89 @@
+// Draws the eggs, with their water and their safety, in the nest's own units.
+import browser
+import math { tau }
+import ./draw_foam { follow_outline }
+import ./egg { Egg, most_drops }
+import ./names { EggName }
+import ./pen { Pen, fill_circle, fill_oval, placed, stroke_arc, stroke_line, stroke_path, write }
+import ./picture { Picture }
+import ./vector { Vector }
+import ./weather { turn_count }
+
+const tadpole_color = "#24201f"
+
+pub fn draw_jelly(pen: Pen, picture: Picture) {
+  for i, egg in picture.eggs {
+    follow_outline(pen, picture.egg_shape(i))
+    pen.fill_style = if not egg.is_alive() {
+      "#8b8069"
+    } else if picture.is_at_risk(egg) {
+      "#7a2f22"
+    } else {
+      "#17555c"
+    }
+
+    pen.fill()
+    stroke_path(pen, 1.8, "#fff")
+  }
+}
+
+pub fn draw_egg(pen: Pen, picture: Picture, index: Int, seconds: F64) {
+  egg = picture.eggs[index]
+  placed(pen, picture.egg_shape(index).middle(), 1.0, 0.0, () => {
+    if not egg.is_alive() { return draw_husk(pen) }
+    draw_water(pen, egg)
+    fill_circle(pen, Vector {}, 16.0, EggName.all[index].color)
+    growth = F64(picture.turn) / F64(turn_count)
+    angle = F64(index) * 2.0 + (seconds * 0.7 + F64(index)).sin() * 0.6
+    placed(
+      pen,
+      Vector {},
+      0.62,
+      angle,
+      () => draw_tadpole(pen, 0.3 + growth * 0.5, seconds * 3.0 + F64(index)),
+    )
+    fill_oval(pen, Vector(-7.0, -9.0), Vector(4.0, 2.0), "#ffffffc0", angle: -0.7)
+    draw_safety(pen, egg.safety(), picture.is_at_risk(egg))
+  })
+}
+
+// The tadpole faces right. Its tail is full length when `growth` is 1, and waves with `phase`.
+pub fn draw_tadpole(pen: Pen, growth: F64, phase: F64, color: Str = tadpole_color) {
+  var joint = Vector {}
+  for i in 1..=8 {
+    along = F64(i) / 8.0
+    next = Vector(-5.0 - 26.0 * growth * along, (phase - along * 4.0).sin() * 5.0 * along)
+    stroke_line(pen, [joint, next], 8.0 - 6.5 * along, color)
+    joint = next
+  }
+
+  fill_oval(pen, Vector(3.0, 0.0), Vector(10.0, 8.0), color)
+  for side in [-4.0, 4.0] {
+    fill_circle(pen, Vector(7.0, side), 2.6 * growth, "#fff")
+    fill_circle(pen, Vector(7.6, side), 1.5 * growth, tadpole_color)
+  }
+}
+
+// A ring with a part for each drop, which empties counterclockwise.
+fn draw_water(pen: Pen, egg: Egg) {
+  // The ring leaves a gap at its lower right for the safety.
+  part = (tau - 1.1) / F64(most_drops)
+  for drop in 0..most_drops {
+    from = 1.33 + part * F64(drop)
+    color = if drop < egg.drops { "#6fd6ff" } else { "#00000050" }
+    stroke_arc(pen, Vector {}, 20.5, 4.0, color, from: from + 0.17, to: from + part - 0.17)
+  }
+}
+
+fn draw_safety(pen: Pen, safety: Int, is_at_risk: Bool) {
+  center = Vector(14.0, 14.0)
+  fill_circle(pen, center, 11.0, if is_at_risk { "#d93a17" } else { "#0b2226" })
+  stroke_arc(pen, center, 11.0, 1.5, "#fff")
+  write(pen, "{safety}", center, 16.0, "#fff")
+}
+
+fn draw_husk(pen: Pen) {
+  fill_oval(pen, Vector {}, Vector(13.0, 10.0), "#c4b696", angle: 0.5)
+  crack = [Vector(-9.0, -4.0), Vector(-3.0, 1.0), Vector(1.0, -3.0), Vector(8.0, 5.0)]
+  stroke_line(pen, crack, 1.5, "#6b5f49")
+}

@@ -1,0 +1,87 @@
+// Draws the bubbles, in the nest's own units.
+import browser
+import math
+import ./color { Color }
+import ./pen { Pen, fill_oval, stroke_arc, stroke_path, write }
+import ./picture { Face, Picture }
+import ./shape { Shape }
+import ./vector { Vector }
+
+const liquid = "#3f8f8b"
+const ink = Color(0x123a40)
+const white = Color(0xffffff)
+
+// This is small enough to leave a straight stretch of even the shortest wall.
+const corner_rounding = 9.0
+
+pub fn draw_bubbles(pen: Pen, picture: Picture) {
+  for outline in picture.shapes {
+    follow_outline(pen, outline)
+    stroke_path(pen, 11.0, liquid)
+  }
+
+  for i, face in picture.faces { draw_bubble(pen, picture.shapes[i], face) }
+}
+
+pub fn draw_letters(pen: Pen, picture: Picture) {
+  for i, face in picture.faces {
+    outline = picture.shapes[i]
+    if outline.edges.is_empty() { continue }
+    size = min(13.0 + radius_of(outline) * 0.48, radius_of(outline) * 1.3)
+    write(pen, "{Char(face.letter)}".upper_ascii(), outline.middle(), size, ink.css(face.ink))
+  }
+}
+
+// Makes the pen's path go round a cell, with its corners rounded.
+pub fn follow_outline(pen: Pen, outline: Shape) {
+  pen.begin_path()
+  for i, edge in outline.edges {
+    next = outline.edges[(i + 1) % outline.edges.size]
+    before = edge.to.toward(edge.from, min(0.3, corner_rounding / edge.length()))
+    after = next.from.toward(next.to, min(0.3, corner_rounding / next.length()))
+    pen.line_to(before.x, before.y)
+    pen.quadratic_curve_to(edge.to.x, edge.to.y, after.x, after.y)
+  }
+
+  pen.close_path()
+}
+
+fn draw_bubble(pen: Pen, outline: Shape, face: Face) {
+  if outline.edges.is_empty() { return }
+  (middle, radius, tint) = (outline.middle(), radius_of(outline), tint_of(face))
+  light = middle - Vector(0.3, 0.35) * radius
+  sheen = pen.create_radial_gradient(light.x, light.y, 0, middle.x, middle.y, radius * 1.25)
+  sheen.add_color_stop(0, tint.toward(white, 0.7).css())
+  sheen.add_color_stop(0.55, tint.css())
+  sheen.add_color_stop(1, tint.toward(Color(0x4f7fbf), 0.5).css())
+  follow_outline(pen, outline)
+  pen.fill_style = sheen
+  pen.fill()
+  stroke_path(pen, 1.8, "#fff")
+
+  fill_oval(
+    pen,
+    middle - Vector(0.46, 0.5) * radius,
+    Vector(0.18, 0.08) * radius,
+    "#fff",
+    angle: -0.75,
+  )
+  if face.mark == :doomed {
+    pen.set_line_dash([3.0, 6.0])
+    stroke_arc(pen, middle, radius * 0.72, 2.0, "#a4570e")
+    pen.set_line_dash(List<F64>())
+  } else {
+    stroke_arc(pen, middle, radius * 0.76, 1.6, "#ffffff70", from: 0.35, to: 1.3)
+  }
+}
+
+fn tint_of(face: Face) -> Color {
+  match face.mark {
+    :traced => Color(0xa5ec62)
+    :doomed => Color(0xffc261)
+    :plain => Color(0xbdeef7).toward(Color(0xf1e8cd), face.age * face.age)
+  }
+}
+
+// The radius of a circle with the same area.
+fn radius_of(outline: Shape) -> F64 { (outline.area().abs() / math.pi).sqrt() }

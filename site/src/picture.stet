@@ -1,0 +1,32 @@
+// What the nest looks like at one moment.
+import ./egg { Egg }
+import ./game { Game }
+import ./shape { Shape }
+import ./weather { safety_needed, turn_count }
+
+pub type Mark = plain | doomed | traced
+
+// `age` runs from 0 for the newest bubble to 1 for the oldest, and `ink` is the letter's opacity.
+pub data Face { letter: u8, age: F64, mark: Mark = :plain, ink: F64 = 1.0 }
+
+// The first shapes go with the faces, and the rest with the eggs.
+pub data Picture { shapes: List<Shape>, faces: List<Face>, eggs: List<Egg>, turn: Int }
+
+pub fn Picture.at_rest(game: Game, trace: [Int]) -> Picture {
+  doomed = if game.is_over() { List<Int>() } else { game.doomed(trace) }
+  letters = game.board.letters
+  faces = List.filled_by(letters.size, i => {
+    mark: Mark = if trace.has(i) { :traced } else if doomed.has(i) { :doomed } else { :plain }
+    Face { letter: letters[i], age: age_at(i, letters.size), mark }
+  })
+
+  Picture { shapes: game.board.shapes, faces, eggs: game.eggs, turn: game.turn() }
+}
+
+pub fn age_at(place: Int, bubble_count: Int) -> F64 { 1.0 - F64(place) / F64(bubble_count) }
+
+pub fn Picture.egg_shape(self, egg: Int) -> read Shape { @shapes[@faces.size + egg] }
+
+pub fn Picture.is_at_risk(self, egg: Egg) -> Bool {
+  egg.is_alive() and @turn < turn_count and egg.safety() < safety_needed(@turn)
+}
