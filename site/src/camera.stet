@@ -2,7 +2,7 @@
 import ./foam { Foam }
 import ./vector { Vector }
 
-// In pixels. style.css keeps the word tray inside the pond.
+// In pixels. tray.css keeps the word tray inside the pond.
 pub const pond_depth = 148.0
 
 const margin = 10.0

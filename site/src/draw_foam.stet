@@ -2,12 +2,13 @@
 import browser
 import math
 import ./color { Color }
-import ./pen { Pen, fill_oval, stroke_arc, stroke_path, write }
+import ./pen { Pen, fill_circle, fill_oval, stroke_arc, stroke_line, stroke_path, write }
 import ./picture { Face, Picture }
-import ./shape { Shape }
+import ./shape { Edge, Shape }
 import ./vector { Vector }
 
 const liquid = "#3f8f8b"
+const ribbon = "#4aa832"
 const ink = Color(0x123a40)
 const white = Color(0xffffff)
 
@@ -21,6 +22,28 @@ pub fn draw_bubbles(pen: Pen, picture: Picture) {
   }
 
   for i, face in picture.faces { draw_bubble(pen, picture.shapes[i], face) }
+}
+
+// A ribbon runs through the word, and arrows show the walls by which it could go on.
+pub fn draw_trace(pen: Pen, picture: Picture) {
+  last = picture.trace.last() else return
+  stroke_line(pen, picture.way_through(picture.trace), 11.0, ribbon)
+  for edge in picture.shapes[last].edges {
+    if edge.beyond is :cell(next) and next < picture.faces.size and not picture.trace.has(next) {
+      draw_way_on(pen, edge)
+    }
+  }
+
+  for bubble in picture.trace {
+    fill_circle(pen, picture.shapes[bubble].middle(), 17.0, "#f3ffdf")
+    stroke_arc(pen, picture.shapes[bubble].middle(), 17.0, 3.0, ribbon)
+  }
+}
+
+fn draw_way_on(pen: Pen, wall: Edge) {
+  along = (wall.to - wall.from).direction() * 5.0
+  tip = wall.middle() + Vector(along.y, -along.x)
+  stroke_line(pen, [wall.middle() - along, tip, wall.middle() + along], 3.5, "#23761f")
 }
 
 pub fn draw_letters(pen: Pen, picture: Picture) {

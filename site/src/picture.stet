@@ -2,6 +2,7 @@
 import ./egg { Egg }
 import ./game { Game }
 import ./shape { Shape }
+import ./vector { Vector }
 import ./weather { safety_needed, turn_count }
 
 pub type Mark = plain | doomed | traced
@@ -10,7 +11,13 @@ pub type Mark = plain | doomed | traced
 pub data Face { letter: u8, age: F64, mark: Mark = :plain, ink: F64 = 1.0 }
 
 // The first shapes go with the faces, and the rest with the eggs.
-pub data Picture { shapes: List<Shape>, faces: List<Face>, eggs: List<Egg>, turn: Int }
+pub data Picture {
+  shapes: List<Shape>,
+  faces: List<Face>,
+  eggs: List<Egg>,
+  turn: Int,
+  trace: List<Int> = [],
+}
 
 pub fn Picture.at_rest(game: Game, trace: [Int]) -> Picture {
   doomed = if game.is_over() { List<Int>() } else { game.doomed(trace) }
@@ -20,12 +27,28 @@ pub fn Picture.at_rest(game: Game, trace: [Int]) -> Picture {
     Face { letter: letters[i], age: age_at(i, letters.size), mark }
   })
 
-  Picture { shapes: game.board.shapes, faces, eggs: game.eggs, turn: game.turn() }
+  Picture { shapes: game.board.shapes, faces, eggs: game.eggs, turn: game.turn(), trace }
 }
 
 pub fn age_at(place: Int, bubble_count: Int) -> F64 { 1.0 - F64(place) / F64(bubble_count) }
 
 pub fn Picture.egg_shape(self, egg: Int) -> read Shape { @shapes[@faces.size + egg] }
+
+// The points of a line that joins the middles of these cells, by way of the walls between them.
+pub fn Picture.way_through(self, cells: [Int]) -> List<Vector> {
+  var points = List<Vector>()
+  for i, cell in cells {
+    if i > 0
+        and @shapes[cell].edges.first_where(edge => edge.beyond == :cell(cells[i - 1]))
+          is some(wall) {
+      points.push(wall.middle())
+    }
+
+    points.push(@shapes[cell].middle())
+  }
+
+  points
+}
 
 pub fn Picture.is_at_risk(self, egg: Egg) -> Bool {
   egg.is_alive() and @turn < turn_count and egg.safety() < safety_needed(@turn)

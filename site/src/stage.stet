@@ -2,18 +2,26 @@
 import browser
 import ./camera { Camera }
 import ./draw_eggs { draw_egg, draw_jelly }
-import ./draw_foam { draw_bubbles, draw_letters }
+import ./draw_foam { draw_bubbles, draw_letters, draw_trace }
+import ./input
 import ./pen { Pen, placed }
 import ./picture { Picture }
 import ./session
 import ./vector { Vector }
 
-live resting = Picture.at_rest(session.current, [])
+live resting = Picture.at_rest(session.current, session.chosen.trace)
 
 pub view Nest() {
   <canvas
+    id="nest"
+    tabindex="0"
     role="img"
     aria-label="A foam nest of {session.current.board.letters.size} bubbles"
+    on.pointerdown={input.press(event)}
+    on.pointermove={input.move(event)}
+    on.pointerup={input.release(event)}
+    on.pointercancel={input.cancel(event)}
+    on.keydown.enter.prevent={input.submit()}
     on.mount={await animate(element)}
   ></canvas>
 }
@@ -46,6 +54,7 @@ fn paint(pen: Pen, size: Vector, seconds: F64) {
   placed(pen, camera.on_canvas(Vector {}), camera.scale, 0.0, () => {
     draw_bubbles(pen, picture)
     draw_jelly(pen, picture)
+    draw_trace(pen, picture)
     draw_letters(pen, picture)
     for egg in 0..picture.eggs.size { draw_egg(pen, picture, egg, seconds) }
   })

@@ -1,0 +1,48 @@
+// What a person does with the page, for the page tests to share.
+import test_tabs { BrowserTab, css, open_blank_tab }
+import ./camera { Camera }
+import ./game { Game }
+import ./vector { Vector }
+
+pub const canvas = css("canvas")
+
+pub fn open_first_nest() -> BrowserTab {
+  tab = open_blank_tab()
+  tab.set_frame_rate(4)
+  tab.visit("/")
+  tab
+}
+
+// Where the middle of a cell is on the canvas, or a point that's `offset` from it.
+pub fn pixel_of(tab: BrowserTab, position: Game, cell: Int, offset: Vector = Vector {}) -> Vector {
+  box = tab.bounding_box(canvas)
+  view_of_nest = Camera.framing(position.foam, Vector(box.width, box.height))
+  view_of_nest.on_canvas(position.board.shapes[cell].middle() + offset)
+}
+
+pub fn point_at(tab: BrowserTab, position: Game, cell: Int) {
+  pixel = pixel_of(tab, position, cell)
+  tab.point_at(canvas, pixel.x, pixel.y)
+}
+
+// This leaves the button down.
+pub fn drag_through(tab: BrowserTab, position: Game, cells: [Int]) {
+  for i, cell in cells {
+    point_at(tab, position, cell)
+    if i == 0 { tab.pointer_down() }
+  }
+}
+
+pub fn click_each(tab: BrowserTab, position: Game, cells: [Int]) {
+  for cell in cells {
+    drag_through(tab, position, [cell])
+    tab.pointer_up()
+  }
+}
+
+pub fn type_letters(tab: BrowserTab, letters: Str) {
+  for letter in letters.chars { tab.press("{letter}") }
+}
+
+pub fn word_shown(tab: BrowserTab) -> Text { tab.texts(css(".word")).join("") }
+pub fn status_shown(tab: BrowserTab) -> Text { tab.texts(css(".tray [role=status]")).join("") }

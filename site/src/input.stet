@@ -1,0 +1,87 @@
+// Turns the pointer's and the keyboard's events into changes to the word.
+import ./camera { Camera }
+import ./selection { Selection, bubble_at }
+import ./session
+import ./vector { Vector }
+import ./words { longest_word }
+
+// `is_on_last` is whether the press was on the word's last bubble, which a tap takes off again.
+type Drag { pointer: Int, point: Vector, is_on_last: Bool, has_traced: Bool = false }
+
+var drag: Drag? = none
+
+pub fn press(event: PointerEvent) {
+  if event.button != 0 or (@drag is some(held) and held.pointer != event.id) { return }
+  point = point_of(event)
+  bubble = bubble_at(session.current.board, point) else return clear()
+  @drag = Drag { pointer: event.id, point, is_on_last: session.chosen.trace.last() == bubble }
+  session.choose(session.chosen.pressed(session.current.board, bubble))
+}
+
+pub fn move(event: PointerEvent) {
+  held = drag_of(event) else return
+  point = point_of(event)
+  word = session.chosen.dragged(session.current.board, held.point, point)
+  @drag = Drag { ..held, point, has_traced: held.has_traced or word != session.chosen }
+  session.choose(word)
+}
+
+// Letting go of a drag plays its word, unless that's done away from the nest.
+pub fn release(event: PointerEvent) {
+  held = drag_of(event) else return
+  @drag = none
+  if held.has_traced {
+    if session.chosen.trace.size > 1 and is_on_nest(point_of(event)) { session.submit() }
+  } else if held.is_on_last {
+    session.choose(session.chosen.shortened())
+  }
+}
+
+pub fn cancel(event: PointerEvent) {
+  if drag_of(event) is not none { @drag = none }
+}
+
+pub fn clear() {
+  @drag = none
+  session.choose(Selection {})
+}
+
+pub fn submit() {
+  @drag = none
+  session.submit()
+}
+
+pub fn press_key(event: KeyEvent) {
+  if event.ctrl or event.meta or event.alt or session.current.is_over() { return }
+  (word, cells) = (session.chosen, session.current.board)
+  match event.key.lower_ascii().bytes {
+    "escape" => clear()
+    "backspace" => session.choose(word.shortened())
+    "arrowright" => session.choose(word.moved(cells, 1))
+    "arrowleft" => session.choose(word.moved(cells, -1))
+    [letter] if letter is 'a'..='z' => {
+      // One letter too many is let in, so that a longer word is refused and not cut short.
+      if word.trace.size + word.stray.size <= longest_word {
+        session.choose(word.typed(cells, letter))
+      }
+    }
+    else => return
+  }
+
+  // Enter should now play the word, and not press whichever button was used last.
+  Window.focus("nest")
+  event.prevent_default()
+}
+
+fn drag_of(event: PointerEvent) -> Drag? {
+  if @drag is some(held) and held.pointer == event.id { held } else { none }
+}
+
+fn point_of(event: PointerEvent) -> Vector {
+  Camera.framing(session.current.foam, Vector(event.width, event.height))
+    .in_nest(Vector(event.x, event.y))
+}
+
+fn is_on_nest(point: Vector) -> Bool {
+  session.current.foam.discs().any(disc => disc.center.distance_to(point) <= disc.radius * 1.2)
+}

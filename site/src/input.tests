@@ -1,0 +1,103 @@
+import test_tabs { BrowserTab }
+import ./game { Game }
+import ./hands {
+  canvas, click_each, drag_through, open_first_nest, pixel_of, point_at, status_shown, type_letters,
+  word_shown,
+}
+
+with test_tabs
+
+// The first nest's three oldest bubbles all touch the air.
+const torch_played = "TORCH split 5 bubbles, then 0 merged and 3 burst."
+
+fn torch() -> List<Int> { Game(1).board.chains_for("torch")[0] }
+
+fn touch_through(tab: BrowserTab, cells: [Int], finger: Int = 1) {
+  for i, cell in cells {
+    pixel = pixel_of(tab, Game(1), cell)
+    if i == 0 {
+      tab.finger_down(canvas, pixel.x, pixel.y, finger: finger)
+    } else {
+      tab.finger_move(canvas, pixel.x, pixel.y, finger: finger)
+    }
+  }
+}
+
+test "a dragged word is played when it's let go" {
+  tab = open_first_nest()
+  drag_through(tab, Game(1), torch())
+  expect word_shown(tab) == "TORCH" and status_shown(tab) == "No egg would lose water."
+  tab.pointer_up()
+  expect status_shown(tab) == torch_played and word_shown(tab) == ""
+}
+
+test "a tapped word waits for the button, and a second tap takes a letter off" {
+  tab = open_first_nest()
+  click_each(tab, Game(1), torch() + torch()[4..])
+  expect word_shown(tab) == "TORC" and tab.is_disabled("Whip")
+  click_each(tab, Game(1), torch()[4..])
+  tab.double_click("Whip")
+  expect status_shown(tab) == torch_played
+}
+
+test "a typed word can be corrected, and is played by Enter" {
+  tab = open_first_nest()
+  type_letters(tab, "torz")
+  expect status_shown(tab) == "No chain of touching bubbles spells TORZ."
+  tab.press("backspace")
+  type_letters(tab, "ch")
+  tab.press("enter")
+  expect status_shown(tab) == torch_played
+}
+
+test "a typed word that can't be traced isn't played as the shorter one that can" {
+  tab = open_first_nest()
+  type_letters(tab, "torches")
+  tab.press("enter")
+  expect status_shown(tab) == "No chain of touching bubbles spells TORCHES."
+}
+
+test "a drag that spells no word is explained, and costs nothing" {
+  tab = open_first_nest()
+  for (size, said) in [
+    (2, "A word needs three letters or more."),
+    (4, "TORC isn't in the frog's word list."),
+    (5, torch_played),
+  ] {
+    drag_through(tab, Game(1), torch()[..size])
+    tab.pointer_up()
+    expect status_shown(tab) == said
+  }
+}
+
+test "letting go away from the nest keeps the word unplayed" {
+  tab = open_first_nest()
+  drag_through(tab, Game(1), Game(1).board.chains_for("rap")[0])
+  outside = pixel_of(tab, Game(1), Game(1).board.chains_for("rap")[0][2])
+  tab.point_at(canvas, outside.x, 5.0)
+  tab.pointer_up()
+  expect word_shown(tab) == "RAP"
+  tab.click("Clear")
+  expect word_shown(tab) == ""
+}
+
+test "Escape abandons a drag" {
+  tab = open_first_nest()
+  drag_through(tab, Game(1), torch()[..2])
+  tab.press("escape")
+  for cell in torch() { point_at(tab, Game(1), cell) }
+  tab.pointer_up()
+  expect word_shown(tab) == "" and status_shown(tab).starts_with("Each letter")
+}
+
+test "a second finger is ignored, and an interrupted touch plays nothing" {
+  tab = open_first_nest()
+  touch_through(tab, torch())
+  touch_through(tab, [0], finger: 2)
+  tab.finger_up(finger: 2)
+  tab.cancel_touch()
+  expect word_shown(tab) == "TORCH"
+  touch_through(tab, torch())
+  tab.finger_up()
+  expect status_shown(tab) == torch_played
+}

@@ -1,0 +1,59 @@
+// The sentences that tell the player what a word would do, or did.
+import ./game { Game, Refusal, Turn }
+import ./names { EggName }
+
+pub fn capitals(letters: [u8]) -> Text { letters.utf8_lossy().upper_ascii() }
+
+pub fn explain(reason: Refusal, word: Str) -> Text {
+  match reason {
+    :game_over => "This nest is finished."
+    :not_a_chain => "No chain of touching bubbles spells {word}."
+    :too_short => "A word needs three letters or more."
+    :too_long => "The frog only knows words of up to eight letters."
+    :not_a_word => "{word} isn't in the frog's word list."
+  }
+}
+
+pub fn predict(before: Game, turn: Turn) -> Text {
+  (drier, lost) = harm_done(before, turn.after)
+  if drier.is_empty() and lost.is_empty() { return "No egg would lose water." }
+  sentences([about(lost, "would dry out"), about(drier, "would lose water")])
+}
+
+pub fn report(before: Game, turn: Turn) -> Text {
+  word = turn.after.moves[before.turn()].word
+  bursts = turn.fates.count(fate => fate == :burst)
+  (drier, lost) = harm_done(before, turn.after)
+  sentences([
+    "{capitals(word)} split {word.size} bubbles, then {turn.fates.size - bursts} merged and {bursts} burst.",
+    about(lost, "dried out"),
+    about(drier, "lost water"),
+    if turn.relettered.is_empty() {
+      ""
+    } else {
+      "No word was left, so the frog relettered {turn.relettered.size} bubbles for free."
+    },
+  ])
+}
+
+// The names of the eggs that lose water but live, and of those that dry out.
+fn harm_done(before: Game, after: Game) -> (List<Text>, List<Text>) {
+  var drier = List<Text>(), lost = List<Text>()
+  for i, egg in after.eggs {
+    if egg.drops >= before.eggs[i].drops { continue }
+    if egg.is_alive() { drier.push(EggName.all[i].label) } else { lost.push(EggName.all[i].label) }
+  }
+
+  (drier, lost)
+}
+
+fn about(eggs: [Text], predicate: Str) -> Text {
+  last = eggs.last() else return ""
+  if eggs.size == 1 { return "{last} {predicate}." }
+  if eggs.size > 3 { return "{eggs.size} eggs {predicate}." }
+  "{eggs[..eggs.size - 1].join(", ")} and {last} {predicate}."
+}
+
+fn sentences(parts: List<Text>) -> Text { parts.filter(part => not part.is_empty()).join(" ") }
+
+expect about(["Fern", "Iris", "Rose"], "lost water") == "Fern, Iris and Rose lost water."
