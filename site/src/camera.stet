@@ -10,9 +10,10 @@ const margin = 10.0
 // The camera comes no closer than this, so that a nest that's wasting away looks small.
 const least_span = 480.0
 
-// `focus` and `span` are the middle and the size of the nest, in its own units. `middle` is where
-// that appears on the canvas.
-pub data Camera { focus: Vector, span: Vector, middle: Vector, scale: F64 }
+// `focus` is the middle of the nest, and `perch` is where the frog sits, both in the nest's own
+// units. `middle` is where the focus appears on the canvas.
+pub data Camera { focus: Vector, perch: Vector, middle: Vector, scale: F64 }
+pub Camera is vector
 
 pub fn Camera.framing(nest: Foam, canvas: Vector) -> Camera {
   var low = Vector {}, high = Vector {}
@@ -28,7 +29,14 @@ pub fn Camera.framing(nest: Foam, canvas: Vector) -> Camera {
   span = high - low
   scale = min(room.x / max(span.x, least_span), room.y / max(span.y, least_span))
   middle = Vector(canvas.x / 2.0, top + room.y / 2.0)
-  Camera { focus: low.toward(high, 0.5), span, middle, scale: max(scale, 0.1) }
+  Camera { focus: low.toward(high, 0.5), perch: perch_on(nest), middle, scale: max(scale, 0.1) }
+}
+
+// The frog sits just clear of the nest's upper right side.
+fn perch_on(nest: Foam) -> Vector {
+  outward = Vector.at_angle(-0.8)
+  reach = nest.discs().map(disc => disc.center.dot(outward) + disc.radius).max() else 0.0
+  outward * (reach + 22.0)
 }
 
 pub fn Camera.on_canvas(self, point: Vector) -> Vector { @middle + (point - @focus) * @scale }

@@ -1,6 +1,6 @@
 // A color that can be blended. Each part runs from 0 to 255.
 pub data Color { red: F64, green: F64, blue: F64 }
-Color is vector
+pub Color is vector
 
 pub fn Color.new(hex: Int) -> Color {
   Color { red: F64(hex >> 16), green: F64((hex >> 8) & 0xff), blue: F64(hex & 0xff) }

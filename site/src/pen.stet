@@ -1,6 +1,7 @@
 // Small drawing tools that the pictures share.
 import browser
 import math { tau }
+import ./color { Color }
 import ./vector { Vector }
 
 pub type Pen = CanvasRenderingContext2D
@@ -14,6 +15,15 @@ pub fn fill_oval(pen: Pen, center: Vector, radii: Vector, color: Str, angle: F64
   pen.ellipse(center.x, center.y, radii.x, radii.y, angle, 0, tau)
   pen.fill_style = color
   pen.fill()
+}
+
+// A patch of light that fades to nothing at its edge.
+pub fn fill_glow(pen: Pen, center: Vector, radius: F64, tint: Color, opacity: F64) {
+  glow = pen.create_radial_gradient(center.x, center.y, 0, center.x, center.y, radius)
+  glow.add_color_stop(0, tint.css(opacity))
+  glow.add_color_stop(1, tint.css(0.0))
+  pen.fill_style = glow
+  pen.fill_rect(center.x - radius, center.y - radius, 2.0 * radius, 2.0 * radius)
 }
 
 pub fn stroke_path(pen: Pen, width: F64, color: Str) {

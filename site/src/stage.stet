@@ -1,8 +1,10 @@
 // The canvas, and the loop that paints it.
 import browser
+import ./backdrop { draw_backdrop, light_at }
 import ./camera { Camera }
 import ./draw_eggs { draw_egg, draw_jelly }
 import ./draw_foam { draw_bubbles, draw_letters, draw_trace }
+import ./draw_frog { draw_branch, draw_frog }
 import ./input
 import ./pen { Pen, placed }
 import ./picture { Picture }
@@ -51,6 +53,13 @@ fn clear(canvas: HTMLCanvasElement, pen: Pen) -> Vector {
 fn paint(pen: Pen, size: Vector, seconds: F64) {
   camera = Camera.framing(session.current.foam, size)
   picture = @resting
+  light = light_at(picture.turn, 0.0)
+  draw_backdrop(pen, size, light, seconds)
+  placed(pen, camera.on_canvas(camera.perch), camera.scale, 0.0, () => {
+    draw_branch(pen, light, seconds)
+    draw_frog(pen, seconds, 0.0)
+  })
+
   placed(pen, camera.on_canvas(Vector {}), camera.scale, 0.0, () => {
     draw_bubbles(pen, picture)
     draw_jelly(pen, picture)
