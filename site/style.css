@@ -14,8 +14,22 @@
   --water: #6fd6ff;
 }
 
-.game { background: var(--deep); color: var(--foam); display: grid; height: 100dvh; min-height: 34rem }
+.game { background: var(--deep); color: var(--foam); display: grid; grid-template: 100% / 1fr 21.5rem; height: 100dvh; min-height: 34rem }
 
 .stage { position: relative; min-width: 0 }
 
 .stage canvas { position: absolute; inset: 0; width: 100%; height: 100%; outline: none; touch-action: none; user-select: none }
+
+aside h2 {
+  margin: 0 0 8px;
+  color: var(--faint);
+  font: 700 0.7rem var(--font-sans);
+  letter-spacing: 0.1em;
+  text-transform: uppercase;
+}
+
+/* On a narrow screen the panel goes below, and its title shows so that it can be found. */
+@media (width < 860px) {
+  .game { display: block; height: auto }
+  .stage { height: clamp(32rem, 100svh - 64px, 100vw + 300px) }
+}

@@ -1,4 +1,7 @@
+import ./almanac { TurnHeading }
 import ./input
+import ./panel { Panel }
+import ./session
 import ./stage { Nest }
 import ./tray { Tray }
 
@@ -6,7 +9,9 @@ view Page() {
   <main class="game dark" on.keydown={input.press_key(event)}>
     <div class="stage">
       <Nest/>
+      <TurnHeading position={session.current}/>
       <Tray/>
     </div>
+    <Panel position={session.current}/>
   </main>
 }

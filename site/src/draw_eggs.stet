@@ -16,7 +16,7 @@ pub fn draw_jelly(pen: Pen, picture: Picture) {
     follow_outline(pen, picture.egg_shape(i))
     pen.fill_style = if not egg.is_alive() {
       "#8b8069"
-    } else if picture.is_at_risk(egg) {
+    } else if picture.is_at_risk(i) {
       "#7a2f22"
     } else {
       "#17555c"
@@ -43,7 +43,7 @@ pub fn draw_egg(pen: Pen, picture: Picture, index: Int, seconds: F64) {
       () => draw_tadpole(pen, 0.3 + growth * 0.5, seconds * 3.0 + F64(index)),
     )
     fill_oval(pen, Vector(-7.0, -9.0), Vector(4.0, 2.0), "#ffffffc0", angle: -0.7)
-    draw_safety(pen, egg.safety(), picture.is_at_risk(egg))
+    draw_safety(pen, egg.safety(), picture.coming_safety(index), picture.is_at_risk(index))
   })
 }
 
@@ -75,11 +75,12 @@ fn draw_water(pen: Pen, egg: Egg) {
   }
 }
 
-fn draw_safety(pen: Pen, safety: Int, is_at_risk: Bool) {
-  center = Vector(14.0, 14.0)
-  fill_circle(pen, center, 11.0, if is_at_risk { "#d93a17" } else { "#0b2226" })
-  stroke_arc(pen, center, 11.0, 1.5, "#fff")
-  write(pen, "{safety}", center, 16.0, "#fff")
+fn draw_safety(pen: Pen, safety: Int, coming: Int, is_at_risk: Bool) {
+  (text, stretch) = if coming == safety { ("{safety}", 0.0) } else { ("{safety}→{coming}", 24.0) }
+  ends = [Vector(14.0 - stretch, 15.0), Vector(14.01, 15.0)]
+  stroke_line(pen, ends, 23.0, "#fff")
+  stroke_line(pen, ends, 20.0, if is_at_risk { "#d93a17" } else { "#0b2226" })
+  write(pen, text, ends[0].toward(ends[1], 0.5), 16.0, "#fff")
 }
 
 fn draw_husk(pen: Pen) {

@@ -44,5 +44,10 @@ pub fn type_letters(tab: BrowserTab, letters: Str) {
   for letter in letters.chars { tab.press("{letter}") }
 }
 
+pub fn play_word(tab: BrowserTab, word: Str) {
+  type_letters(tab, word)
+  tab.press("enter")
+}
+
 pub fn word_shown(tab: BrowserTab) -> Text { tab.texts(css(".word")).join("") }
 pub fn status_shown(tab: BrowserTab) -> Text { tab.texts(css(".tray [role=status]")).join("") }

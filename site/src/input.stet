@@ -10,17 +10,23 @@ type Drag { pointer: Int, point: Vector, is_on_last: Bool, has_traced: Bool = fa
 
 var drag: Drag? = none
 
+// The egg that the pointer is on, or that was last tapped.
+pub var inspected_egg: Int? = none
+
 pub fn press(event: PointerEvent) {
   if event.button != 0 or (@drag is some(held) and held.pointer != event.id) { return }
   point = point_of(event)
+  @inspected_egg = egg_at(point)
+  if @inspected_egg is not none { return }
   bubble = bubble_at(session.current.board, point) else return clear()
   @drag = Drag { pointer: event.id, point, is_on_last: session.chosen.trace.last() == bubble }
   session.choose(session.chosen.pressed(session.current.board, bubble))
 }
 
 pub fn move(event: PointerEvent) {
-  held = drag_of(event) else return
   point = point_of(event)
+  @inspected_egg = if @drag is none { egg_at(point) } else { none }
+  held = drag_of(event) else return
   word = session.chosen.dragged(session.current.board, held.point, point)
   @drag = Drag { ..held, point, has_traced: held.has_traced or word != session.chosen }
   session.choose(word)
@@ -80,6 +86,11 @@ fn drag_of(event: PointerEvent) -> Drag? {
 fn point_of(event: PointerEvent) -> Vector {
   Camera.framing(session.current.foam, Vector(event.width, event.height))
     .in_nest(Vector(event.x, event.y))
+}
+
+fn egg_at(point: Vector) -> Int? {
+  cells = session.current.board
+  cells.shapes[cells.letters.size..].find_where(outline => outline.contains(point))
 }
 
 fn is_on_nest(point: Vector) -> Bool {

@@ -17,9 +17,10 @@ pub data Picture {
   eggs: List<Egg>,
   turn: Int,
   trace: List<Int> = [],
+  foreseen_eggs: List<Egg> = [],
 }
 
-pub fn Picture.at_rest(game: Game, trace: [Int]) -> Picture {
+pub fn Picture.at_rest(game: Game, trace: [Int], foreseen_eggs: [Egg]) -> Picture {
   doomed = if game.is_over() { List<Int>() } else { game.doomed(trace) }
   letters = game.board.letters
   faces = List.filled_by(letters.size, i => {
@@ -27,7 +28,14 @@ pub fn Picture.at_rest(game: Game, trace: [Int]) -> Picture {
     Face { letter: letters[i], age: age_at(i, letters.size), mark }
   })
 
-  Picture { shapes: game.board.shapes, faces, eggs: game.eggs, turn: game.turn(), trace }
+  Picture {
+    shapes: game.board.shapes,
+    faces,
+    eggs: game.eggs,
+    turn: game.turn(),
+    trace,
+    foreseen_eggs,
+  }
 }
 
 pub fn age_at(place: Int, bubble_count: Int) -> F64 { 1.0 - F64(place) / F64(bubble_count) }
@@ -50,6 +58,11 @@ pub fn Picture.way_through(self, cells: [Int]) -> List<Vector> {
   points
 }
 
-pub fn Picture.is_at_risk(self, egg: Egg) -> Bool {
-  egg.is_alive() and @turn < turn_count and egg.safety() < safety_needed(@turn)
+// The egg's safety after the word that's being traced, or its present safety if there's no word.
+pub fn Picture.coming_safety(self, egg: Int) -> Int {
+  (@foreseen_eggs.get(egg) else @eggs[egg]).safety()
+}
+
+pub fn Picture.is_at_risk(self, egg: Int) -> Bool {
+  @eggs[egg].is_alive() and @turn < turn_count and @coming_safety(egg) < safety_needed(@turn)
 }

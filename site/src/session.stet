@@ -1,4 +1,5 @@
 // The game that's being played, and the word that's being traced in it.
+import ./egg { Egg }
 import ./game { Game, Refusal, Turn }
 import ./selection { Selection }
 import ./wording { capitals, explain, report }
@@ -11,6 +12,7 @@ pub var news = ""
 
 // What the chosen word would lead to, if it can be played. Playing it adopts this very turn.
 pub live forecast = foresee(@current, @chosen)
+pub live foreseen_eggs = @forecast?.after.eggs else List<Egg>()
 
 fn foresee(position: Game, word: Selection) -> Turn? {
   if not word.stray.is_empty() { return none }

@@ -2,6 +2,7 @@
 import browser
 import ./backdrop { draw_backdrop, light_at }
 import ./camera { Camera }
+import ./draw_air { draw_way_in }
 import ./draw_eggs { draw_egg, draw_jelly }
 import ./draw_foam { draw_bubbles, draw_letters, draw_trace }
 import ./draw_frog { draw_branch, draw_frog }
@@ -11,7 +12,7 @@ import ./picture { Picture }
 import ./session
 import ./vector { Vector }
 
-live resting = Picture.at_rest(session.current, session.chosen.trace)
+live resting = Picture.at_rest(session.current, session.chosen.trace, session.foreseen_eggs)
 
 pub view Nest() {
   <canvas
@@ -63,6 +64,12 @@ fn paint(pen: Pen, size: Vector, seconds: F64) {
   placed(pen, camera.on_canvas(Vector {}), camera.scale, 0.0, () => {
     draw_bubbles(pen, picture)
     draw_jelly(pen, picture)
+    for i, egg in picture.eggs {
+      if picture.is_at_risk(i) or input.inspected_egg == i {
+        draw_way_in(pen, picture, egg, seconds)
+      }
+    }
+
     draw_trace(pen, picture)
     draw_letters(pen, picture)
     for egg in 0..picture.eggs.size { draw_egg(pen, picture, egg, seconds) }

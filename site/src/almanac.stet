@@ -1,0 +1,54 @@
+// The turn, and the weather for it and for those to come.
+import icons { Icon }
+import ./game { Game }
+import ./weather { Hour, day_of, hour_of, safety_needed, turn_count }
+
+pub view TurnHeading(position: Game) {
+  turn = position.turn()
+
+  <div class="turn">
+    <h2>"Turn {turn + 1} " <span>"of {turn_count}"</span></h2>
+    <p>
+      <HourIcon hour={hour_of(turn)}/>
+      <span>"{hour_of(turn).label}: eggs need safety " <b>{safety_needed(turn)}</b></span>
+    </p>
+  </div>
+}
+
+pub view Almanac(position: Game) {
+  <section>
+    <h2>"Safety needed each turn"</h2>
+    <div class="days">
+      for day in 0..turn_count / Hour.all.size {
+        first = day * Hour.all.size
+        <div class="day">
+          <ol>
+            for turn in first..first + Hour.all.size {
+              <li
+                class="needs-{safety_needed(turn)}"
+                class.past={turn < position.turn()}
+                aria-current={turn == position.turn()}
+                title="{hour_of(turn).label}, turn {turn + 1}"
+              >
+                {safety_needed(turn)}
+              </li>
+            }
+          </ol>
+          <small>"Day {day_of(first)}"</small>
+        </div>
+      }
+    </div>
+    if not position.is_over() {
+      <p class="due">"The {position.doomed([]).size} oldest bubbles go after this turn."</p>
+    }
+  </section>
+}
+
+view HourIcon(hour: Hour) {
+  match hour {
+    :dawn => <Icon name={icons.sunrise}/>
+    :noon => <Icon name={icons.sun}/>
+    :dusk => <Icon name={icons.sunset}/>
+    :night => <Icon name={icons.moon}/>
+  }
+}

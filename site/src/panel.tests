@@ -1,0 +1,32 @@
+import test_tabs { css }
+import ./hands { open_first_nest, play_word, status_shown, type_letters }
+
+with test_tabs
+
+// The safeties here were counted by eye, from pictures of the first nest.
+test "the panel follows the turn, the weather, the eggs and the words" {
+  tab = open_first_nest()
+  expect tab.texts(css(".turn")) == ["Turn 1 of 20 Dawn: eggs need safety 1"]
+  expect tab.is_visible("None yet. Long ones make the most foam.")
+  play_word(tab, "torch")
+  expect tab.texts(css(".turn")) == ["Turn 2 of 20 Noon: eggs need safety 2"]
+  expect tab.texts(css(".eggs b")) == ["2", "2", "2", "1", "1", "2"]
+  expect tab.texts(css(".day li")).join("") == "12111221122112211321"
+  expect tab.texts(css(".day .past")) == ["1"] and tab.texts(css("[aria-current=true]")) == ["2"]
+  expect tab.is_visible("The 3 oldest bubbles go after this turn.")
+  expect tab.texts(css(".words li")) == ["TORCH"]
+}
+
+test "a word's forecast is what then happens" {
+  tab = open_first_nest()
+  play_word(tab, "torch")
+  type_letters(tab, "par")
+  expect status_shown(tab) == "Iris would lose water."
+  expect tab.texts(css(".eggs b")) == ["2", "2", "2", "1 → 2", "1", "2"]
+  expect tab.count(css(".losing")) == 1 and tab.count(css("li:nth-child(5) .losing")) == 1
+  play_word(tab, "")
+  expect status_shown(tab) == "PAR split 3 bubbles, then 2 merged and 1 burst. Iris lost water."
+  expect tab.texts(css(".eggs b")) == ["2", "2", "2", "2", "1", "2"]
+  expect tab.name_of(css("li:nth-child(5) .drops")) == "4 of 5 drops"
+  expect tab.count(css(".drops .full")) == 29
+}

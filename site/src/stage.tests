@@ -1,0 +1,54 @@
+import test_tabs { BrowserTab, TestColor, wait }
+import ./game { Game }
+import ./hands { open_first_nest, pixel_of, play_word, type_letters }
+
+with test_tabs
+
+fn color_near(tab: BrowserTab, position: Game, cell: Int, offset: Vector) -> TestColor {
+  pixel = pixel_of(tab, position, cell, offset: offset)
+  tab.color_at(hands.canvas, pixel.x, pixel.y)
+}
+
+// The bubbles' colors just below their letters.
+fn tints(tab: BrowserTab, position: Game, bubbles: [Int]) -> List<Text> {
+  wait(300ms)
+  bubbles.map(bubble => {
+    seen = color_near(tab, position, bubble, Vector(0.0, 15.0))
+    if seen.r > seen.g + 15 and seen.g > seen.b + 30 { "amber" } else { "pale" }
+  })
+}
+
+fn after_words(words: [Str]) -> Game {
+  var position = Game(1)
+  for word in words {
+    position = position.play(position.board.chains_for(word)[0]).after
+  }
+
+  position
+}
+
+test "the oldest bubbles are amber, and tracing one passes the mark to the next" {
+  tab = open_first_nest()
+  expect tints(tab, Game(1), [0, 1, 2, 3, 4]) == ["amber", "amber", "amber", "pale", "pale"]
+  type_letters(tab, "can")
+  expect tints(tab, Game(1), [3, 4]) == ["amber", "pale"]
+}
+
+test "the eggs that are too shallow have a red badge" {
+  tab = open_first_nest()
+  play_word(tab, "torch")
+  wait(300ms)
+  position = after_words(["torch"])
+  is_red = List.filled_by(6, egg => color_near(tab, position, 48 + egg, Vector(21.0, 15.0)).r > 180)
+  expect is_red == [false, false, false, true, true, false]
+}
+
+test "an egg's ring shows the drop that it has lost" {
+  tab = open_first_nest()
+  for word in ["torch", "par"] { play_word(tab, word) }
+  wait(2s)
+  position = after_words(["torch", "par"])
+  last_drop = Vector.at_angle(6.0) * 20.5
+  is_full = List.filled_by(6, egg => color_near(tab, position, 48 + egg, last_drop).b > 200)
+  expect is_full == [true, true, true, true, false, true]
+}
