@@ -9,9 +9,9 @@ view Page() {
   <main class="game dark" on.keydown={input.press_key(event)}>
     <div class="stage">
       <Nest/>
-      <TurnHeading position={session.current}/>
+      <TurnHeading position={session.shown}/>
       <Tray/>
     </div>
-    <Panel position={session.current}/>
+    <Panel position={session.shown}/>
   </main>
 }

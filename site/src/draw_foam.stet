@@ -99,10 +99,13 @@ fn draw_bubble(pen: Pen, outline: Shape, face: Face) {
 }
 
 fn tint_of(face: Face) -> Color {
+  plain = Color(0xbdeef7).toward(Color(0xf1e8cd), face.age * face.age)
+  traced = Color(0xa5ec62)
   match face.mark {
-    :traced => Color(0xa5ec62)
+    :plain => plain
     :doomed => Color(0xffc261)
-    :plain => Color(0xbdeef7).toward(Color(0xf1e8cd), face.age * face.age)
+    :traced => traced
+    :fresh(share) => plain.toward(traced, share)
   }
 }
 

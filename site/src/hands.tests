@@ -1,5 +1,5 @@
 // What a person does with the page, for the page tests to share.
-import test_tabs { BrowserTab, css, open_blank_tab }
+import test_tabs { BrowserTab, css, open_blank_tab, wait }
 import ./camera { Camera }
 import ./game { Game }
 import ./vector { Vector }
@@ -44,9 +44,12 @@ pub fn type_letters(tab: BrowserTab, letters: Str) {
   for letter in letters.chars { tab.press("{letter}") }
 }
 
+pub fn wait_for_foam() { wait(1750ms) }
+
 pub fn play_word(tab: BrowserTab, word: Str) {
   type_letters(tab, word)
   tab.press("enter")
+  wait_for_foam()
 }
 
 pub fn word_shown(tab: BrowserTab) -> Text { tab.texts(css(".word")).join("") }

@@ -15,6 +15,9 @@ pub var inspected_egg: Int? = none
 
 pub fn press(event: PointerEvent) {
   if event.button != 0 or (@drag is some(held) and held.pointer != event.id) { return }
+
+  // The bubble under the pointer is still moving, so this press only hurries it along.
+  if session.is_settling { return session.skip_settling() }
   point = point_of(event)
   @inspected_egg = egg_at(point)
   if @inspected_egg is not none { return }

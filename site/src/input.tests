@@ -2,7 +2,7 @@ import test_tabs { BrowserTab }
 import ./game { Game }
 import ./hands {
   canvas, click_each, drag_through, open_first_nest, pixel_of, point_at, status_shown, type_letters,
-  word_shown,
+  wait_for_foam, word_shown,
 }
 
 with test_tabs
@@ -28,6 +28,7 @@ test "a dragged word is played when it's let go" {
   drag_through(tab, Game(1), torch())
   expect word_shown(tab) == "TORCH" and status_shown(tab) == "No egg would lose water."
   tab.pointer_up()
+  wait_for_foam()
   expect status_shown(tab) == torch_played and word_shown(tab) == ""
 }
 
@@ -37,6 +38,7 @@ test "a tapped word waits for the button, and a second tap takes a letter off" {
   expect word_shown(tab) == "TORC" and tab.is_disabled("Whip")
   click_each(tab, Game(1), torch()[4..])
   tab.double_click("Whip")
+  wait_for_foam()
   expect status_shown(tab) == torch_played
 }
 
@@ -47,6 +49,7 @@ test "a typed word can be corrected, and is played by Enter" {
   tab.press("backspace")
   type_letters(tab, "ch")
   tab.press("enter")
+  wait_for_foam()
   expect status_shown(tab) == torch_played
 }
 
@@ -66,6 +69,7 @@ test "a drag that spells no word is explained, and costs nothing" {
   ] {
     drag_through(tab, Game(1), torch()[..size])
     tab.pointer_up()
+    wait_for_foam()
     expect status_shown(tab) == said
   }
 }
@@ -99,5 +103,15 @@ test "a second finger is ignored, and an interrupted touch plays nothing" {
   expect word_shown(tab) == "TORCH"
   touch_through(tab, torch())
   tab.finger_up()
+  wait_for_foam()
   expect status_shown(tab) == torch_played
+}
+
+test "a press while the foam is moving settles it, and picks no bubble" {
+  tab = open_first_nest()
+  type_letters(tab, "torch")
+  tab.press("enter")
+  expect status_shown(tab) == "The frog whips up the foam…"
+  click_each(tab, Game(1), torch()[..1])
+  expect status_shown(tab) == torch_played and word_shown(tab) == ""
 }

@@ -5,7 +5,8 @@ import ./shape { Shape }
 import ./vector { Vector }
 import ./weather { safety_needed, turn_count }
 
-pub type Mark = plain | doomed | traced
+// A fresh bubble still has this share of the color that it had when it was traced.
+pub type Mark = plain | doomed | traced | fresh(F64)
 
 // `age` runs from 0 for the newest bubble to 1 for the oldest, and `ink` is the letter's opacity.
 pub data Face { letter: u8, age: F64, mark: Mark = :plain, ink: F64 = 1.0 }

@@ -1,11 +1,23 @@
 // The game that's being played, and the word that's being traced in it.
 import ./egg { Egg }
 import ./game { Game, Refusal, Turn }
+import ./playback { Playback, settled_at }
 import ./selection { Selection }
 import ./wording { capitals, explain, report }
 
+// This many seconds after a turn, all of its animations are over.
+const long_ago = 60.0
+
 pub var current = Game(1)
 pub var chosen = Selection {}
+
+// The latest turn, and the seconds since it was played.
+pub var latest: Playback? = none
+pub var since_turn = long_ago
+pub live is_settling = @since_turn < settled_at
+
+// The figures on the page wait for the foam to settle.
+pub live shown = if @is_settling and @latest is some(played) { played.before } else { @current }
 
 // What came of the last thing that the player did. It's dropped when they start on another word.
 pub var news = ""
@@ -19,8 +31,13 @@ fn foresee(position: Game, word: Selection) -> Turn? {
   position.play(word.trace) catch Refusal(_) { return none }
 }
 
+pub fn pass_time(seconds: F64) { @since_turn = min(@since_turn + seconds, long_ago) }
+pub fn skip_settling() { @since_turn = max(@since_turn, settled_at) }
+pub fn wants_stillness() -> Bool { Window.matches_media("(prefers-reduced-motion: reduce)") }
+
 pub fn choose(take word: Selection) {
   if word == @chosen or @current.is_over() { return }
+  skip_settling()
   @chosen = word
   @news = ""
 }
@@ -33,6 +50,8 @@ pub fn submit() {
 fn adopt(take turn: Turn) {
   @news = report(@current, turn)
   @chosen = Selection {}
+  @latest = Playback { before: @current, turn }
+  @since_turn = if wants_stillness() { long_ago } else { 0.0 }
   @current = turn.after
 }
 

@@ -1,18 +1,10 @@
 // The canvas, and the loop that paints it.
 import browser
-import ./backdrop { draw_backdrop, light_at }
-import ./camera { Camera }
-import ./draw_air { draw_way_in }
-import ./draw_eggs { draw_egg, draw_jelly }
-import ./draw_foam { draw_bubbles, draw_letters, draw_trace }
-import ./draw_frog { draw_branch, draw_frog }
 import ./input
-import ./pen { Pen, placed }
-import ./picture { Picture }
+import ./pen { Pen }
+import ./scene { paint }
 import ./session
 import ./vector { Vector }
-
-live resting = Picture.at_rest(session.current, session.chosen.trace, session.foreseen_eggs)
 
 pub view Nest() {
   <canvas
@@ -31,9 +23,16 @@ pub view Nest() {
 
 fn animate(canvas: HTMLCanvasElement) {
   pen = canvas.get_context("2d") else return
+  var last_frame = await Window.next_frame()
   loop {
+    paint(
+      pen,
+      clear(canvas, pen),
+      if session.wants_stillness() { 0.0 } else { last_frame / 1000.0 },
+    )
     now = await Window.next_frame()
-    paint(pen, clear(canvas, pen), now / 1000.0)
+    session.pass_time((now - last_frame) / 1000.0)
+    last_frame = now
   }
 }
 
@@ -49,29 +48,4 @@ fn clear(canvas: HTMLCanvasElement, pen: Pen) -> Vector {
   pen.line_cap = :round
   pen.line_join = :round
   size
-}
-
-fn paint(pen: Pen, size: Vector, seconds: F64) {
-  camera = Camera.framing(session.current.foam, size)
-  picture = @resting
-  light = light_at(picture.turn, 0.0)
-  draw_backdrop(pen, size, light, seconds)
-  placed(pen, camera.on_canvas(camera.perch), camera.scale, 0.0, () => {
-    draw_branch(pen, light, seconds)
-    draw_frog(pen, seconds, 0.0)
-  })
-
-  placed(pen, camera.on_canvas(Vector {}), camera.scale, 0.0, () => {
-    draw_bubbles(pen, picture)
-    draw_jelly(pen, picture)
-    for i, egg in picture.eggs {
-      if picture.is_at_risk(i) or input.inspected_egg == i {
-        draw_way_in(pen, picture, egg, seconds)
-      }
-    }
-
-    draw_trace(pen, picture)
-    draw_letters(pen, picture)
-    for egg in 0..picture.eggs.size { draw_egg(pen, picture, egg, seconds) }
-  })
 }

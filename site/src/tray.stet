@@ -8,6 +8,7 @@ live traced = capitals(session.current.board.spell(session.chosen.trace))
 live stray = capitals(session.chosen.stray)
 
 fn status() -> Text {
+  if session.is_settling { return "The frog whips up the foam…" }
   if session.forecast is some(turn) { return predict(session.current, turn) }
   if not session.news.is_empty() { return session.news }
   if not @stray.is_empty() { return explain(:not_a_chain, @traced + @stray) }

@@ -1,0 +1,57 @@
+// Paints one frame, from the back to the front.
+import ./backdrop { draw_backdrop, light_at }
+import ./camera { Camera }
+import ./draw_air { draw_way_in }
+import ./draw_effects { draw_effects }
+import ./draw_eggs { draw_egg, draw_jelly }
+import ./draw_foam { draw_bubbles, draw_letters, draw_trace }
+import ./draw_frog { draw_branch, draw_frog }
+import ./input
+import ./pen { Pen, placed }
+import ./picture { Picture }
+import ./playback { eased, progress, settled_at, whipped_at }
+import ./session
+import ./vector { Vector }
+
+live resting = Picture.at_rest(session.current, session.chosen.trace, session.foreseen_eggs)
+
+// `seconds` moves the things that never stop, such as the leaves.
+pub fn paint(pen: Pen, size: Vector, seconds: F64) {
+  share = if session.is_settling {
+    eased(progress(session.since_turn, 0.0, settled_at))
+  } else {
+    0.0
+  }
+
+  camera = Camera.framing(session.shown.foam, size) * (1.0 - share)
+    + Camera.framing(session.current.foam, size) * share
+  light = light_at(session.shown.turn(), share)
+
+  draw_backdrop(pen, size, light, seconds)
+  placed(pen, camera.on_canvas(camera.perch), camera.scale, 0.0, () => {
+    draw_branch(pen, light, seconds)
+    draw_frog(pen, seconds, 1.0 - progress(session.since_turn, whipped_at, whipped_at + 0.3))
+  })
+
+  placed(pen, camera.on_canvas(Vector {}), camera.scale, 0.0, () => paint_nest(pen, seconds))
+}
+
+fn paint_nest(pen: Pen, seconds: F64) {
+  picture = if session.is_settling and session.latest is some(played) {
+    played.picture_at(session.since_turn)
+  } else {
+    @resting
+  }
+
+  draw_bubbles(pen, picture)
+  draw_jelly(pen, picture)
+  for i, egg in picture.eggs {
+    is_wanted = picture.is_at_risk(i) or input.inspected_egg == i
+    if is_wanted and not session.is_settling { draw_way_in(pen, picture, egg, seconds) }
+  }
+
+  draw_trace(pen, picture)
+  draw_letters(pen, picture)
+  for egg in 0..picture.eggs.size { draw_egg(pen, picture, egg, seconds) }
+  if session.latest is some(played) { draw_effects(pen, played, session.since_turn) }
+}
