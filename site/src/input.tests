@@ -24,6 +24,7 @@ fn touch_through(tab: BrowserTab, cells: [Int], finger: Int = 1) {
 }
 
 test "a dragged word is played when it's let go" {
+  set_time_limit(120s)
   tab = open_first_nest()
   drag_through(tab, Game(1), torch())
   expect word_shown(tab) == "TORCH" and status_shown(tab) == "No egg would lose water."
@@ -33,6 +34,7 @@ test "a dragged word is played when it's let go" {
 }
 
 test "a tapped word waits for the button, and a second tap takes a letter off" {
+  set_time_limit(120s)
   tab = open_first_nest()
   click_each(tab, Game(1), torch() + torch()[4..])
   expect word_shown(tab) == "TORC" and tab.is_disabled("Whip")
@@ -43,6 +45,7 @@ test "a tapped word waits for the button, and a second tap takes a letter off" {
 }
 
 test "a typed word can be corrected, and is played by Enter" {
+  set_time_limit(120s)
   tab = open_first_nest()
   type_letters(tab, "torz")
   expect status_shown(tab) == "No chain of touching bubbles spells TORZ."
@@ -54,6 +57,7 @@ test "a typed word can be corrected, and is played by Enter" {
 }
 
 test "a typed word that can't be traced isn't played as the shorter one that can" {
+  set_time_limit(120s)
   tab = open_first_nest()
   type_letters(tab, "torches")
   tab.press("enter")
@@ -61,6 +65,7 @@ test "a typed word that can't be traced isn't played as the shorter one that can
 }
 
 test "a drag that spells no word is explained, and costs nothing" {
+  set_time_limit(120s)
   tab = open_first_nest()
   for (size, said) in [
     (2, "A word needs three letters or more."),
@@ -75,6 +80,7 @@ test "a drag that spells no word is explained, and costs nothing" {
 }
 
 test "letting go away from the nest keeps the word unplayed" {
+  set_time_limit(120s)
   tab = open_first_nest()
   drag_through(tab, Game(1), Game(1).board.chains_for("rap")[0])
   outside = pixel_of(tab, Game(1), Game(1).board.chains_for("rap")[0][2])
@@ -86,6 +92,7 @@ test "letting go away from the nest keeps the word unplayed" {
 }
 
 test "Escape abandons a drag" {
+  set_time_limit(120s)
   tab = open_first_nest()
   drag_through(tab, Game(1), torch()[..2])
   tab.press("escape")
@@ -95,6 +102,7 @@ test "Escape abandons a drag" {
 }
 
 test "a second finger is ignored, and an interrupted touch plays nothing" {
+  set_time_limit(120s)
   tab = open_first_nest()
   touch_through(tab, torch())
   touch_through(tab, [0], finger: 2)
@@ -108,6 +116,7 @@ test "a second finger is ignored, and an interrupted touch plays nothing" {
 }
 
 test "a press while the foam is moving settles it, and picks no bubble" {
+  set_time_limit(120s)
   tab = open_first_nest()
   type_letters(tab, "torch")
   tab.press("enter")

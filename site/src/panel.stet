@@ -2,6 +2,7 @@
 import ./almanac { Almanac }
 import ./egg { Egg, most_drops }
 import ./game { Game }
+import ./menu { Menu }
 import ./names { EggName }
 import ./session
 import ./wording { capitals }
@@ -32,6 +33,10 @@ pub view Panel(position: Game) {
         }
       </ol>
     </section>
+    <footer>
+      <p class="record">"This is nest {position.nest_number}."</p>
+      <Menu/>
+    </footer>
   </aside>
 }
 

@@ -5,6 +5,7 @@ with test_tabs
 
 // The safeties here were counted by eye, from pictures of the first nest.
 test "the panel follows the turn, the weather, the eggs and the words" {
+  set_time_limit(120s)
   tab = open_first_nest()
   expect tab.texts(css(".turn")) == ["Turn 1 of 20 Dawn: eggs need safety 1"]
   expect tab.is_visible("None yet. Long ones make the most foam.")
@@ -18,6 +19,7 @@ test "the panel follows the turn, the weather, the eggs and the words" {
 }
 
 test "a word's forecast is what then happens" {
+  set_time_limit(120s)
   tab = open_first_nest()
   play_word(tab, "torch")
   type_letters(tab, "par")

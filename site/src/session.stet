@@ -1,14 +1,18 @@
 // The game that's being played, and the word that's being traced in it.
+import storage
 import ./egg { Egg }
 import ./game { Game, Refusal, Turn }
 import ./playback { Playback, settled_at }
+import ./save { NestNumber, Save, nest_count }
 import ./selection { Selection }
 import ./wording { capitals, explain, report }
 
 // This many seconds after a turn, all of its animations are over.
 const long_ago = 60.0
 
-pub var current = Game(1)
+live saved = storage.slot("foam-nest", Save {}, on.outside_change: follow_other_tab())
+
+pub var current = @saved.value.replayed()
 pub var chosen = Selection {}
 
 // The latest turn, and the seconds since it was played.
@@ -29,6 +33,33 @@ pub live foreseen_eggs = @forecast?.after.eggs else List<Egg>()
 fn foresee(position: Game, word: Selection) -> Turn? {
   if not word.stray.is_empty() { return none }
   position.play(word.trace) catch Refusal(_) { return none }
+}
+
+pub fn start(nest_number: NestNumber) {
+  resume(Save { nest_number })
+  keep()
+}
+
+// Any number but that of the present nest.
+pub fn another_nest_number() -> NestNumber {
+  (@current.nest_number + Random.below(nest_count - 1)) % nest_count + 1
+}
+
+fn follow_other_tab() { resume(@saved.value) }
+
+fn resume(kept: Save) {
+  @chosen = Selection {}
+  @current = kept.replayed()
+  @latest = none
+  @since_turn = long_ago
+  @news = ""
+}
+
+fn keep() {
+  @saved.set(Save {
+    nest_number: @current.nest_number,
+    traces: @current.moves.map(move => move.trace),
+  })
 }
 
 pub fn pass_time(seconds: F64) { @since_turn = min(@since_turn + seconds, long_ago) }
@@ -53,6 +84,7 @@ fn adopt(take turn: Turn) {
   @latest = Playback { before: @current, turn }
   @since_turn = if wants_stillness() { long_ago } else { 0.0 }
   @current = turn.after
+  keep()
 }
 
 fn refuse() {

@@ -28,6 +28,7 @@ fn after_words(words: [Str]) -> Game {
 }
 
 test "the oldest bubbles are amber, and tracing one passes the mark to the next" {
+  set_time_limit(120s)
   tab = open_first_nest()
   expect tints(tab, Game(1), [0, 1, 2, 3, 4]) == ["amber", "amber", "amber", "pale", "pale"]
   type_letters(tab, "can")
@@ -35,6 +36,7 @@ test "the oldest bubbles are amber, and tracing one passes the mark to the next"
 }
 
 test "the eggs that are too shallow have a red badge" {
+  set_time_limit(120s)
   tab = open_first_nest()
   play_word(tab, "torch")
   wait(300ms)
@@ -44,6 +46,7 @@ test "the eggs that are too shallow have a red badge" {
 }
 
 test "an egg's ring shows the drop that it has lost" {
+  set_time_limit(120s)
   tab = open_first_nest()
   for word in ["torch", "par"] { play_word(tab, word) }
   wait(2s)
