@@ -16,11 +16,14 @@
 
 .game { background: var(--deep); color: var(--foam); display: grid; grid-template: 100% / 1fr 21.5rem; height: 100dvh; min-height: 34rem }
 
+/* Buttons and dialogs take the pond's color in place of the palette's gray. */
+.game { --popover: #123137; --card: #123137; --secondary: #1e454b; --accent: #2a565c }
+
 .stage { position: relative; min-width: 0 }
 
 .stage canvas { position: absolute; inset: 0; width: 100%; height: 100%; outline: none; touch-action: none; user-select: none }
 
-aside h2 {
+aside section h2 {
   margin: 0 0 8px;
   color: var(--faint);
   font: 700 0.7rem var(--font-sans);

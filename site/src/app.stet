@@ -1,4 +1,5 @@
 import ./almanac { TurnHeading }
+import ./ending { Ending }
 import ./input
 import ./panel { Panel }
 import ./session
@@ -9,8 +10,12 @@ view Page() {
   <main class="game dark" on.keydown={input.press_key(event)}>
     <div class="stage">
       <Nest/>
-      <TurnHeading position={session.shown}/>
-      <Tray/>
+      if not session.shown.is_over() {
+        <TurnHeading position={session.shown}/>
+        <Tray/>
+      } else if session.is_counted {
+        <Ending position={session.current}/>
+      }
     </div>
     <Panel position={session.shown}/>
   </main>

@@ -34,7 +34,12 @@ pub view Panel(position: Game) {
       </ol>
     </section>
     <footer>
-      <p class="record">"This is nest {position.nest_number}."</p>
+      <p class="record">
+        "This is nest {position.nest_number}."
+        if session.most_tadpoles > 0 {
+          " Your best is {session.most_tadpoles.with_noun("tadpole", "tadpoles")}."
+        }
+      </p>
       <Menu/>
     </footer>
   </aside>

@@ -9,6 +9,20 @@ import ./walls { Disc, pressed_shape }
 pub const whipped_at = 0.75
 pub const settled_at = 1.5
 
+pub const fall_time = 0.9
+const between_hatches = 0.45
+
+// When this egg's tadpole comes out, if the game has ended with it alive.
+pub fn hatches_at(position: Game, egg: Int) -> F64? {
+  if not position.is_over() or not position.eggs[egg].is_alive() { return none }
+  settled_at + between_hatches * F64(position.eggs[..egg + 1].count(other => other.is_alive()))
+}
+
+// When the last tadpole has had a moment in the pond.
+pub fn counted_at(position: Game) -> F64 {
+  settled_at + between_hatches * F64(position.living_eggs() + 1) + fall_time
+}
+
 pub data Playback { before: Game, turn: Turn }
 
 // How far `seconds` is through a stretch of time, from 0 to 1.

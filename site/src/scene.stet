@@ -6,10 +6,11 @@ import ./draw_effects { draw_effects }
 import ./draw_eggs { draw_egg, draw_jelly }
 import ./draw_foam { draw_bubbles, draw_letters, draw_trace }
 import ./draw_frog { draw_branch, draw_frog }
+import ./hatching { draw_tadpoles }
 import ./input
 import ./pen { Pen, placed }
 import ./picture { Picture }
-import ./playback { eased, progress, settled_at, whipped_at }
+import ./playback { eased, hatches_at, progress, settled_at, whipped_at }
 import ./session
 import ./vector { Vector }
 
@@ -28,12 +29,16 @@ pub fn paint(pen: Pen, size: Vector, seconds: F64) {
   light = light_at(session.shown.turn(), share)
 
   draw_backdrop(pen, size, light, seconds)
-  placed(pen, camera.on_canvas(camera.perch), camera.scale, 0.0, () => {
+
+  // The frog and her leaves keep in proportion to the nest, however large it grows.
+  frog_scale = camera.scale * camera.perch.length() / 275.0
+  placed(pen, camera.on_canvas(camera.perch), frog_scale, 0.0, () => {
     draw_branch(pen, light, seconds)
     draw_frog(pen, seconds, 1.0 - progress(session.since_turn, whipped_at, whipped_at + 0.3))
   })
 
   placed(pen, camera.on_canvas(Vector {}), camera.scale, 0.0, () => paint_nest(pen, seconds))
+  draw_tadpoles(pen, session.current, camera, size, session.since_turn, seconds)
 }
 
 fn paint_nest(pen: Pen, seconds: F64) {
@@ -45,13 +50,18 @@ fn paint_nest(pen: Pen, seconds: F64) {
 
   draw_bubbles(pen, picture)
   draw_jelly(pen, picture)
+  is_players_turn = not session.is_settling and not session.current.is_over()
   for i, egg in picture.eggs {
     is_wanted = picture.is_at_risk(i) or input.inspected_egg == i
-    if is_wanted and not session.is_settling { draw_way_in(pen, picture, egg, seconds) }
+    if is_wanted and is_players_turn { draw_way_in(pen, picture, egg, seconds) }
   }
 
   draw_trace(pen, picture)
   draw_letters(pen, picture)
-  for egg in 0..picture.eggs.size { draw_egg(pen, picture, egg, seconds) }
+  for egg in 0..picture.eggs.size {
+    has_hatched = hatches_at(session.current, egg) is some(time) and session.since_turn >= time
+    if not has_hatched { draw_egg(pen, picture, egg, seconds) }
+  }
+
   if session.latest is some(played) { draw_effects(pen, played, session.since_turn) }
 }

@@ -2,7 +2,7 @@
 import storage
 import ./egg { Egg }
 import ./game { Game, Refusal, Turn }
-import ./playback { Playback, settled_at }
+import ./playback { Playback, counted_at, settled_at }
 import ./save { NestNumber, Save, nest_count }
 import ./selection { Selection }
 import ./wording { capitals, explain, report }
@@ -11,6 +11,9 @@ import ./wording { capitals, explain, report }
 const long_ago = 60.0
 
 live saved = storage.slot("foam-nest", Save {}, on.outside_change: follow_other_tab())
+live best = storage.slot("foam-nest-best", 0)
+
+pub live most_tadpoles = @best.value
 
 pub var current = @saved.value.replayed()
 pub var chosen = Selection {}
@@ -19,6 +22,7 @@ pub var chosen = Selection {}
 pub var latest: Playback? = none
 pub var since_turn = long_ago
 pub live is_settling = @since_turn < settled_at
+pub live is_counted = @current.is_over() and @since_turn >= counted_at(@current)
 
 // The figures on the page wait for the foam to settle.
 pub live shown = if @is_settling and @latest is some(played) { played.before } else { @current }
@@ -85,6 +89,7 @@ fn adopt(take turn: Turn) {
   @since_turn = if wants_stillness() { long_ago } else { 0.0 }
   @current = turn.after
   keep()
+  if @current.is_over() { @best.set(max(@best.value, @current.living_eggs())) }
 }
 
 fn refuse() {

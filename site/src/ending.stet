@@ -1,0 +1,39 @@
+// The card that counts the tadpoles.
+import ./foam { egg_count }
+import ./game { Game }
+import ./session
+import ./wording { capitals }
+
+table verdict(tadpoles: Int) -> Str {
+  0      => "Longer words, traced between the eggs and the air, will keep them deeper."
+  1 or 2 => "It was a dry week, but the pond won't be empty."
+  3 or 4 => "That's a fine brood. The pond will be noisy next spring."
+  5      => "All but one! The frog is very proud."
+  else   => "Every egg hatched. It was a perfect nest."
+}
+
+pub view Ending(position: Game) {
+  tadpoles = position.living_eggs()
+
+  <section class="ending" aria-label="Result">
+    <div role="alert">
+      <h2>
+        if tadpoles == 0 { "No tadpoles" } else { "{tadpoles.with_noun("tadpole", "tadpoles")}!" }
+      </h2>
+      <p>{verdict(tadpoles)}</p>
+    </div>
+    <dl>
+      <div><dt>"Hatched"</dt><dd>"{tadpoles} of {egg_count}"</dd></div>
+      <div><dt>"Bubbles split"</dt><dd>{position.moves.sum(move => move.word.size)}</dd></div>
+      if position.moves.max_by(move => move.word.size) is some(longest) {
+        <div><dt>"Longest word"</dt><dd>{capitals(longest.word)}</dd></div>
+      }
+    </dl>
+    <div class="row">
+      <button on.click={session.start(position.nest_number)}>"Try this nest again"</button>
+      <button class="primary" autofocus on.click={session.start(session.another_nest_number())}>
+        "Next nest"
+      </button>
+    </div>
+  </section>
+}

@@ -1,0 +1,45 @@
+import json
+import test_tabs { BrowserTab, css, wait }
+import ./hands { click_each, open_first_nest }
+import ./players { play_through }
+import ./save { Save }
+
+with test_tabs
+
+// Loads the game as it was before its last turn, and plays that turn by hand.
+fn finish(history: [Game]) -> BrowserTab {
+  (before, end) = (history[history.size - 2], history[history.size - 1])
+  tab = open_first_nest()
+  kept = Save { nest_number: before.nest_number, traces: before.moves.map(move => move.trace) }
+  tab.store(:local, "foam-nest", json.encode(kept))
+  click_each(tab, before, end.moves[before.turn()].trace)
+  tab.click("Whip")
+  tab
+}
+
+test "after the twentieth turn the tadpoles are counted, and the best count is kept" {
+  set_time_limit(120s)
+  history = play_through(2, :longest)
+  expect history[20].eggs.map(egg => egg.drops) == [5, 5, 2, 0, 5, 5]
+  tab = finish(history)
+  wait(6s)
+  expect tab.texts(css(".ending h2")) == ["5 tadpoles!"]
+
+  // There were ten words of eight letters, eight of seven and two of six.
+  expect tab.texts(css(".ending dd")) == ["5 of 6", "148", "GRANDAMS"]
+  expect tab.texts(css(".eggs .lost")) == ["Fern Dried out"]
+  tab.click("Next nest")
+  expect tab.texts(css(".turn h2")) == ["Turn 1 of 20"]
+  tab.reload()
+  expect tab.has_text(css(".record"), "Your best is 5 tadpoles.")
+  expect not tab.has_text(css(".record"), "This is nest 2.")
+}
+
+test "the game ends early if every egg dries out, and the nest can be tried again" {
+  set_time_limit(120s)
+  tab = finish(play_through(28, :shortest))
+  wait(4s)
+  expect tab.texts(css(".ending h2")) == ["No tadpoles"] and tab.count(css(".words li")) == 18
+  tab.click("Try this nest again")
+  expect tab.texts(css(".record")) == ["This is nest 28."] and tab.count(css(".drops .full")) == 30
+}
