@@ -75,3 +75,8 @@ test "a trace that can't be played is refused with the reason" {
 test "a nest's number decides its foam" {
   expect Game(7).foam == Game(7).foam and Game(7).foam != Game(8).foam
 }
+
+test "rims that graze in this game don't look as if they share a wall" {
+  set_time_limit(120s)
+  for position in play_through(4, :careless) { expect_plain_to_see(position.board.shapes) }
+}

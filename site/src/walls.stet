@@ -27,12 +27,27 @@ pub fn shapes_of(discs: [Disc]) -> List<Shape> {
 
   var shapes = List.filled_by(discs.size, cell => pressed_shape(discs, cell))
   seal_pockets(edit shapes)
-  while find_sliver(shapes) is some((a, b)) {
-    cut_at_wall(edit shapes[a], discs[a], discs[b], parting, :liquid)
-    cut_at_wall(edit shapes[b], discs[b], discs[a], parting, :liquid)
-  }
-
+  part_grazing_rims(edit shapes, discs)
+  while find_sliver(shapes) is some((a, b)) { part(edit shapes, discs, a, b) }
   shapes
+}
+
+// Rims that only just meet, or only just miss, have no wall between them but could look as if they
+// did.
+fn part_grazing_rims(edit shapes: [Shape], discs: [Disc]) {
+  for a, disc in discs {
+    for b, other in discs[..a] {
+      gap = disc.center.distance_to(other.center) - disc.radius - other.radius
+      if gap.abs() < 2.0 * parting and not share_wall(shapes, a, b) {
+        part(edit shapes, discs, a, b)
+      }
+    }
+  }
+}
+
+fn part(edit shapes: [Shape], discs: [Disc], a: Int, b: Int) {
+  cut_at_wall(edit shapes[a], discs[a], discs[b], parting, :liquid)
+  cut_at_wall(edit shapes[b], discs[b], discs[a], parting, :liquid)
 }
 
 // One cell's outline, before any walls have been parted.

@@ -42,3 +42,10 @@ test "a ring of six keeps the air from the middle cell, and a ring with a hole d
   // The middle cell is a hexagon that's 60 across its flats.
   expect shapes[0].area().is_near(3117.7, 0.1) and shapes[0].middle().length() < 1e-9
 }
+
+test "cells that barely miss each other are drawn apart too" {
+  shapes = shapes_of([disc(0.0, 0.0), disc(80.1, 0.0)])
+  for x in [37.5, 40.0, 42.5] {
+    expect not shapes.any(outline => outline.contains(Vector(x, 0.0)))
+  }
+}
