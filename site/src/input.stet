@@ -60,6 +60,11 @@ pub fn submit() {
   session.submit()
 }
 
+pub fn ask_for_hint() {
+  session.show_hint()
+  focus_nest()
+}
+
 pub fn press_key(event: KeyEvent) {
   if event.ctrl or event.meta or event.alt or session.current.is_over() { return }
   (word, cells) = (session.chosen, session.current.board)
@@ -77,10 +82,12 @@ pub fn press_key(event: KeyEvent) {
     else => return
   }
 
-  // Enter should now play the word, and not press whichever button was used last.
-  Window.focus("nest")
+  focus_nest()
   event.prevent_default()
 }
+
+// After this, Enter plays the word, and doesn't press whichever button was used last.
+fn focus_nest() { Window.focus("nest") }
 
 fn drag_of(event: PointerEvent) -> Drag? {
   if @drag is some(held) and held.pointer == event.id { held } else { none }

@@ -6,7 +6,12 @@ pub const nest_count = 9999
 
 pub type NestNumber = Int where 1 <= it <= nest_count, "Choose a number from 1 to 9999."
 
-pub data Save { nest_number: NestNumber = 1, traces: List<List<Int>> = [] }
+pub data Save {
+  nest_number: NestNumber = 1,
+  traces: List<List<Int>> = [],
+  hinted_turns: List<Int> = [],
+}
+
 pub Save is Json
 
 // A save that has been damaged is followed as far as its moves are legal.

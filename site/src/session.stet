@@ -2,6 +2,7 @@
 import storage
 import ./egg { Egg }
 import ./game { Game, Refusal, Turn }
+import ./hint { hints_per_game, suggest }
 import ./playback { Playback, counted_at, settled_at }
 import ./save { NestNumber, Save, nest_count }
 import ./selection { Selection }
@@ -17,6 +18,11 @@ pub live most_tadpoles = @best.value
 
 pub var current = @saved.value.replayed()
 pub var chosen = Selection {}
+
+// A hint that has been paid for can be seen again until its turn is over.
+var hinted_turns = @saved.value.hinted_turns
+pub live hints_left = max(hints_per_game - @hinted_turns.size, 0)
+pub live can_hint = @hints_left > 0 or @hinted_turns.has(@current.turn())
 
 // The latest turn, and the seconds since it was played.
 pub var latest: Playback? = none
@@ -54,16 +60,15 @@ fn follow_other_tab() { resume(@saved.value) }
 fn resume(kept: Save) {
   @chosen = Selection {}
   @current = kept.replayed()
+  @hinted_turns = kept.hinted_turns
   @latest = none
   @since_turn = long_ago
   @news = ""
 }
 
 fn keep() {
-  @saved.set(Save {
-    nest_number: @current.nest_number,
-    traces: @current.moves.map(move => move.trace),
-  })
+  traces = @current.moves.map(move => move.trace)
+  @saved.set(Save { nest_number: @current.nest_number, traces, hinted_turns: @hinted_turns })
 }
 
 pub fn pass_time(seconds: F64) { @since_turn = min(@since_turn + seconds, long_ago) }
@@ -75,6 +80,13 @@ pub fn choose(take word: Selection) {
   skip_settling()
   @chosen = word
   @news = ""
+}
+
+pub fn show_hint() {
+  if not @can_hint { return }
+  choose(Selection { trace: suggest(@current) else return })
+  if not @hinted_turns.has(@current.turn()) { @hinted_turns.push(@current.turn()) }
+  keep()
 }
 
 pub fn submit() {

@@ -56,3 +56,21 @@ test "a new nest can be chosen by its number, or called off" {
   tab.reload()
   expect tab.texts(css(".record")) == ["This is nest 42."]
 }
+
+test "there are three hints, one that's asked for twice counts once, and a reload gives none back" {
+  set_time_limit(120s)
+  tab = open_first_nest()
+  tab.click("Hint, 3 left")
+  suggested = word_shown(tab)
+  tab.click("Clear")
+  tab.click("Hint, 2 left")
+  expect word_shown(tab) == suggested
+  for label in ["Hint, 2 left", "Hint, 1 left"] {
+    tab.press("enter")
+    tab.click(label)
+  }
+
+  tab.click("Whip")
+  tab.reload()
+  expect tab.is_disabled("Hint, 0 left") and tab.count(css(".words li")) == 3
+}

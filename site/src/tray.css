@@ -24,6 +24,7 @@
 .word-bar button { flex: none; border-radius: 99px }
 .word-bar p { flex: 1; min-width: 0; margin: 0; overflow: hidden; white-space: nowrap }
 
+.hint { gap: 3px; padding-inline: 10px; color: #ffd37a }
 .prompt { color: var(--faint); text-overflow: ellipsis }
 
 .word { font-size: clamp(1.1rem, 5vw, 1.6rem); font-weight: 700; letter-spacing: 0.14em; line-height: 1.2 }

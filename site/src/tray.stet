@@ -23,12 +23,13 @@ pub view Tray() {
   <div class="tray">
     <div class="word-bar" class.is-word={session.forecast is not none}>
       <button
-        class="ghost icon"
-        aria-label="Clear"
-        disabled={session.chosen.is_empty()}
-        on.click={input.clear()}
+        class="ghost hint"
+        aria-label="Hint, {session.hints_left} left"
+        title="Ask the frog for a word"
+        disabled={not session.can_hint}
+        on.click={input.ask_for_hint()}
       >
-        <Icon name={icons.x}/>
+        <Icon name={icons.lightbulb}/>{session.hints_left}
       </button>
       if session.chosen.is_empty() {
         <p class="prompt">"Drag, tap or type a word"</p>
@@ -37,6 +38,14 @@ pub view Tray() {
           {@traced} if not @stray.is_empty() { <s>{@stray}</s> }
         </p>
       }
+      <button
+        class="ghost icon"
+        aria-label="Clear"
+        disabled={session.chosen.is_empty()}
+        on.click={input.clear()}
+      >
+        <Icon name={icons.x}/>
+      </button>
       <button class="primary" disabled={session.forecast is none} on.click={input.submit()}>
         "Whip"
       </button>

@@ -1,0 +1,30 @@
+// The word that the frog suggests. It's a good one, but not always the best.
+import ./game { Game }
+import ./words { word_list }
+
+pub const hints_per_game = 3
+
+// Trying a word means settling the foam twice, so only the most promising are tried.
+const words_tried = 6
+
+pub fn suggest(position: Game) -> List<Int>? {
+  if position.is_over() { return none }
+  var traces = word_list().flat_map(word => position.board.chains_for(word))
+  traces.sort_by(trace => -promise(position, trace))
+  traces.truncate(words_tried)
+  traces.max_by(trace => health(position.play(trace).after) catch _ {
+    panic("a word that was found was refused")
+  })
+}
+
+// A word is promising if it's long, and lies across the air's way to the shallowest eggs.
+fn promise(position: Game, trace: [Int]) -> Int {
+  helped =
+    position.eggs.filter(egg => egg.is_alive() and egg.route.cells.any(cell => trace.has(cell)))
+  trace.size + helped.sum(egg => if egg.safety() <= 1 { 2 } else { 0 })
+}
+
+fn health(position: Game) -> Int {
+  living = position.eggs.filter(egg => egg.is_alive())
+  position.foam.bubbles.size + living.sum(egg => 20 + 3 * egg.drops + 2 * min(egg.safety(), 3))
+}
