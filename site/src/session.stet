@@ -6,6 +6,7 @@ import ./hint { hints_per_game, suggest }
 import ./playback { Playback, counted_at, settled_at }
 import ./save { NestNumber, Save, nest_count }
 import ./selection { Selection }
+import ./sound
 import ./wording { capitals, explain, report }
 
 // This many seconds after a turn, all of its animations are over.
@@ -78,6 +79,7 @@ pub fn wants_stillness() -> Bool { Window.matches_media("(prefers-reduced-motion
 pub fn choose(take word: Selection) {
   if word == @chosen or @current.is_over() { return }
   skip_settling()
+  if not word.trace.is_empty() and word.stray.is_empty() { sound.play_letter(word.trace.size) }
   @chosen = word
   @news = ""
 }
@@ -95,6 +97,7 @@ pub fn submit() {
 }
 
 fn adopt(take turn: Turn) {
+  sound.play_turn(turn, @chosen.trace.size)
   @news = report(@current, turn)
   @chosen = Selection {}
   @latest = Playback { before: @current, turn }
