@@ -5,6 +5,7 @@ import ./pen { Pen }
 import ./scene { paint }
 import ./session
 import ./vector { Vector }
+import ./wording { describe_bubble }
 
 pub view Nest() {
   <canvas
@@ -19,6 +20,11 @@ pub view Nest() {
     on.keydown.enter.prevent={input.submit()}
     on.mount={await animate(element)}
   ></canvas>
+  <ol class="bubbles sr-only" aria-label="Bubbles, oldest first">
+    for bubble in 0..session.current.board.letters.size {
+      <li>{describe_bubble(session.current.board, bubble)}</li>
+    }
+  </ol>
 }
 
 fn animate(canvas: HTMLCanvasElement) {

@@ -1,6 +1,8 @@
 // The sentences that tell the player what a word would do, or did.
+import ./board { Board }
 import ./game { Game, Refusal, Turn }
 import ./names { EggName }
+import ./shape { share_wall }
 
 pub fn capitals(letters: [u8]) -> Text { letters.utf8_lossy().upper_ascii() }
 
@@ -34,6 +36,21 @@ pub fn report(before: Game, turn: Turn) -> Text {
       "No word was left, so the frog relettered {turn.relettered.size} bubbles for free."
     },
   ])
+}
+
+// This is for someone who can't see the canvas.
+pub fn describe_bubble(cells: Board, bubble: Int) -> Text {
+  count = cells.letters.size
+  neighbors =
+    List.filled_by(cells.shapes.size, i => i).filter(cell => share_wall(cells.shapes, bubble, cell))
+  letters = neighbors.filter(cell => cell < count).map(cell => capitals([cells.letters[cell]]))
+  var things: List<Text> = [letters.sorted().join(" ")]
+  for cell in neighbors {
+    if cell >= count { things.push(EggName.all[cell - count].label) }
+  }
+
+  if cells.shapes[bubble].touches_air() { things.push("the air") }
+  "{capitals([cells.letters[bubble]])}, touching {things.join(", ")}"
 }
 
 // The names of the eggs that lose water but live, and of those that dry out.
