@@ -34,7 +34,7 @@ pub fn Camera.framing(nest: Foam, canvas: Vector) -> Camera {
 
 // The frog sits just clear of the nest's upper right side.
 fn perch_on(nest: Foam) -> Vector {
-  outward = Vector.at_angle(-0.8)
+  outward = Vector.at_angle(-0.86)
   reach = nest.discs().map(disc => disc.center.dot(outward) + disc.radius).max() else 0.0
   outward * (reach + 22.0)
 }

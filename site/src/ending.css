@@ -8,6 +8,7 @@
   border-radius: 22px;
   background: var(--deep);
   box-shadow: 0 18px 50px #0007;
+  outline: none;
   text-align: center;
   translate: -50% -50%;
   animation: appear 0.5s;

@@ -15,7 +15,7 @@ table verdict(tadpoles: Int) -> Str {
 pub view Ending(position: Game) {
   tadpoles = position.living_eggs()
 
-  <section class="ending" aria-label="Result">
+  <section class="ending" aria-label="Result" tabindex="-1" autofocus>
     <div role="alert">
       <h2>
         if tadpoles == 0 { "No tadpoles" } else { "{tadpoles.with_noun("tadpole", "tadpoles")}!" }

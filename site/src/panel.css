@@ -27,3 +27,8 @@ ul, ol { margin: 0; padding: 0; list-style: none }
 .words .long { background: #b5f07e22; color: var(--safe) }
 
 footer { display: grid; gap: 10px; margin-top: auto }
+
+/* On a phone the buttons come straight after the title, where they're a short scroll away. */
+@media (width < 860px) {
+  section { order: 1 }
+}

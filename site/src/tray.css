@@ -31,4 +31,4 @@
 .word s { color: var(--dry) }
 .is-word .word { color: var(--safe) }
 
-[role="status"] { max-width: 36rem; margin: 0 auto; line-height: 1.3; text-shadow: 0 1px 3px #03151a }
+[role="status"] { max-width: 36rem; margin: 0 auto; line-height: 1.3; text-wrap: balance; text-shadow: 0 1px 3px #03151a }

@@ -33,7 +33,7 @@ pub view Tray() {
         <Icon name={icons.lightbulb}/>{session.hints_left}
       </button>
       if session.chosen.is_empty() {
-        <p class="prompt">"Drag, tap or type a word"</p>
+        <p class="prompt">"Drag, tap or type"</p>
       } else {
         <p class="word">
           {@traced} if not @stray.is_empty() { <s>{@stray}</s> }
