@@ -15,6 +15,8 @@ pub fn Egg.is_alive(self) -> Bool { @drops > 0 }
 // drop.
 pub fn drops_after(drops: Drops, safety: Int, needed: Int) -> Drops {
   claim if safety < needed { result == max(0, drops - (needed - safety)) }
+  claim if safety == needed { result == drops }
+  claim if safety > needed and drops > 0 { result == min(drops + 1, most_drops) }
 
   // An egg that's deep enough is never harmed, and one that has dried out never comes back.
   claim if safety >= needed { result >= drops }

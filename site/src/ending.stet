@@ -31,7 +31,7 @@ pub view Ending(position: Game) {
     </dl>
     <div class="row">
       <button on.click={session.start(position.nest_number)}>"Try this nest again"</button>
-      <button class="primary" autofocus on.click={session.start(session.another_nest_number())}>
+      <button class="primary" on.click={session.start(session.another_nest_number())}>
         "Next nest"
       </button>
     </div>

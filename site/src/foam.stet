@@ -36,6 +36,8 @@ pub type Foam {
 // The cells start out like the seeds of a sunflower. One egg lies at its heart and the rest in a
 // ring.
 pub fn first_foam(edit rng: Rng) -> Foam {
+  claim result.eggs.size == egg_count and result.bubbles.size == first_bubble_count
+
   var places = List.filled_by(first_bubble_count + egg_count, i => {
     Vector.at_angle(golden_angle * F64(i)) * (35.0 * (F64(i) + 0.5).sqrt())
   })
@@ -79,6 +81,7 @@ pub fn Foam.discs(self) -> List<Disc> {
 
 pub fn Foam.board(self) -> Board {
   claim result.letters.size == @bubbles.size and has_no_slivers(result.shapes)
+  claim result.shapes.size == @bubbles.size + @eggs.size
 
   Board { letters: @bubbles.map(bubble => bubble.letter), shapes: shapes_of(@discs()) }
 }

@@ -3,7 +3,7 @@ import random { Rng }
 import ./aging { Fate, age }
 import ./board { Board }
 import ./egg { Egg, drops_after, most_drops }
-import ./foam { Foam, first_foam }
+import ./foam { Foam, egg_count, first_foam }
 import ./reletter { has_word, reletter_if_stuck }
 import ./safety { Route, is_shortest, shortest_routes }
 import ./walls { has_no_slivers }
@@ -28,6 +28,7 @@ pub type Game {
   claim @moves.size <= turn_count
   claim @foam.bubbles.size >= fewest_bubbles
   claim identical(@board, @foam.board()) and @board.letters.size == @foam.bubbles.size
+  claim @eggs.size == egg_count and @foam.eggs.size == egg_count
   claim has_no_slivers(@board.shapes)
   claim has_word(@board)
   claim every i, egg in @eggs {
@@ -128,6 +129,7 @@ fn Game.dried_eggs(self, routes: [Route]) -> List<Egg> {
 }
 
 fn routes_to_eggs(cells: Board) -> List<Route> {
+  claim result.size == cells.shapes.size - cells.letters.size
   claim every i, route in result {
     is_shortest(cells.shapes, cells.letters.size, route, cells.letters.size + i)
   }

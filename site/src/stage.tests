@@ -55,3 +55,28 @@ test "an egg's ring shows the drop that it has lost" {
   is_full = List.filled_by(6, egg => color_near(tab, position, 48 + egg, last_drop).b > 200)
   expect is_full == [true, true, true, true, false, true]
 }
+
+// Whether there's a red arrow outside the first cell on the air's way to the egg.
+fn shows_way_in(tab: BrowserTab, position: Game, egg: Int) -> Bool {
+  wait(300ms)
+  outermost = position.eggs[egg].route.cells[0]
+  outline = position.board.shapes[outermost]
+  outline.edges.filter(edge => edge.beyond == :air).any(edge => {
+    along = (edge.to - edge.from).direction()
+    seen = color_near(
+      tab,
+      position,
+      outermost,
+      edge.middle() + Vector(along.y, -along.x) * 14.0 - outline.middle(),
+    )
+    seen.r > 220 and seen.g < 100
+  })
+}
+
+test "pointing at an egg shows where the air would get in" {
+  set_time_limit(120s)
+  tab = open_first_nest()
+  expect not shows_way_in(tab, Game(1), 4)
+  hands.point_at(tab, Game(1), 46 + 4)
+  expect shows_way_in(tab, Game(1), 4) and not shows_way_in(tab, Game(1), 3)
+}

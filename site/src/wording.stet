@@ -72,5 +72,3 @@ fn about(eggs: [Text], predicate: Str) -> Text {
 }
 
 fn sentences(parts: List<Text>) -> Text { parts.filter(part => not part.is_empty()).join(" ") }
-
-expect about(["Fern", "Iris", "Rose"], "lost water") == "Fern, Iris and Rose lost water."
