@@ -80,3 +80,14 @@ test "pointing at an egg shows where the air would get in" {
   hands.point_at(tab, Game(1), 46 + 4)
   expect shows_way_in(tab, Game(1), 4) and not shows_way_in(tab, Game(1), 3)
 }
+
+test "letters are drawn in their own bubbles: an I or a T has ink in its middle, and an O or a U has none" {
+  set_time_limit(120s)
+  (tab, position) = (open_first_nest(), Game(1))
+  wait(300ms)
+  for bubble, letter in position.board.letters {
+    if letter is not 'i' | 't' | 'o' | 'u' { continue }
+    is_inked = color_near(tab, position, bubble, Vector {}).g < 120
+    expect is_inked == (letter is 'i' | 't')
+  }
+}
