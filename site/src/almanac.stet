@@ -28,7 +28,7 @@ pub view Almanac(position: Game) {
                 class="needs-{safety_needed(turn)}"
                 class.past={turn < position.turn()}
                 aria-current={turn == position.turn()}
-                title="{hour_of(turn).label}, turn {turn + 1}"
+                data-tip="{hour_of(turn).label}, turn {turn + 1}"
               >
                 {safety_needed(turn)}
               </li>

@@ -1,3 +1,5 @@
+// The Frog's Foam Nest, a word game. README.md says which file does what.
+import widgets/tooltips
 import ./almanac { TurnHeading }
 import ./ending { Ending }
 import ./input
@@ -18,5 +20,6 @@ view Page() {
       }
     </div>
     <Panel position={session.shown}/>
+    <tooltips.Tooltips/>
   </main>
 }

@@ -1,4 +1,4 @@
-import test_tabs { css }
+import test_tabs { css, wait }
 import ./hands { open_first_nest, play_word, status_shown, type_letters }
 
 with test_tabs
@@ -16,6 +16,9 @@ test "the panel follows the turn, the weather, the eggs and the words" {
   expect tab.texts(css(".day .past")) == ["1"] and tab.texts(css("[aria-current=true]")) == ["2"]
   expect tab.is_visible("The 3 oldest bubbles go after this turn.")
   expect tab.texts(css(".words li")) == ["TORCH"]
+  tab.hover(css(".needs-3"))
+  wait(1s)
+  expect tab.is_visible("Noon, turn 18")
 }
 
 test "a word's forecast is what then happens" {

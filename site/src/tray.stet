@@ -26,7 +26,7 @@ pub view Tray() {
       <button
         class="ghost hint"
         aria-label="Hint, {session.hints_left} left"
-        title="Ask the frog for a word"
+        data-tip="Ask the frog for a word"
         disabled={not session.can_hint}
         on.click={input.ask_for_hint()}
       >
