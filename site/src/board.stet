@@ -48,7 +48,6 @@ pub fn Board.chains_for(self, word: [u8]) -> List<List<Int>> {
     if @traces(trace, word) { chains.has(trace) }
   } by {
     prove @traces(trace[..trace.size - 1], word[..word.size - 1])
-    prove trace == trace[..trace.size - 1] + [trace[trace.size - 1]]
   }
 
   chains

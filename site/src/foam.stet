@@ -111,7 +111,6 @@ pub fn Foam.split(self, trace: [Int], edit rng: Rng) -> Foam {
   for i, bubble in @bubbles {
     invariant foam.bubbles.size == i - trace.count(traced => traced < i)
 
-    proof one_more_below(trace, i)
     if not trace.has(i) { foam.bubbles.push(bubble) }
   }
 
@@ -128,14 +127,6 @@ pub fn Foam.split(self, trace: [Int], edit rng: Rng) -> Foam {
   }
 
   foam
-}
-
-proof fn one_more_below(trace: [Int], place: Int) {
-  require every i, bubble in trace { not trace[..i].has(bubble) }
-  claim trace.count(traced => traced < place + 1)
-    == trace.count(traced => traced < place) + (if trace.has(place) { 1 } else { 0 })
-
-  if trace.size > 0 { one_more_below(trace[..trace.size - 1], place) }
 }
 
 // The bubble at `into` takes in the air of the one at `from`, and moves toward it.

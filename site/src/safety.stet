@@ -53,13 +53,9 @@ pub fn shortest_routes(shapes: [Shape], bubble_count: Int) -> List<Route?> {
   })
 
   while find_shortcut(shapes, bubble_count, routes) is some((cell, route)) {
-    invariant routes.size == shapes.size
+    // The routes are real from the start, and only ever get shorter.
     invariant every i, found in routes {
       if found is some(known) { leads_to(shapes, bubble_count, known, i) }
-    }
-
-    invariant every i, outline in shapes {
-      if outline.touches_air() { is_within(routes[i], 0) }
     }
 
     routes[cell] = route

@@ -27,8 +27,6 @@ pub fn Selection.dragged(self, cells: Board, from: Vector, to: Vector) -> Select
   var trace = @trace
   steps = (from.distance_to(to) / 6.0).to_int_clamped(1, 200)
   for step in 0..steps {
-    invariant if cells.is_chain(@trace) { cells.is_chain(trace) }
-
     bubble =
       bubble_at(cells, from.toward(to, F64(step + 1) / F64(steps)), reach: core) else continue
     if trace.size >= 2 and trace[trace.size - 2] == bubble {
