@@ -25,9 +25,9 @@ It's written in Stet, whose pages are experimental. It has only been tried in Ch
 
 These hold for every call that returns.
 
-- A trace is accepted exactly when the game isn't over and it's a chain of distinct bubbles, joined by shared walls, that spells a listed word. A shared wall is an edge of at least 12 units in both cells' outlines, and no outline keeps a shorter one.
+- A trace is accepted exactly when the game isn't over and it's a chain of distinct bubbles, joined by shared walls, that spells a listed word. A shared wall is an edge of at least 12 units in both cells' outlines, and no outline marks a wall with any other cell.
 - The safety that the game holds for an egg is that of a real way in through shared walls, and no way in crosses fewer bubbles.
-- A turn adds one bubble for each letter and removes three to five. Those that go are older than all that stay, and a bubble only merges into one that it shares a wall with.
+- A turn adds one bubble for each letter and removes three to five. Those that go are older than all that stay, and the neighbor that's chosen for a merge shares a wall with the bubble.
 - There are always six eggs. Each loses and gains water by the rule above, being deeper never harms one, and a lost one never comes back.
 - A word takes one turn, and there are at most twenty.
 - The search for a word finds every chain that spells it. The frog changes nothing while any word can be traced, and then changes only letters.
@@ -37,7 +37,7 @@ There's always a word to trace, but that rule is checked on every call: the frog
 ## What's only tested
 
 - The geometry: that the outlines are right, which edges face the air, that cells which share no wall don't look as if they do, and that each letter has room. Tests measure the walls through whole games, and check the air on small foams that were worked out by hand.
-- That the bubbles which split are the traced ones, that the amber ones are those that go, and which of them merge or burst.
+- That the bubbles which split are the traced ones, that the amber ones are those that go, which of them merge or burst, and where a merged bubble's air goes.
 - The weather, the word list, the hints and saving.
 - The page: its gestures, its figures and sentences, and a sample of the canvas's pixels.
 
