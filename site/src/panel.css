@@ -32,3 +32,8 @@ footer { display: grid; gap: 10px; margin-top: auto }
 @media (width < 860px) {
   section { order: 1 }
 }
+
+@media (height < 760px) {
+  aside { gap: 14px; padding-block: 16px }
+  .eggs li { height: 27px }
+}
