@@ -1,4 +1,4 @@
-import ./players { Style, all_moves, play_through }
+import ./players { Style, after_words, all_moves, play_through }
 import ./shape { Shape, share_wall }
 import ./vector { Vector }
 
@@ -79,4 +79,31 @@ test "a nest's number decides its foam" {
 test "rims that graze in this game don't look as if they share a wall" {
   set_time_limit(120s)
   for position in play_through(4, :careless) { expect_plain_to_see(position.board.shapes) }
+}
+
+// In the order Pearl, Coral, Sunny, Fern, Iris, Rose.
+fn safeties(position: Game) -> List<Int> { position.eggs.map(egg => egg.safety()) }
+
+test "a hole whose mouth is a sealed crack costs no safety and no water" {
+  before = after_words(46, ["rifle", "wager"])
+  after = after_words(46, ["rifle", "wager", "crops"])
+  expect safeties(after) == [2, 2, 1, 2, 1, 0]
+  expect after.eggs[2].drops == before.eggs[2].drops
+}
+
+test "a bubble below a sealed crack isn't where the count starts" {
+  expect safeties(after_words(252, ["ape"])) == [3, 2, 2, 2, 2, 2]
+}
+
+test "neither a sealed crack nor a hole among the eggs is the air" {
+  position = after_words(121, ["rebates", "enrages", "centre", "caitiff"])
+  expect safeties(position) == [3, 2, 3, 3, 2, 2]
+}
+
+test "a gap between two round rims is sealed if their liquid meets" {
+  expect safeties(after_words(106, ["stop"])) == [3, 2, 2, 2, 2, 2]
+}
+
+test "the first nest starts with Fern and Iris nearest the air" {
+  expect safeties(Game(1)) == [2, 2, 2, 1, 1, 2]
 }

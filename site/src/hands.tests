@@ -13,6 +13,14 @@ pub fn open_first_nest() -> BrowserTab {
   tab
 }
 
+pub fn open_nest(nest_number: Int) -> BrowserTab {
+  tab = open_first_nest()
+  tab.click("New nest")
+  tab.type(css("dialog input"), "{nest_number}")
+  tab.click("Start")
+  tab
+}
+
 // Where the middle of a cell is on the canvas, or a point that's `offset` from it.
 pub fn pixel_of(tab: BrowserTab, position: Game, cell: Int, offset: Vector = Vector {}) -> Vector {
   box = tab.bounding_box(canvas)

@@ -1,5 +1,5 @@
 import test_tabs { css, wait }
-import ./hands { open_first_nest, play_word, status_shown, type_letters }
+import ./hands { open_first_nest, open_nest, play_word, status_shown, type_letters }
 
 with test_tabs
 
@@ -34,4 +34,15 @@ test "a word's forecast is what then happens" {
   expect tab.texts(css(".eggs b")) == ["2", "2", "2", "2", "1", "2"]
   expect tab.name_of(css("li:nth-child(5) .drops")) == "4 of 5 drops"
   expect tab.count(css(".drops .full")) == 29
+}
+
+test "an egg beside a closed hole isn't forecast to lose water, and loses none" {
+  set_time_limit(120s)
+  tab = open_nest(46)
+  for word in ["rifle", "wager"] { play_word(tab, word) }
+  type_letters(tab, "crops")
+  expect status_shown(tab) == "Rose would lose water."
+  play_word(tab, "")
+  expect status_shown(tab) == "CROPS split 5 bubbles, then 1 merged and 2 burst. Rose lost water."
+  expect tab.texts(css(".eggs b")) == ["2", "2", "1", "2", "1", "0"]
 }

@@ -7,6 +7,15 @@ pub fn all_moves(position: Game) -> List<List<Int>> {
   word_list().flat_map(word => position.board.chains_for(word))
 }
 
+pub fn after_words(nest_number: Int, words: [Str]) -> Game {
+  var position = Game(nest_number)
+  for word in words {
+    position = position.play(position.board.chains_for(word)[0]).after
+  }
+
+  position
+}
+
 pub type Style = shortest | careless | longest
 
 // Plays to the end, and returns the game as it stood at the start and after each turn.

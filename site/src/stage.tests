@@ -1,6 +1,7 @@
-import test_tabs { BrowserTab, TestColor, wait }
+import test_tabs { BrowserTab, TestColor, css, wait }
 import ./game { Game }
-import ./hands { open_first_nest, pixel_of, play_word, type_letters }
+import ./hands { open_first_nest, open_nest, pixel_of, play_word, type_letters }
+import ./players { after_words }
 
 with test_tabs
 
@@ -18,15 +19,6 @@ fn tints(tab: BrowserTab, position: Game, bubbles: [Int]) -> List<Text> {
   })
 }
 
-fn after_words(words: [Str]) -> Game {
-  var position = Game(1)
-  for word in words {
-    position = position.play(position.board.chains_for(word)[0]).after
-  }
-
-  position
-}
-
 test "the oldest bubbles are amber, and tracing one passes the mark to the next" {
   set_time_limit(120s)
   tab = open_first_nest()
@@ -40,7 +32,7 @@ test "the eggs that are too shallow have a red badge" {
   tab = open_first_nest()
   play_word(tab, "torch")
   wait(300ms)
-  position = after_words(["torch"])
+  position = after_words(1, ["torch"])
   is_red = List.filled_by(6, egg => color_near(tab, position, 48 + egg, Vector(21.0, 15.0)).r > 180)
   expect is_red == [false, false, false, true, true, false]
 }
@@ -50,7 +42,7 @@ test "an egg's ring shows the drop that it has lost" {
   tab = open_first_nest()
   for word in ["torch", "par"] { play_word(tab, word) }
   wait(2s)
-  position = after_words(["torch", "par"])
+  position = after_words(1, ["torch", "par"])
   last_drop = Vector.at_angle(6.0) * 20.5
   is_full = List.filled_by(6, egg => color_near(tab, position, 48 + egg, last_drop).b > 200)
   expect is_full == [true, true, true, true, false, true]
@@ -89,5 +81,24 @@ test "letters are drawn in their own bubbles: an I or a T has ink in its middle,
     if letter is not 'i' | 't' | 'o' | 'u' { continue }
     is_inked = color_near(tab, position, bubble, Vector {}).g < 120
     expect is_inked == (letter is 'i' | 't')
+  }
+}
+
+test "a sealed crack brings no red badge and no arrow, and a screen reader isn't told of air there" {
+  set_time_limit(120s)
+  tab = open_nest(252)
+  play_word(tab, "ape")
+  wait(300ms)
+  described = tab.texts(css(".bubbles li"))
+  below = described.find_where(text => text.starts_with("P, touching A C")) else panic("no such P")
+  expect described[below] == "P, touching A C O O T, Fern"
+
+  position = after_words(252, ["ape"])
+  fern = 46 + 3
+  expect color_near(tab, position, fern, Vector(21.0, 15.0)).r < 100
+
+  // This is the crack above that P.
+  for x in -8..=8 by 2 {
+    expect color_near(tab, position, below, Vector(F64(x), -58.0)).g > 100
   }
 }
