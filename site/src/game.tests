@@ -1,3 +1,4 @@
+import ./eye { counted_depths, expect_air_as_seen, looks_of }
 import ./players { Style, after_words, all_moves, play_through }
 import ./shape { Shape, share_wall }
 import ./vector { Vector }
@@ -34,6 +35,25 @@ test "all through a game, the walls that count are those that show, and each let
   set_time_limit(120s)
   for position in play_through(each(0..3), each(Style.all)) {
     expect_plain_to_see(position.board.shapes)
+  }
+}
+
+test "all through a game, safety is what can be counted in the picture, and no hole costs water" {
+  set_time_limit(5m)
+  history = play_through(each(0..3), each(Style.all))
+  for turn, position in history {
+    Board { letters, shapes } = position.board
+    looks = looks_of(shapes)
+    least = counted_depths(shapes, letters.size, looks.map(look => look != :sealed))
+    most = counted_depths(shapes, letters.size, looks.map(look => look == :open))
+    for i, egg in position.eggs {
+      expect least[letters.size + i] <= egg.safety() <= most[letters.size + i]
+      if turn > 0 and least[letters.size + i] >= safety_needed(turn - 1) {
+        expect egg.drops >= history[turn - 1].eggs[i].drops
+      }
+    }
+
+    expect_air_as_seen(shapes, looks)
   }
 }
 

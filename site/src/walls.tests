@@ -1,3 +1,7 @@
+import random
+import ./eye { expect_air_as_seen, looks_of }
+import ./grids { block }
+
 fn disc(x: F64, y: F64, radius: F64 = 40.0) -> Disc { Disc { center: Vector(x, y), radius } }
 
 test "equal discs meet halfway, along a flat wall" {
@@ -48,4 +52,18 @@ test "cells that barely miss each other are drawn apart too" {
   for x in [37.5, 40.0, 42.5] {
     expect not shapes.any(outline => outline.contains(Vector(x, 0.0)))
   }
+}
+
+// This foam hasn't settled, so it's full of cracks, holes, notches and loose pieces.
+test "in any scatter of cells, the air is where it's seen to be" (seed: Int) {
+  set_time_limit(5m)
+  var rng = random.new(seed), discs = List<Disc>()
+  for (column, row) in block(6, 6) {
+    if rng.below(6) == 0 { continue }
+    center = Vector(F64(column - 3) + 0.4 * rng.float(), F64(row - 3) + 0.4 * rng.float()) * 78.0
+    discs.push(Disc { center, radius: 36.0 + 12.0 * rng.float() })
+  }
+
+  shapes = shapes_of(discs)
+  expect_air_as_seen(shapes, looks_of(shapes))
 }
