@@ -4,7 +4,7 @@ import math
 import ./color { Color }
 import ./pen { Pen, fill_circle, fill_oval, stroke_arc, stroke_line, stroke_path, write }
 import ./picture { Face, Picture }
-import ./shape { Edge, Shape }
+import ./shape { Edge, Shape, coat }
 import ./vector { Vector }
 
 const liquid = "#3f8f8b"
@@ -12,13 +12,10 @@ const ribbon = "#4aa832"
 const ink = Color(0x123a40)
 const white = Color(0xffffff)
 
-// This is small enough to leave a straight stretch of even the shortest wall.
-const corner_rounding = 9.0
-
 pub fn draw_bubbles(pen: Pen, picture: Picture) {
   for outline in picture.shapes {
     follow_outline(pen, outline)
-    stroke_path(pen, 11.0, liquid)
+    stroke_path(pen, 2.0 * coat, liquid)
   }
 
   for i, face in picture.faces { draw_bubble(pen, picture.shapes[i], face) }
@@ -58,12 +55,9 @@ pub fn draw_letters(pen: Pen, picture: Picture) {
 // Makes the pen's path go round a cell, with its corners rounded.
 pub fn follow_outline(pen: Pen, outline: Shape) {
   pen.begin_path()
-  for i, edge in outline.edges {
-    next = outline.edges[(i + 1) % outline.edges.size]
-    before = edge.to.toward(edge.from, min(0.3, corner_rounding / edge.length()))
-    after = next.from.toward(next.to, min(0.3, corner_rounding / next.length()))
-    pen.line_to(before.x, before.y)
-    pen.quadratic_curve_to(edge.to.x, edge.to.y, after.x, after.y)
+  for corner in outline.corners() {
+    pen.line_to(corner.from.x, corner.from.y)
+    pen.quadratic_curve_to(corner.tip.x, corner.tip.y, corner.to.x, corner.to.y)
   }
 
   pen.close_path()

@@ -37,12 +37,12 @@ test "after the twentieth turn the tadpoles are counted, and the best count is k
 
 test "the game ends early if every egg dries out, and the nest can be tried again" {
   set_time_limit(120s)
-  tab = finish(play_through(28, :shortest))
+  tab = finish(play_through(94, :shortest))
   wait(4s)
   expect tab.texts(css(".ending h2")) == ["No tadpoles"] and tab.count(css(".words li")) == 18
 
   // One Enter too many doesn't sweep the result away.
   tab.press("enter")
   tab.click("Try this nest again")
-  expect tab.texts(css(".record")) == ["This is nest 28."] and tab.count(css(".drops .full")) == 30
+  expect tab.texts(css(".record")) == ["This is nest 94."] and tab.count(css(".drops .full")) == 30
 }

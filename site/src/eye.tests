@@ -27,6 +27,13 @@ pub fn looks_of(shapes: [Shape]) -> List<Look> {
   })
 }
 
+// Whether there's sky within a pixel or two of each of these points.
+pub fn are_in_sky(shapes: [Shape], points: [Vector]) -> Bool {
+  sheet = Sheet(shapes.flat_map(drawn_outline))
+  sky = sheet.sky(liquid_depth)
+  points.all(point => sheet.is_near(sky, point, 1.5))
+}
+
 pub fn expect_air_as_seen(shapes: [Shape], looks: [Look]) {
   for cell, look in looks {
     if look != :unclear { expect shapes[cell].touches_air() == (look == :open) }

@@ -5,19 +5,33 @@ import ./vector { Vector }
 // A bubble is about 60 units across, and a wall any shorter than this would be hard to see.
 pub const shortest_wall = 12.0
 
-// A pinhole that's narrower than this is sealed by the liquid between the bubbles.
-const shortest_opening = 12.0
+// Every cell is drawn in a coat of liquid that's this thick.
+pub const coat = 5.5
+
+// The air needs a gap this wide. Two coats fill a narrower one, or leave only a hairline.
+pub const narrowest_gap = 2.0 * coat + 1.0
+
+// This is small enough to leave a straight stretch of even the shortest wall.
+const corner_rounding = 9.0
 
 // What's on the other side of an edge. A cell is named by its place in the list of shapes.
-pub type Beyond = air | liquid | cell(Int)
+pub type Beyond = liquid | cell(Int)
 
 pub data Edge { from: Vector, to: Vector, beyond: Beyond }
 
 pub fn Edge.length(self) -> F64 { @from.distance_to(@to) }
 pub fn Edge.middle(self) -> Vector { @from.toward(@to, 0.5) }
 
-// A convex polygon, whose edges run clockwise on the screen.
-pub data Shape { edges: List<Edge> }
+pub fn Edge.distance_to(self, point: Vector) -> F64 {
+  along = (point - @from).dot((@to - @from).direction())
+  point.distance_to(@from + (@to - @from).direction() * along.clamp(0.0, @length()))
+}
+
+// A place on an outline that the air reaches, and the direction that leads out from it.
+pub data Opening { place: Vector, outward: Vector }
+
+// A convex polygon, whose edges run clockwise on the screen. It has an opening if it's in the air.
+pub data Shape { edges: List<Edge>, opening: Opening? = none }
 
 pub fn Shape.has_wall_with(self, cell: Int) -> Bool {
   @edges.any(edge => edge.beyond == :cell(cell) and edge.length() >= shortest_wall)
@@ -30,9 +44,7 @@ pub fn share_wall(shapes: [Shape], a: Int, b: Int) -> Bool {
     and shapes[b].has_wall_with(a)
 }
 
-pub fn Shape.touches_air(self) -> Bool {
-  @edges.sum(edge => if edge.beyond == :air { edge.length() } else { 0.0 }) >= shortest_opening
-}
+pub fn Shape.touches_air(self) -> Bool { @opening is not none }
 
 pub fn Shape.area(self) -> F64 { @edges.sum(edge => edge.from.cross(edge.to)) / 2.0 }
 
@@ -46,6 +58,11 @@ pub fn Shape.middle(self) -> Vector {
 pub fn Shape.contains(self, point: Vector) -> Bool {
   not @edges.is_empty()
     and @edges.all(edge => (edge.to - edge.from).cross(point - edge.from) >= 0.0)
+}
+
+// This is none for a cell that has been squeezed to nothing.
+pub fn Shape.distance_to(self, point: Vector) -> F64? {
+  @edges.map(edge => edge.distance_to(point)).min()
 }
 
 // Cuts off all that lies further than `limit` in `direction`, and leaves a new edge along the cut.
@@ -73,4 +90,31 @@ pub fn Shape.through(corners: [(Vector, Beyond)]) -> Shape {
   })
 
   Shape { edges }
+}
+
+// A corner is drawn as a quadratic curve, which bends toward its tip.
+pub data Corner { from: Vector, tip: Vector, to: Vector }
+
+pub fn Shape.corners(self) -> List<Corner> {
+  // A cut through a corner leaves an edge that's too short to have a direction.
+  sides = @edges.filter(edge => edge.length() > 1e-3)
+  List.filled_by(sides.size, i => {
+    (edge, next) = (sides[i], sides[(i + 1) % sides.size])
+    Corner {
+      from: edge.to.toward(edge.from, min(0.3, corner_rounding / edge.length())),
+      tip: edge.to,
+      to: next.from.toward(next.to, min(0.3, corner_rounding / next.length())),
+    }
+  })
+}
+
+pub fn Corner.turn(self) -> F64 { (@tip - @from).angle_to(@to - @tip).abs() }
+
+// The point where the curve has made about this share of its turn, and its heading there.
+pub fn Corner.part_way(self, share: F64) -> (Vector, Vector) {
+  // The curve turns fastest near its shorter leg.
+  (first, second) = (@from.distance_to(@tip) * share, @tip.distance_to(@to) * (1.0 - share))
+  along = first / (first + second)
+  (before, after) = (@from.toward(@tip, along), @tip.toward(@to, along))
+  (before.toward(after, along), (after - before).direction())
 }

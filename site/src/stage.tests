@@ -53,16 +53,10 @@ fn shows_way_in(tab: BrowserTab, position: Game, egg: Int) -> Bool {
   wait(300ms)
   outermost = position.eggs[egg].route.cells[0]
   outline = position.board.shapes[outermost]
-  outline.edges.filter(edge => edge.beyond == :air).any(edge => {
-    along = (edge.to - edge.from).direction()
-    seen = color_near(
-      tab,
-      position,
-      outermost,
-      edge.middle() + Vector(along.y, -along.x) * 14.0 - outline.middle(),
-    )
-    seen.r > 220 and seen.g < 100
-  })
+  opening = outline.opening else panic("the way in doesn't start in the air")
+  seen =
+    color_near(tab, position, outermost, opening.place + opening.outward * 14.0 - outline.middle())
+  seen.r > 220 and seen.g < 100
 }
 
 test "pointing at an egg shows where the air would get in" {

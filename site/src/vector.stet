@@ -10,6 +10,10 @@ pub fn Vector.cross(self, other: Vector) -> F64 { @x * other.y - @y * other.x }
 pub fn Vector.length(self) -> F64 { @dot(self).sqrt() }
 pub fn Vector.distance_to(self, other: Vector) -> F64 { (other - self).length() }
 
+// The turn from this direction to another, which is positive if it's clockwise on the screen.
+pub fn Vector.angle_to(self, other: Vector) -> F64 { @cross(other).atan2(@dot(other)) }
+pub fn Vector.turned_left(self) -> Vector { Vector(@y, -@x) }
+
 // The point that's `share` of the way from this one to `other`.
 pub fn Vector.toward(self, other: Vector, share: F64) -> Vector { self + (other - self) * share }
 

@@ -1,7 +1,7 @@
 // Presses round cells together into foam. Where two discs overlap, a flat wall runs between the
 // points at which their rims cross. (This is a power diagram, with each cell kept inside its disc.)
 import math { tau }
-import ./pockets { seal_pockets }
+import ./air { find_openings }
 import ./shape { Beyond, Shape, share_wall }
 import ./vector { Vector }
 
@@ -26,10 +26,10 @@ pub fn shapes_of(discs: [Disc]) -> List<Shape> {
   claim has_no_slivers(result)
 
   var shapes = List.filled_by(discs.size, cell => pressed_shape(discs, cell))
-  seal_pockets(edit shapes)
   part_grazing_rims(edit shapes, discs)
   while find_sliver(shapes) is some((a, b)) { part(edit shapes, discs, a, b) }
-  shapes
+  openings = find_openings(shapes)
+  List.filled_by(shapes.size, cell => Shape { ..shapes[cell], opening: openings[cell] })
 }
 
 // Rims that only just meet, or only just miss, have no wall between them but could look as if they
@@ -66,7 +66,7 @@ pub fn pressed_shape(discs: [Disc], cell: Int) -> Shape {
 const rim = List.filled_by(rim_corners, i => Vector.at_angle(tau * F64(i) / F64(rim_corners)))
 
 fn round_shape(disc: Disc) -> Shape {
-  Shape.through(rim.map(direction => (disc.center + direction * disc.radius, Beyond.air)))
+  Shape.through(rim.map(direction => (disc.center + direction * disc.radius, Beyond.liquid)))
 }
 
 fn cut_at_wall(edit outline: Shape, disc: Disc, other: Disc, margin: F64, beyond: Beyond) {

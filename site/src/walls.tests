@@ -1,5 +1,5 @@
 import random
-import ./eye { expect_air_as_seen, looks_of }
+import ./eye { are_in_sky, expect_air_as_seen, looks_of }
 import ./grids { block }
 
 fn disc(x: F64, y: F64, radius: F64 = 40.0) -> Disc { Disc { center: Vector(x, y), radius } }
@@ -66,4 +66,8 @@ test "in any scatter of cells, the air is where it's seen to be" (seed: Int) {
 
   shapes = shapes_of(discs)
   expect_air_as_seen(shapes, looks_of(shapes))
+
+  // A red arrow comes through the liquid at a cell's opening.
+  openings = shapes.filter_map(outline => outline.opening)
+  expect are_in_sky(shapes, openings.map(opening => opening.place + opening.outward * 6.0))
 }
