@@ -96,3 +96,19 @@ test "a sealed crack brings no red badge and no arrow, and a screen reader isn't
     expect color_near(tab, position, below, Vector(F64(x), -58.0)).g > 100
   }
 }
+
+// The limit on a gap's width, and the model in eye.tests, both rest on this.
+test "the liquid is drawn about 5.5 deep round the cells" {
+  set_time_limit(120s)
+  (tab, position) = (open_first_nest(), Game(1))
+  tab.resize(1400, 1100)
+  wait(300ms)
+  for cell, outline in position.board.shapes {
+    opening = outline.opening else continue
+    for depth in [4.0, 7.0] {
+      point = opening.place + opening.outward * depth
+      seen = color_near(tab, position, cell, point - outline.middle())
+      expect (seen.r == 0x3f and seen.g == 0x8f and seen.b == 0x8b) == (depth < 5.5)
+    }
+  }
+}
