@@ -27,7 +27,7 @@ It's written in Stet, whose pages are experimental. It has only been tried in Ch
 These hold for every call that returns.
 
 - A trace is accepted exactly when the game isn't over and it's a chain of distinct bubbles, joined by shared walls, that spells a listed word. A shared wall is an edge of at least 12 units in both cells' outlines, and no outline marks a wall with any other cell.
-- The safety that the game holds for an egg is that of a real way in through shared walls, and no way in crosses fewer bubbles.
+- The safety that the game holds for an egg is that of a real way in through shared walls, and no way in crosses fewer bubbles. A way in starts at a cell that touches the air, and finding those cells is only tested.
 - A turn adds one bubble for each letter and removes three to five. Those that go are older than all that stay, and the neighbor that's chosen for a merge shares a wall with the bubble.
 - There are always six eggs. Each loses and gains water by the rule above, being deeper never harms one, and a lost one never comes back.
 - A word takes one turn, and there are at most twenty.
@@ -37,7 +37,8 @@ There's always a word to trace, but that rule is checked on every call: the frog
 
 ## What's only tested
 
-- The geometry: that the outlines are right, which edges face the air, that cells which share no wall don't look as if they do, and that each letter has room. Tests measure the walls through whole games, and check the air on small foams that were worked out by hand.
+- The geometry: that the outlines are right, that cells which share no wall don't look as if they do, and that each letter has room. Tests measure the walls through whole games.
+- Which cells touch the air. A slow model, in eye.tests, paints the foam and floods the sky in. Whole games and generated foams have to agree with it, except at a hairline or a pinhole, where the limit is tested on shapes made by hand.
 - That the bubbles which split are the traced ones, that the amber ones are those that go, which of them merge or burst, and where a merged bubble's air goes.
 - The weather, the word list, the hints and saving.
 - The page: its gestures, its figures and sentences, and a sample of the canvas's pixels.
@@ -50,13 +51,13 @@ It's all in site/src.
 
 | Part | Files |
 |-|-|
-| Geometry | vector, shape, walls, pockets, settle |
+| Geometry | vector, shape, walls, air, settle |
 | Rules | words, letters, board, foam, aging, reletter, safety, egg, weather, game, hint |
 | State and input | save, session, selection, input, sound |
 | The canvas | stage, scene, camera, picture, playback, backdrop, hatching, draw_*, pen, color |
 | The rest of the page | app, tray, panel, almanac, menu, help, new_nest, ending, wording, names |
 
-A saved game is its nest's number and its moves. So a change to how the foam settles or deals letters cuts old saves short, and changes the nests that the page tests use.
+A saved game is its nest's number and its moves. So a change to how the foam settles, which bubbles burst or how letters are dealt can cut old saves short, at their first illegal move, and change the nests that the page tests use.
 
 The page uses Stet's look, dialogs, tooltips and icons. It leaves extra/data_table, since the six eggs are a fixed legend with nothing to sort or filter; shortcuts, since every letter key spells; and toasts, since a turn's report should stay until the next word.
 
