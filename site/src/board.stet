@@ -25,7 +25,12 @@ pub fn Board.can_follow(self, trace: [Int], bubble: Int) -> Bool {
   share_wall(@shapes, last, bubble)
 }
 
-pub fn Board.spell(self, trace: [Int]) -> List<u8> { trace.map(bubble => @letters[bubble]) }
+pub fn Board.spell(self, trace: [Int]) -> List<u8> {
+  require every bubble in trace { 0 <= bubble < @letters.size }
+  claim never panics
+
+  trace.map(bubble => @letters[bubble])
+}
 
 pub spec fn Board.traces(self, trace: [Int], word: [u8]) -> Bool {
   @is_chain(trace)

@@ -42,6 +42,20 @@ pub fn Selection.dragged(self, cells: Board, from: Vector, to: Vector) -> Select
 // Keeps the bubbles that are already chosen if it can, and otherwise moves to where the letters
 // are.
 pub fn Selection.typed(self, cells: Board, letter: u8) -> Selection {
+  claim if cells.is_chain(@trace) { cells.is_chain(result.trace) }
+
+  // No letter is dropped or changed, so the word that's played is the one that was typed.
+  claim if cells.is_chain(@trace) {
+    cells.spell(result.trace) + result.stray == cells.spell(@trace) + @stray + [letter]
+  }
+
+  // A letter is left stray only if no chain spells the word so far.
+  claim if cells.is_chain(@trace) and @stray.is_empty() {
+    every chain: List<Int> {
+      if cells.traces(chain, cells.spell(@trace) + [letter]) { result.stray.is_empty() }
+    }
+  }
+
   chains = cells.chains_for(cells.spell(@trace) + [letter])
   if chains.is_empty() or not @stray.is_empty() {
     return Selection { ..self, stray: @stray + [letter] }
@@ -51,12 +65,22 @@ pub fn Selection.typed(self, cells: Board, letter: u8) -> Selection {
 }
 
 pub fn Selection.shortened(take self) -> Selection {
+  claim every cells: Board {
+    if cells.is_chain(old @trace) { cells.is_chain(result.trace) }
+  }
+
   if @stray.pop() is none { _ = @trace.pop() }
   self
 }
 
 // Moves to the next or the previous place where the same letters can be traced.
 pub fn Selection.moved(self, cells: Board, step: Int) -> Selection {
+  claim if cells.is_chain(@trace) {
+    cells.is_chain(result.trace)
+      and cells.spell(result.trace) == cells.spell(@trace)
+      and result.stray == @stray
+  }
+
   chains = cells.chains_for(cells.spell(@trace))
   at = chains.find(@trace) else return self
   Selection { ..self, trace: chains[(at + step).floor_mod(chains.size)] }

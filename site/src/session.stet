@@ -20,6 +20,9 @@ pub live most_tadpoles = @best.value
 pub var current = @saved.value.replayed()
 pub var chosen = Selection {}
 
+// However the foam changes, the word that's being traced is a chain in the foam that's there now.
+tested claim @current.board.is_chain(@chosen.trace)
+
 // A hint that has been paid for can be seen again until its turn is over.
 var hinted_turns = @saved.value.hinted_turns
 pub live hints_left = max(hints_per_game - @hinted_turns.size, 0)
