@@ -1,12 +1,54 @@
 // What becomes of the oldest bubbles at the end of a turn.
-import ./foam { Foam }
+import ./foam { Bubble, Foam, largest_size }
 import ./shape { Shape, share_wall }
-
-// A bubble can't hold more air than this.
-const largest_size = 11
 
 // A bubble that merges names the place of the neighbor that takes it in.
 pub type Fate = burst | merged(Int)
+
+// A bubble's size, once it has taken in each one that these fates merge into it.
+pub spec fn size_after(bubbles: [Bubble], fates: [Fate], place: Int) -> Int {
+  require fates.size <= bubbles.size and 0 <= place < bubbles.size
+
+  latest = fates.last() else return bubbles[place].size
+  taken_in = if latest is :merged(into) and into == place {
+    bubbles[fates.size - 1].size
+  } else {
+    0
+  }
+
+  size_after(bubbles, fates[..fates.size - 1], place) + taken_in
+}
+
+// The rule for the next bubble to go, after the older ones have met the `earlier` fates.
+pub spec fn is_due(
+  bubbles: [Bubble],
+  shapes: [Shape],
+  first_staying: Int,
+  earlier: [Fate],
+  fate: Fate,
+) -> Bool {
+  require earlier.size < first_staying <= bubbles.size
+
+  is_in_air = shapes.get(earlier.size) is some(outline) and outline.touches_air()
+  match fate {
+    :burst => is_in_air
+      or (every other in first_staying..bubbles.size {
+        not can_take(bubbles, shapes, earlier, other)
+      })
+    :merged(into) => not is_in_air
+      and first_staying <= into < bubbles.size
+      and can_take(bubbles, shapes, earlier, into)
+      and (every older in first_staying..into { not can_take(bubbles, shapes, earlier, older) })
+  }
+}
+
+// Whether `other` is a neighbor of the next bubble to go, and still has room for it.
+pub spec fn can_take(bubbles: [Bubble], shapes: [Shape], earlier: [Fate], other: Int) -> Bool {
+  require earlier.size < bubbles.size and 0 <= other < bubbles.size
+
+  share_wall(shapes, earlier.size, other)
+    and size_after(bubbles, earlier, other) + bubbles[earlier.size].size <= 11
+}
 
 // Removes the oldest bubbles, and returns the fate of each.
 pub fn age(edit foam: Foam, count: Int) -> List<Fate> {
@@ -24,9 +66,23 @@ pub fn age(edit foam: Foam, count: Int) -> List<Fate> {
     every gone in before[..count] { gone.id < kept.id }
   }
 
+  // One that's in the air bursts. Any other merges into its oldest staying neighbor with room, and
+  // bursts only if there's none.
+  claim every i, fate in result {
+    is_due(before, (old foam).board().shapes, count, result[..i], fate)
+  }
+
+  // A merged bubble's air all goes to that neighbor, and no other bubble changes size.
+  claim every i, kept in foam.bubbles { kept.size == size_after(before, result, count + i) }
+
   shapes = foam.board().shapes
   var fates = List<Fate>()
   for bubble in 0..count {
+    invariant fates.size == bubble and foam.bubbles.size == before.size
+    invariant every i, now in foam.bubbles { now.size == size_after(before, fates, i) }
+    invariant every i in 0..count { foam.bubbles[i].size == before[i].size }
+    invariant every i, met in fates { is_due(before, shapes, count, fates[..i], met) }
+
     fate = fate_of(foam, shapes, bubble, count)
     if fate is :merged(into) { foam.swell(into, bubble) }
     fates.push(fate)

@@ -1,6 +1,8 @@
 import random
 import ./eye { looks_of }
-import ./foam { first_foam }
+import ./foam { first_foam, foam_of }
+import ./grids { block }
+import ./vector { Vector }
 
 test "bubbles on the outside burst, and a merged bubble's air goes to its neighbor" {
   var merges = 0, bursts = 0
@@ -45,4 +47,27 @@ test "an old bubble bursts if it faces the sky, and merges if it's sealed in and
       }
     }
   }
+}
+
+// A block of five by five. These are its oldest bubbles and their sizes, and the rest have size 8.
+fn square_foam(oldest: List<(Int, Int)>, sizes: List<Int>) -> Foam {
+  places = oldest + block(5, 5).filter(place => not oldest.has(place))
+  bubbles = List.filled_by(places.size, id => {
+    center = Vector(F64(places[id].0), F64(places[id].1)) * 64.0
+    Bubble { id, letter: 'a', size: sizes.get(id) else 8, center }
+  })
+
+  foam_of(bubbles, [])
+}
+
+test "each merge uses up room, so the next bubble goes to a younger neighbor, and the last bursts" {
+  // The first three are all beside the bubble at (2, 2), and only the second is beside (3, 1).
+  var nest = square_foam([(1, 2), (3, 2), (2, 3), (2, 2), (3, 1)], [4, 4, 4, 7, 7])
+  expect age(edit nest, 3) == [:merged(3), :merged(4), :burst]
+  expect nest.bubbles[..3].map(bubble => bubble.size) == [11, 11, 8]
+}
+
+test "a bubble doesn't merge into one that's going too, or from the outside" {
+  var nest = square_foam([(2, 2), (2, 3), (2, 0), (1, 0)], [4, 4, 4, 4])
+  expect age(edit nest, 3) == [:burst, :burst, :burst]
 }

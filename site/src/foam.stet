@@ -11,6 +11,10 @@ pub const egg_count = 6
 const first_bubble_count = 46
 
 const smallest_size = 4
+
+// A bubble can't hold more air than this.
+pub const largest_size = 11
+
 const egg_size = 5
 const golden_angle = 2.39996
 const letters_nearby = 6
@@ -32,6 +36,8 @@ pub type Foam {
   claim every later, bubble in @bubbles {
     bubble.id < @next_id and (every earlier in 0..later { @bubbles[earlier].id < bubble.id })
   }
+  // No run of splits or merges shrinks a bubble to nothing, or lets one swallow the nest.
+  claim every bubble in @bubbles { 4 <= bubble.size <= 11 }
 
 // The cells start out like the seeds of a sunflower. One egg lies at its heart and the rest in a
 // ring.
@@ -63,6 +69,7 @@ pub fn first_foam(edit rng: Rng) -> Foam {
 }
 
 fn Foam.blow(edit self, center: Vector, size: Int, edit rng: Rng) {
+  proved require smallest_size <= size <= largest_size
   claim @bubbles.size == old @bubbles.size + 1
     and identical(@bubbles[..old @bubbles.size], (old @bubbles)[..])
   claim @bubbles[old @bubbles.size].id == old @next_id and @next_id == old @next_id + 1
@@ -131,6 +138,9 @@ pub fn Foam.split(self, trace: [Int], edit rng: Rng) -> Foam {
 
 // The bubble at `into` takes in the air of the one at `from`, and moves toward it.
 pub fn Foam.swell(edit self, into: Int, from: Int) {
+  proved require 0 <= into < @bubbles.size and 0 <= from < @bubbles.size
+  proved require @bubbles[into].size + @bubbles[from].size <= largest_size
+
   Bubble { size, center, .. } = @bubbles[from]
   edit bubble = @bubbles[into]
   bubble.size += size

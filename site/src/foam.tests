@@ -6,6 +6,11 @@ fn foam_from(seed: Int) -> Foam {
   first_foam(edit rng)
 }
 
+// A foam that's laid out by hand, for other files' tests.
+pub fn foam_of(bubbles: [Bubble], eggs: [Vector]) -> Foam {
+  Foam { bubbles, eggs, next_id: bubbles.size }
+}
+
 test "a new nest has its eggs covered, and a fair share of vowels" {
   for seed in 0..100 {
     board = foam_from(seed).board()
