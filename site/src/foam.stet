@@ -105,24 +105,84 @@ pub fn Foam.settled(self) -> Foam {
   Foam { bubbles, eggs: centers[bubbles.size..], next_id: @next_id }
 }
 
+pub spec fn Foam.holds(self, id: Int) -> Bool {
+  any bubble in @bubbles { bubble.id == id }
+}
+
+// The places of the bubbles that aren't in the trace, oldest first.
+pub fn Foam.untraced(self, trace: [Int]) -> List<Int> {
+  claim every i, place in result {
+    0 <= place < @bubbles.size
+      and not trace.has(place)
+      and (every earlier in 0..i { result[earlier] < place })
+  }
+
+  claim every place in 0..@bubbles.size { trace.has(place) or result.has(place) }
+  claim if @has_each_once(trace) { result.size == @bubbles.size - trace.size }
+
+  var places = List<Int>()
+  for place in 0..@bubbles.size {
+    invariant if @has_each_once(trace) {
+      places.size == place - trace.count(traced => traced < place)
+    }
+
+    if not trace.has(place) { places.push(place) }
+  }
+
+  places
+}
+
+pub spec fn Foam.has_each_once(self, trace: [Int]) -> Bool {
+  every i, bubble in trace { 0 <= bubble < @bubbles.size and not trace[..i].has(bubble) }
+}
+
+// The bubbles that weren't traced are as they were. After them come two new ones for each that was.
+pub spec fn Foam.is_split_of(self, before: Foam, trace: [Int]) -> Bool {
+  first_new = before.bubbles.size - trace.size
+  before.has_each_once(trace)
+    and first_new == before.untraced(trace).size
+    and @bubbles.size == first_new + 2 * trace.size
+    and (every i, place in before.untraced(trace) { identical(@bubbles[i], before.bubbles[place]) })
+    and (every i in first_new..@bubbles.size { @bubbles[i].id >= before.next_id })
+    and (every i, traced in trace {
+      are_halves(
+        before.bubbles[traced],
+        @bubbles[first_new + 2 * i],
+        @bubbles[first_new + 2 * i + 1],
+      )
+    })
+}
+
+// They lie on either side of where their parent was, and each gets half of its air and a top-up.
+pub spec fn are_halves(parent: Bubble, first: Bubble, second: Bubble) -> Bool {
+  first.size == max(parent.size / 2, 4)
+    and first.size <= second.size <= first.size + 1
+    and (any offset: Vector {
+      identical(first.center, parent.center - offset)
+        and identical(second.center, parent.center + offset)
+    })
+}
+
 // Puts two new bubbles in the place of each one that's traced. They're listed last, in pairs that
 // follow the trace.
 pub fn Foam.split(self, trace: [Int], edit rng: Rng) -> Foam {
-  proved require every i, bubble in trace {
-    0 <= bubble < @bubbles.size and not trace[..i].has(bubble)
-  }
-
+  proved require @has_each_once(trace)
   claim result.bubbles.size == @bubbles.size + trace.size and identical(result.eggs, @eggs)
+  claim result.is_split_of(self, trace)
 
-  var foam = Foam { ..self, bubbles: [] }
-  for i, bubble in @bubbles {
-    invariant foam.bubbles.size == i - trace.count(traced => traced < i)
-
-    if not trace.has(i) { foam.bubbles.push(bubble) }
-  }
-
+  var foam = Foam { ..self, bubbles: @untraced(trace).map(place => @bubbles[place]) }
+  spec kept = foam.bubbles
   for done, traced in trace {
-    invariant foam.bubbles.size == @bubbles.size - trace.size + 2 * done
+    invariant foam.bubbles.size == kept.size + 2 * done and foam.next_id == @next_id + 2 * done
+    invariant every i, bubble in kept { identical(foam.bubbles[i], bubble) }
+    invariant every i in kept.size..foam.bubbles.size { foam.bubbles[i].id >= @next_id }
+    invariant every i in 0..done {
+      are_halves(
+        @bubbles[trace[i]],
+        foam.bubbles[kept.size + 2 * i],
+        foam.bubbles[kept.size + 2 * i + 1],
+      )
+    }
 
     parent = @bubbles[traced]
     offset = Vector.at_angle(tau * rng.float()) * (parent.disc().radius / 4.0)
@@ -134,6 +194,26 @@ pub fn Foam.split(self, trace: [Int], edit rng: Rng) -> Foam {
   }
 
   foam
+}
+
+// Once the oldest `count` have gone from a foam that was split, it lacks just those and the traced.
+pub proof fn only_these_are_gone(
+  before: Foam,
+  trace: [Int],
+  just_split: Foam,
+  count: Int,
+  after: Foam,
+) {
+  require just_split.is_split_of(before, trace) and 0 <= count <= before.untraced(trace).size
+  require after.bubbles.size == just_split.bubbles.size - count
+  require every i, kept in after.bubbles { kept.id == just_split.bubbles[count + i].id }
+  claim every place, bubble in before.bubbles {
+    after.holds(bubble.id) == not (trace.has(place) or before.untraced(trace)[..count].has(place))
+  } by {
+    if before.untraced(trace).find(place) is some(at) and at >= count {
+      prove after.bubbles[at - count].id == bubble.id
+    }
+  }
 }
 
 // The bubble at `into` takes in the air of the one at `from`, and moves toward it.

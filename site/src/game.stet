@@ -1,9 +1,9 @@
 // A game, and the turns that take it from laying to hatching.
 import random { Rng }
-import ./aging { Fate, age }
+import ./aging { Fate, age, is_due, size_after }
 import ./board { Board }
 import ./egg { Egg, drops_after, most_drops }
-import ./foam { Foam, egg_count, first_foam }
+import ./foam { Foam, egg_count, first_foam, only_these_are_gone }
 import ./reletter { has_word, reletter_if_stuck }
 import ./safety { Route, is_shortest, shortest_routes }
 import ./walls { has_no_slivers }
@@ -71,7 +71,7 @@ pub fn Game.refusal(self, trace: [Int]) -> Refusal? {
 
 // The bubbles that would merge or burst if this trace were played.
 pub fn Game.doomed(self, trace: [Int]) -> List<Int> {
-  var untouched = List.filled_by(@foam.bubbles.size, i => i).filter(bubble => not trace.has(bubble))
+  var untouched = @foam.untraced(trace)
   untouched.truncate(@losses(max(trace.size, shortest_word)))
   untouched
 }
@@ -96,6 +96,45 @@ pub fn Game.play(self, trace: [Int]) -> Turn {
       and result.after.foam.bubbles.size == @foam.bubbles.size + trace.size - result.fates.size
   }
 
+  // Three go at first, four from the ninth turn and five from the seventeenth, but 24 always stay.
+  spec due = if @turn() + 1 >= 17 { 5 } else if @turn() + 1 >= 9 { 4 } else { 3 }
+  claim if succeeds {
+    result.fates.size == min(due, @foam.bubbles.size + trace.size - 24)
+  }
+
+  // The bubbles that split are the traced ones.
+  claim if succeeds {
+    result.just_split.is_split_of(@foam, trace)
+      and identical(result.whipped, result.just_split.settled())
+  }
+
+  // The others that go are those that were marked as doomed, so none goes without warning.
+  claim if succeeds { @doomed(trace).size == result.fates.size }
+  claim if succeeds {
+    every place, bubble in @foam.bubbles {
+      result.after.foam.holds(bubble.id) == not (trace.has(place) or @doomed(trace).has(place))
+    }
+  }
+
+  // Each bursts or merges by how the foam lies once the new bubbles have settled in.
+  claim if succeeds {
+    every i, fate in result.fates {
+      is_due(
+        result.whipped.bubbles,
+        result.whipped.board().shapes,
+        result.fates.size,
+        result.fates[..i],
+        fate,
+      )
+    }
+  }
+
+  claim if succeeds {
+    every i, kept in result.after.foam.bubbles {
+      kept.size == size_after(result.whipped.bubbles, result.fates, result.fates.size + i)
+    }
+  }
+
   // An egg dries by the safety that it has once the foam has settled.
   claim if succeeds {
     every i, egg in result.after.eggs {
@@ -113,6 +152,7 @@ pub fn Game.play(self, trace: [Int]) -> Turn {
   fates = age(edit nest, @losses(trace.size))
   nest = nest.settled()
   relettered = reletter_if_stuck(edit nest, edit rng)
+  proof only_these_are_gone(@foam, trace, just_split, fates.size, nest)
 
   next_board = nest.board()
   eggs = @dried_eggs(routes_to_eggs(next_board))

@@ -69,6 +69,24 @@ test "a turn removes just the traced bubbles and those that were marked as doome
   }
 }
 
+// A game that has somehow come to this foam after this many turns, with four drops in each egg.
+pub fn game_with(nest: Foam, turns: Int = 0) -> Game {
+  eggs = routes_to_eggs(nest.board()).map(route => Egg { drops: 4, route })
+  moves = List.filled(turns, Move { trace: [], word: "" })
+  Game { nest_number: 1, foam: nest, board: nest.board(), eggs, moves, rng: random.new(1) }
+}
+
+// No real game gets this low, since twenty words of three letters leave 30.
+test "aging stops at 24 bubbles, and only those that will go are marked" {
+  (bubbles, going) = each((24, 3), (25, 4), (26, 5), (27, 5))
+  var nest = Game(1).foam
+  nest.remove_oldest(46 - bubbles)
+  position = game_with(nest.settled(), turns: 16)
+  trace = all_moves(position).first_where(move => move.size == 3) else panic("no short word")
+  expect position.doomed([]).size == going and position.doomed(trace).size == going
+  expect position.play(trace).after.foam.bubbles.size == bubbles + 3 - going
+}
+
 test "a game ends after twenty turns, and long words save more eggs than short ones" {
   set_time_limit(120s)
   var margin = 0

@@ -22,6 +22,14 @@ pub data Picture {
 }
 
 pub fn Picture.at_rest(game: Game, trace: [Int], foreseen_eggs: [Egg]) -> Picture {
+  // The picture has the game's own walls and letters, and its amber bubbles are the doomed ones.
+  claim identical(result.shapes, game.board.shapes) and result.faces.size == game.board.letters.size
+  claim every i, face in result.faces {
+    face.letter == game.board.letters[i]
+      and (face.mark is :traced) == trace.has(i)
+      and (face.mark is :doomed) == (not game.is_over() and game.doomed(trace).has(i))
+  }
+
   doomed = if game.is_over() { List<Int>() } else { game.doomed(trace) }
   letters = game.board.letters
   faces = List.filled_by(letters.size, i => {
