@@ -9,10 +9,11 @@ import ./vector { Vector }
 const hot_air = "#f0431c"
 
 pub fn draw_way_in(pen: Pen, picture: Picture, egg: Egg, seconds: F64) {
-  Opening { place, outward } = picture.shapes[egg.route.cells[0]].opening else return
+  route = egg.route else return
+  Opening { place, outward } = picture.shapes[route.cells[0]].opening else return
   pen.set_line_dash([0.1, 8.0])
   pen.line_dash_offset = -seconds * 14.0
-  stroke_line(pen, [place] + picture.way_through(egg.route.cells), 5.0, "#f0431c90")
+  stroke_line(pen, [place] + picture.way_through(route.cells), 5.0, "#f0431c90")
   pen.set_line_dash(List<F64>())
   pen.line_dash_offset = 0
 

@@ -5,10 +5,18 @@ pub const most_drops = 5
 
 pub type Drops = Int where 0 <= it <= most_drops
 
-// `route` is the air's shortest way to the egg.
-pub data Egg { drops: Drops, route: Route }
+// The safety of an egg that the air can't reach. It's one more than the driest weather calls for.
+const sealed_safety = 4
 
-pub fn Egg.safety(self) -> Int { @route.bubbles }
+// `route` is the air's shortest way to the egg. There's none if it's adrift in a closed hole.
+pub data Egg { drops: Drops, route: Route? }
+
+pub fn Egg.safety(self) -> Int {
+  claim if @route is some(route) { result == route.bubbles }
+
+  @route?.bubbles else sealed_safety
+}
+
 pub fn Egg.is_alive(self) -> Bool { @drops > 0 }
 
 // An egg loses a drop of water for each bubble that it's short of. With one to spare, it gains a

@@ -143,6 +143,13 @@ pub fn Game.play(self, trace: [Int]) -> Turn {
     }
   }
 
+  // One that the air has no way to reach loses nothing.
+  claim if succeeds {
+    every i, egg in result.after.eggs {
+      if egg.route is none { egg.drops >= @eggs[i].drops }
+    }
+  }
+
   if @refusal(trace) is some(reason) { fail reason }
 
   var rng = @rng
@@ -161,19 +168,19 @@ pub fn Game.play(self, trace: [Int]) -> Turn {
   Turn { just_split, whipped, fates, relettered, after }
 }
 
-fn Game.dried_eggs(self, routes: [Route]) -> List<Egg> {
+fn Game.dried_eggs(self, routes: [Route?]) -> List<Egg> {
   needed = safety_needed(@turn())
   List.filled_by(routes.size, i => {
-    Egg { drops: drops_after(@eggs[i].drops, routes[i].bubbles, needed), route: routes[i] }
+    moved = Egg { ..@eggs[i], route: routes[i] }
+    Egg { ..moved, drops: drops_after(moved.drops, moved.safety(), needed) }
   })
 }
 
-fn routes_to_eggs(cells: Board) -> List<Route> {
+fn routes_to_eggs(cells: Board) -> List<Route?> {
   claim result.size == cells.shapes.size - cells.letters.size
   claim every i, route in result {
     is_shortest(cells.shapes, cells.letters.size, route, cells.letters.size + i)
   }
 
-  routes = shortest_routes(cells.shapes, cells.letters.size)
-  routes[cells.letters.size..].map(route => route else panic("an egg has no walls and no air"))
+  shortest_routes(cells.shapes, cells.letters.size)[cells.letters.size..]
 }

@@ -1,4 +1,6 @@
 import ./eye { counted_depths, expect_air_as_seen, looks_of }
+import ./foam { Bubble, foam_of }
+import ./grids { block }
 import ./players { Style, after_words, all_moves, play_through }
 import ./shape { Shape, share_wall }
 import ./vector { Vector }
@@ -144,4 +146,22 @@ test "a gap between two round rims is sealed if their liquid meets" {
 
 test "the first nest starts with Fern and Iris nearest the air" {
   expect safeties(Game(1)) == [2, 2, 2, 1, 1, 2]
+}
+
+// A square ring of bubbles, with the first egg adrift in its middle and the rest out in the open.
+fn hollow_foam() -> Foam {
+  ring = block(7, 7).filter(((column, row)) => column % 6 == 0 or row % 6 == 0)
+  bubbles = List.filled_by(ring.size, id => {
+    center = Vector(F64(ring[id].0 - 3), F64(ring[id].1 - 3)) * 56.0
+    Bubble { id, letter: "egg"[id % 3], size: 4, center }
+  })
+
+  foam_of(bubbles, List.filled_by(6, i => Vector(300.0 * F64(i), 0.0)))
+}
+
+test "an egg that's adrift in a closed hole is safe in any weather" {
+  position = game_with(hollow_foam(), turns: each(0..20))
+  expect safeties(position) == [4, 0, 0, 0, 0, 0]
+  dried = position.dried_eggs(routes_to_eggs(position.board))
+  expect dried[0].drops == 5 and dried[1].drops < 4
 }

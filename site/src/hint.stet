@@ -19,8 +19,9 @@ pub fn suggest(position: Game) -> List<Int>? {
 
 // A word is promising if it's long, and lies across the air's way to the shallowest eggs.
 fn promise(position: Game, trace: [Int]) -> Int {
-  helped =
-    position.eggs.filter(egg => egg.is_alive() and egg.route.cells.any(cell => trace.has(cell)))
+  helped = position.eggs.filter(
+    egg => egg.is_alive() and egg.route is some(route) and route.cells.any(cell => trace.has(cell))
+  )
   trace.size + helped.sum(egg => if egg.safety() <= 1 { 2 } else { 0 })
 }
 

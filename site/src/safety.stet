@@ -23,11 +23,12 @@ pub spec fn leads_to(shapes: [Shape], bubble_count: Int, route: Route, cell: Int
     and route.bubbles == bubbles_crossed(route.cells, bubble_count)
 }
 
-pub spec fn is_shortest(shapes: [Shape], bubble_count: Int, route: Route, cell: Int) -> Bool {
-  leads_to(shapes, bubble_count, route, cell)
+// `found` is none only if there's no way in at all.
+pub spec fn is_shortest(shapes: [Shape], bubble_count: Int, found: Route?, cell: Int) -> Bool {
+  (if found is some(route) { leads_to(shapes, bubble_count, route, cell) })
     and (every cells: List<Int> {
       if is_way_in(shapes, cells) and cells[cells.size - 1] == cell {
-        route.bubbles <= bubbles_crossed(cells, bubble_count)
+        is_within(found, bubbles_crossed(cells, bubble_count))
       }
     })
 }

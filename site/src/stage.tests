@@ -51,7 +51,7 @@ test "an egg's ring shows the drop that it has lost" {
 // Whether there's a red arrow outside the first cell on the air's way to the egg.
 fn shows_way_in(tab: BrowserTab, position: Game, egg: Int) -> Bool {
   wait(300ms)
-  outermost = position.eggs[egg].route.cells[0]
+  outermost = (position.eggs[egg].route else panic("there's no way in")).cells[0]
   outline = position.board.shapes[outermost]
   opening = outline.opening else panic("the way in doesn't start in the air")
   seen =
