@@ -7,6 +7,7 @@ import ./vector { Vector }
 // The ball's track follows a curve in straight steps, each of which turns by about this much. It
 // keeps a little further out than the ball's radius, since the steps cut inside the curve.
 const step_angle = 0.3
+const steps_in_half_turn = (pi / step_angle).to_int_clamped()
 const track_offset = narrowest_gap / 2.0 + 0.1
 
 // A stretch along which the ball's center can roll while the ball touches this cell.
@@ -15,6 +16,7 @@ data Stretch { cell: Int, edge: Edge }
 // For each cell, the most open place at which the air reaches it.
 pub fn find_openings(shapes: [Shape]) -> List<Opening?> {
   claim result.size == shapes.size
+  claim never panics
 
   neighbors = neighbors_of(shapes)
   shore = outer_shore(clear_stretches(shapes, neighbors))
@@ -45,6 +47,11 @@ fn most_open(touches: [Opening], shapes: [Shape], neighbors: [Int]) -> Opening? 
 
 // For each cell, the others that may be near enough to get in the ball's way.
 fn neighbors_of(shapes: [Shape]) -> List<List<Int>> {
+  claim result.size == shapes.size
+  claim every near in result {
+    every other in near { 0 <= other < shapes.size }
+  }
+
   bounds = shapes.map(bounds_of)
   var neighbors = List.filled(shapes.size, List<Int>())
   for a, (center, radius) in bounds {
@@ -104,7 +111,7 @@ fn outer_shore(take stretches: List<Stretch>) -> List<Stretch> {
 fn track_round(outline: Shape) -> Shape {
   var points = List<(Vector, Beyond)>()
   for corner in outline.corners() {
-    steps = 2 + (corner.turn() / step_angle).to_int_clamped()
+    steps = 2 + (corner.turn() / step_angle).to_int_clamped(0, steps_in_half_turn)
     for step in 0..steps {
       (point, heading) = corner.part_way((F64(step) + 0.5) / F64(steps))
       points.push((point + heading.turned_left() * track_offset, :liquid))

@@ -87,6 +87,8 @@ pub fn Foam.discs(self) -> List<Disc> {
 }
 
 pub fn Foam.board(self) -> Board {
+  claim never panics
+  claim terminates
   claim result.letters.size == @bubbles.size and has_no_slivers(result.shapes)
   claim result.shapes.size == @bubbles.size + @eggs.size
 
@@ -94,6 +96,9 @@ pub fn Foam.board(self) -> Board {
 }
 
 pub fn Foam.settled(self) -> Foam {
+  claim never panics
+  claim terminates
+
   // Settling only moves things.
   claim result.bubbles.size == @bubbles.size and result.eggs.size == @eggs.size
   claim every i, bubble in result.bubbles {

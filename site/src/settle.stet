@@ -19,7 +19,10 @@ const firming_steps = 8
 // Returns where each disc's center comes to rest. The clump is centered on the origin. Any discs
 // after the bubbles are eggs.
 pub fn settle(take discs: List<Disc>, bubble_count: Int) -> List<Vector> {
+  proved require 0 <= bubble_count <= discs.size
   claim result.size == old discs.size
+  claim never panics
+  claim terminates
 
   for _ in 0..packing_steps {
     pull_inward(edit discs, bubble_count)
@@ -78,6 +81,8 @@ fn push_apart(edit discs: [Disc], bubble_count: Int) {
 
 // Cells with a short wall move closer, which lengthens it. Few walls then need to be parted.
 fn firm_up_walls(edit discs: [Disc]) {
+  claim never panics
+
   for cell in 0..discs.size {
     for edge in pressed_shape(discs, cell).edges {
       if edge.beyond is :cell(other) and edge.length() < comfortable_wall {

@@ -44,6 +44,25 @@ pub fn share_wall(shapes: [Shape], a: Int, b: Int) -> Bool {
     and shapes[b].has_wall_with(a)
 }
 
+pub spec fn Shape.wall_count(self) -> Int { @edges.count(edge => edge.beyond is :cell(_)) }
+
+// Each cell that the outline names is one of the first `count`.
+pub spec fn Shape.is_among(self, count: Int) -> Bool {
+  every edge in @edges {
+    if edge.beyond is :cell(other) { 0 <= other < count }
+  }
+}
+
+pub fn Shape.forget_wall(edit self, cell: Int) {
+  claim if (old @edges).any(edge => edge.beyond == :cell(cell)) {
+    @wall_count() < old @wall_count()
+  }
+
+  for edit edge in @edges {
+    if edge.beyond == :cell(cell) { edge.beyond = :liquid }
+  }
+}
+
 pub fn Shape.touches_air(self) -> Bool { @opening is not none }
 
 pub fn Shape.area(self) -> F64 { @edges.sum(edge => edge.from.cross(edge.to)) / 2.0 }
@@ -67,11 +86,26 @@ pub fn Shape.distance_to(self, point: Vector) -> F64? {
 
 // Cuts off all that lies further than `limit` in `direction`, and leaves a new edge along the cut.
 pub fn Shape.cut(edit self, direction: Vector, limit: F64, beyond: Beyond) {
+  claim every edge in @edges {
+    edge.beyond == beyond or (any was in old @edges { was.beyond == edge.beyond })
+  }
+
+  claim if beyond is :liquid { @wall_count() <= old @wall_count() }
+
   if @edges.all(edge => edge.from.dot(direction) <= limit) { return }
 
   // Each corner is paired with what lies beyond the edge that starts there.
   var corners = List<(Vector, Beyond)>()
-  for edge in @edges {
+  for done, edge in @edges {
+    invariant every corner in corners {
+      corner.1 == beyond or (any was in @edges { was.beyond == corner.1 })
+    }
+
+    invariant if beyond is :liquid {
+      corners.count(corner => corner.1 is :cell(_))
+        <= @edges[..done].count(was => was.beyond is :cell(_))
+    }
+
     start = edge.from.dot(direction) - limit
     end = edge.to.dot(direction) - limit
     if start <= 0.0 { corners.push((edge.from, edge.beyond)) }
@@ -85,6 +119,9 @@ pub fn Shape.cut(edit self, direction: Vector, limit: F64, beyond: Beyond) {
 }
 
 pub fn Shape.through(corners: [(Vector, Beyond)]) -> Shape {
+  claim result.edges.map(edge => edge.beyond) == corners.map(corner => corner.1)
+  claim result.wall_count() == corners.count(corner => corner.1 is :cell(_))
+
   edges = List.filled_by(corners.size, i => {
     Edge { from: corners[i].0, to: corners[(i + 1) % corners.size].0, beyond: corners[i].1 }
   })

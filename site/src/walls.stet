@@ -24,10 +24,23 @@ pub spec fn has_no_slivers(shapes: [Shape]) -> Bool {
 pub fn shapes_of(discs: [Disc]) -> List<Shape> {
   claim result.size == discs.size
   claim has_no_slivers(result)
+  claim never panics
+  claim terminates
 
   var shapes = List.filled_by(discs.size, cell => pressed_shape(discs, cell))
   part_grazing_rims(edit shapes, discs)
-  while find_sliver(shapes) is some((a, b)) { part(edit shapes, discs, a, b) }
+  while find_sliver(shapes) is some((a, b)) {
+    decreases shapes.sum(outline => outline.wall_count())
+    invariant shapes.size == discs.size
+      and (every outline in shapes { outline.is_among(discs.size) })
+
+    prove 0 <= b < discs.size
+
+    // The cut takes this wall away too, but then the loop would end only if the floats behaved.
+    shapes[a].forget_wall(b)
+    part(edit shapes, discs, a, b)
+  }
+
   openings = find_openings(shapes)
   List.filled_by(shapes.size, cell => Shape { ..shapes[cell], opening: openings[cell] })
 }
@@ -52,6 +65,10 @@ fn part(edit shapes: [Shape], discs: [Disc], a: Int, b: Int) {
 
 // One cell's outline, before any walls have been parted.
 pub fn pressed_shape(discs: [Disc], cell: Int) -> Shape {
+  require 0 <= cell < discs.size
+  claim result.is_among(discs.size)
+  claim never panics
+
   disc = discs[cell]
   var outline = round_shape(disc)
   for index, other in discs {
@@ -79,6 +96,9 @@ fn cut_at_wall(edit outline: Shape, disc: Disc, other: Disc, margin: F64, beyond
 // Finds two cells that meet, but along too little of their edges to share a wall.
 fn find_sliver(shapes: [Shape]) -> (Int, Int)? {
   claim if result is none { has_no_slivers(shapes) }
+  claim if result is some((cell, other)) {
+    0 <= cell < shapes.size and shapes[cell].edges.any(edge => edge.beyond == :cell(other))
+  }
 
   for cell, outline in shapes {
     for edge in outline.edges {
