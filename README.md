@@ -20,7 +20,7 @@ It's written in Stet, whose pages are experimental. It has only been tried in Ch
 - The air is the open sky round the nest. It gets in only by a gap that's **more than 12 units wide** all the way from outside, where a bubble is about 60 across. Liquid is drawn 5.5 deep round every cell, so a narrower crack or pinhole is full of it, or shows just a hairline, and is sealed. Whatever lies only behind one is a closed hole, however large. Safety, drying, the forecast, the red arrows, bursting and what a screen reader is told all mean this same air.
 - Each turn's weather calls for a safety of 1, 2 or 3. An egg holds five drops of water, loses one for each bubble that it's short of, and gains one if it has any to spare. With none left it's lost.
 - If no word can be traced, the frog writes one into the foam. That takes no turn.
-- The game ends after twenty turns, or when no egg is left. Each living egg hatches.
+- The game ends after twenty turns, or when no egg is left, or if the foam ever falls apart so that no three bubbles make a chain. Each living egg hatches.
 
 ## What's proved
 
@@ -33,7 +33,7 @@ These hold for every call that returns.
 - A word takes one turn, and there are at most twenty.
 - The search for a word finds every chain that spells it. The frog changes nothing while any word can be traced, and then changes only letters.
 
-There's always a word to trace, but that rule is checked on every call: the frog tests her own word, and would panic if she couldn't write one.
+There's a listed word to trace whenever three bubbles make a chain.
 
 ## What's only tested
 

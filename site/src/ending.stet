@@ -20,6 +20,7 @@ pub view Ending(position: Game) {
       <h2>
         if tadpoles == 0 { "No tadpoles" } else { "{tadpoles.with_noun("tadpole", "tadpoles")}!" }
       </h2>
+      if position.has_fallen_apart { <p>"The foam fell apart, and left no room for a word."</p> }
       <p>{verdict(tadpoles)}</p>
     </div>
     <dl>

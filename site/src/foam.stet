@@ -90,6 +90,7 @@ pub fn Foam.board(self) -> Board {
   claim never panics
   claim terminates
   claim result.letters.size == @bubbles.size and has_no_slivers(result.shapes)
+  claim every i, bubble in @bubbles { result.letters[i] == bubble.letter }
   claim result.shapes.size == @bubbles.size + @eggs.size
 
   Board { letters: @bubbles.map(bubble => bubble.letter), shapes: shapes_of(@discs()) }

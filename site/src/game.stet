@@ -4,7 +4,7 @@ import ./aging { Fate, age, is_due, size_after }
 import ./board { Board }
 import ./egg { Egg, drops_after, most_drops }
 import ./foam { Foam, egg_count, first_foam, only_these_are_gone }
-import ./reletter { has_word, reletter_if_stuck }
+import ./reletter { has_room_for_word, has_word, reletter_if_stuck }
 import ./safety { Route, is_shortest, shortest_routes }
 import ./walls { has_no_slivers }
 import ./weather { bubbles_due, safety_needed, turn_count }
@@ -23,6 +23,7 @@ pub type Game {
   pub readonly board: Board,
   pub readonly eggs: List<Egg>,
   pub readonly moves: List<Move>,
+  pub readonly has_fallen_apart: Bool,
   rng: Rng,
 }
   claim @moves.size <= turn_count
@@ -30,7 +31,8 @@ pub type Game {
   claim identical(@board, @foam.board()) and @board.letters.size == @foam.bubbles.size
   claim @eggs.size == egg_count and @foam.eggs.size == egg_count
   claim has_no_slivers(@board.shapes)
-  claim has_word(@board)
+  // There's always a word to trace, unless no three bubbles make a chain. That ends the game.
+  claim if @has_fallen_apart { not has_room_for_word(@board) } else { has_word(@board) }
   claim every i, egg in @eggs {
     is_shortest(@board.shapes, @board.letters.size, egg.route, @board.letters.size + i)
   }
@@ -48,15 +50,28 @@ pub data Turn {
 pub fn Game.new(nest_number: Int) -> Game {
   var rng = random.new(nest_number)
   var nest = first_foam(edit rng)
-  _ = reletter_if_stuck(edit nest, edit rng)
+  relettered = reletter_if_stuck(edit nest, edit rng)
   first_board = nest.board()
   eggs = routes_to_eggs(first_board).map(route => Egg { drops: most_drops, route })
-  Game { nest_number, foam: nest, board: first_board, eggs, moves: [], rng }
+  Game {
+    nest_number,
+    foam: nest,
+    board: first_board,
+    eggs,
+    moves: [],
+    has_fallen_apart: relettered is none,
+    rng,
+  }
 }
 
 pub fn Game.turn(self) -> Int { @moves.size }
 pub fn Game.living_eggs(self) -> Int { @eggs.count(egg => egg.is_alive()) }
-pub fn Game.is_over(self) -> Bool { @turn() == turn_count or @living_eggs() == 0 }
+
+pub fn Game.is_over(self) -> Bool {
+  claim result == (@turn() == 20 or (every egg in @eggs { egg.drops == 0 }) or @has_fallen_apart)
+
+  @turn() == turn_count or @living_eggs() == 0 or @has_fallen_apart
+}
 
 pub fn Game.refusal(self, trace: [Int]) -> Refusal? {
   claim if result is none { @board.is_chain(trace) }
@@ -164,8 +179,17 @@ pub fn Game.play(self, trace: [Int]) -> Turn {
   next_board = nest.board()
   eggs = @dried_eggs(routes_to_eggs(next_board))
   moves = @moves + [Move { trace, word: @board.spell(trace).utf8_lossy() }]
-  after = Game { nest_number: @nest_number, foam: nest, board: next_board, eggs, moves, rng }
-  Turn { just_split, whipped, fates, relettered, after }
+  after = Game {
+    nest_number: @nest_number,
+    foam: nest,
+    board: next_board,
+    eggs,
+    moves,
+    has_fallen_apart: relettered is none,
+    rng,
+  }
+
+  Turn { just_split, whipped, fates, relettered: relettered else [], after }
 }
 
 fn Game.dried_eggs(self, routes: [Route?]) -> List<Egg> {

@@ -2,6 +2,7 @@ import ./eye { counted_depths, expect_air_as_seen, looks_of }
 import ./foam { Bubble, foam_of }
 import ./grids { block }
 import ./players { Style, after_words, all_moves, play_through }
+import ./reletter { is_stuck }
 import ./shape { Shape, share_wall }
 import ./vector { Vector }
 
@@ -75,7 +76,15 @@ test "a turn removes just the traced bubbles and those that were marked as doome
 pub fn game_with(nest: Foam, turns: Int = 0) -> Game {
   eggs = routes_to_eggs(nest.board()).map(route => Egg { drops: 4, route })
   moves = List.filled(turns, Move { trace: [], word: "" })
-  Game { nest_number: 1, foam: nest, board: nest.board(), eggs, moves, rng: random.new(1) }
+  Game {
+    nest_number: 1,
+    foam: nest,
+    board: nest.board(),
+    eggs,
+    moves,
+    has_fallen_apart: is_stuck(nest.board()),
+    rng: random.new(1),
+  }
 }
 
 // No real game gets this low, since twenty words of three letters leave 30.
@@ -164,4 +173,16 @@ test "an egg that's adrift in a closed hole is safe in any weather" {
   expect safeties(position) == [4, 0, 0, 0, 0, 0]
   dried = position.dried_eggs(routes_to_eggs(position.board))
   expect dried[0].drops == 5 and dried[1].drops < 4
+}
+
+test "a word still finishes its turn if the foam falls apart, and the living eggs hatch" {
+  // One bubble is so far off that rounding wrecks the settling.
+  var bubbles = Game(1).foam.bubbles
+  bubbles[45].center = Vector(1e30, 0.0)
+  position = game_with(foam_of(bubbles, Game(1).foam.eggs))
+  expect not position.is_over()
+
+  turn = position.play(all_moves(position)[0])
+  expect turn.after.has_fallen_apart and turn.relettered.is_empty()
+  expect turn.after.is_over() and turn.after.turn() == 1 and turn.after.living_eggs() == 6
 }

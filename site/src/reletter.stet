@@ -2,24 +2,68 @@
 import random { Rng }
 import ./board { Board }
 import ./foam { Foam }
-import ./words { pond_words, word_list }
+import ./words { is_word, pond_words, word_list }
 
-pub fn has_word(board: Board) -> Bool { word_list().any(word => board.can_trace(word)) }
+pub spec fn has_word(board: Board) -> Bool {
+  any word: List<u8> {
+    is_word(word) and (any trace: List<Int> { board.traces(trace, word) })
+  }
+}
 
-// If no word can be traced, writes one into the foam. Returns the bubbles that were relettered.
-pub fn reletter_if_stuck(edit foam: Foam, edit rng: Rng) -> List<Int> {
-  claim has_word(foam.board())
-  claim if has_word((old foam).board()) { identical(foam, old foam) and result.is_empty() }
+pub fn is_stuck(board: Board) -> Bool {
+  claim result == not has_word(board)
+
+  not word_list().any(word => board.can_trace(word))
+    and not pond_words.any(word => board.can_trace(word))
+}
+
+// If there's no chain of three, then no letters at all would make a word.
+pub spec fn has_room_for_word(board: Board) -> Bool {
+  any chain: List<Int> { board.is_chain(chain) and chain.size == 3 }
+}
+
+// If no word can be traced, writes one into the foam. Returns the bubbles that were relettered,
+// or none if there's no room for a word.
+pub fn reletter_if_stuck(edit foam: Foam, edit rng: Rng) -> List<Int>? {
+  claim if foam.board() returns after {
+    if result is none { not has_room_for_word(after) } else { has_word(after) }
+  }
+
+  claim if has_word((old foam).board()) { identical(foam, old foam) and result is some([]) }
   claim differs_only_in_letters(foam, old foam)
 
-  board = foam.board()
-  if has_word(board) { return [] }
+  // The bubbles that she points out spell a word, and she changes no others.
+  claim if result is some(chain) and not chain.is_empty() and foam.board() returns after {
+    any word in pond_words { after.traces(chain, word) }
+  }
 
-  // A nest is one clump and never runs low on bubbles, so three of them always make a chain.
-  (word, chain) = choose_word(board, edit rng) else panic("the foam has no chain of three")
-  for i, bubble in chain { foam.set_letter(bubble, word[i]) }
-  if not has_word(foam.board()) { panic("the frog's word can't be traced") }
+  claim every i, bubble in foam.bubbles {
+    (result is some(chain) and chain.has(i)) or bubble.letter == (old foam).bubbles[i].letter
+  }
+
+  board = foam.board()
+  if not is_stuck(board) { return some([]) }
+  (word, chain) = try choose_word(board, edit rng)
+  write_word(edit foam, word, chain)
+  prove is_word(word)
+  proof letters_move_no_walls(foam, old foam)
   chain
+}
+
+fn write_word(edit foam: Foam, word: [u8], chain: [Int]) {
+  proved require foam.has_each_once(chain) and chain.size == word.size
+  claim differs_only_in_letters(foam, old foam)
+  claim every i, bubble in chain { foam.bubbles[bubble].letter == word[i] }
+  claim every i, bubble in foam.bubbles {
+    chain.has(i) or bubble.letter == (old foam).bubbles[i].letter
+  }
+
+  for i, bubble in chain {
+    invariant differs_only_in_letters(foam, old foam)
+    invariant every done in 0..i { foam.bubbles[chain[done]].letter == word[done] }
+
+    foam.set_letter(bubble, word[i])
+  }
 }
 
 pub spec fn differs_only_in_letters(a: Foam, b: Foam) -> Bool {
@@ -30,15 +74,34 @@ pub spec fn differs_only_in_letters(a: Foam, b: Foam) -> Bool {
     })
 }
 
+proof fn letters_move_no_walls(a: Foam, b: Foam) {
+  require differs_only_in_letters(a, b)
+  claim if a.board() returns first and b.board() returns second {
+    identical(first.shapes, second.shapes)
+  }
+
+  prove every i, bubble in a.bubbles { identical(bubble.disc(), b.bubbles[i].disc()) }
+  prove if a.discs() returns first and b.discs() returns second { identical(first, second) }
+}
+
 fn choose_word(board: Board, edit rng: Rng) -> (Text, List<Int>)? {
+  claim if result is none { not has_room_for_word(board) }
+  claim if result is some((word, chain)) {
+    pond_words.has(word) and board.is_chain(chain) and chain.size == word.size
+  }
+
   // With one letter in every bubble, a search for that letter repeated finds all chains of a
   // length.
   blank = Board { ..board, letters: List.filled(board.letters.size, u8('a')) }
   var choices = pond_words
   rng.shuffle(edit choices)
   for word in choices {
-    if rng.choice(blank.chains_for("a".repeat(word.size))) is some(chain) { return (word, chain) }
+    if rng.choice(blank.chains_for(List.filled(word.size, u8('a')))) is some(chain) {
+      return (word, chain)
+    }
   }
 
+  prove choices.has("dew")
+  prove every chain: List<Int> { not blank.traces(chain, List.filled(3, u8('a'))) }
   none
 }

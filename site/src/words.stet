@@ -14,4 +14,7 @@ pub const pond_words: List<Text> = [
   "snail", "spawn", "storm", "water",
 ]
 
-pub fn is_word(letters: [u8]) -> Bool { word_list().any(word => word.bytes == letters) }
+// The pond words are in the file too, but it's too long for a proof to search.
+pub fn is_word(letters: [u8]) -> Bool {
+  word_list().any(word => word.bytes == letters) or pond_words.any(word => word.bytes == letters)
+}

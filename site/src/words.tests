@@ -14,5 +14,5 @@ test "every word is three to eight small letters" {
 }
 
 test "the frog only writes words from the list" {
-  for word in pond_words { expect is_word(word) }
+  for word in pond_words { expect word_list().has(word) }
 }
