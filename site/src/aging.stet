@@ -55,7 +55,7 @@ pub fn age(edit foam: Foam, count: Int) -> List<Fate> {
   require 0 <= count <= foam.bubbles.size
   spec before = (old foam).bubbles
   claim result.size == count and foam.bubbles.size == before.size - count
-  claim identical(foam.eggs, (old foam).eggs)
+  claim identical(foam.eggs, (old foam).eggs) and foam.next_id == (old foam).next_id
 
   // The rest keep their letters, and each is younger than every bubble that went.
   claim every i, kept in foam.bubbles {

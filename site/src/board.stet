@@ -45,14 +45,19 @@ pub fn Board.chains_for(self, word: [u8]) -> List<List<Int>> {
     if @traces(trace, word) { result.has(trace) }
   }
 
-  letter = word.last() else return [[]]
-  starts = @chains_for(word[..word.size - 1])
-  chains = @lengthened(starts, letter)
+  var chains: List<List<Int>> = [[]]
+  for done, letter in word {
+    invariant every trace in chains { @traces(trace, word[..done]) }
+    invariant every trace: List<Int> {
+      if @traces(trace, word[..done]) { chains.has(trace) }
+    }
 
-  prove every trace: List<Int> {
-    if @traces(trace, word) { chains.has(trace) }
-  } by {
-    prove @traces(trace[..trace.size - 1], word[..word.size - 1])
+    chains = @lengthened(chains, letter)
+    prove every trace: List<Int> {
+      if @traces(trace, word[..done + 1]) { chains.has(trace) }
+    } by {
+      prove @traces(trace[..done], word[..done])
+    }
   }
 
   chains

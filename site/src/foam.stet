@@ -8,7 +8,7 @@ import ./vector { Vector }
 import ./walls { Disc, has_no_slivers, shapes_of }
 
 pub const egg_count = 6
-const first_bubble_count = 46
+pub const first_bubble_count = 46
 
 const smallest_size = 4
 
@@ -43,6 +43,7 @@ pub type Foam {
 // ring.
 pub fn first_foam(edit rng: Rng) -> Foam {
   claim result.eggs.size == egg_count and result.bubbles.size == first_bubble_count
+  claim result.next_id == first_bubble_count
 
   var places = List.filled_by(first_bubble_count + egg_count, i => {
     Vector.at_angle(golden_angle * F64(i)) * (35.0 * (F64(i) + 0.5).sqrt())
@@ -102,6 +103,7 @@ pub fn Foam.settled(self) -> Foam {
 
   // Settling only moves things.
   claim result.bubbles.size == @bubbles.size and result.eggs.size == @eggs.size
+  claim result.next_id == @next_id
   claim every i, bubble in result.bubbles {
     identical(bubble, Bubble { ..@bubbles[i], center: bubble.center })
   }
@@ -174,7 +176,7 @@ pub spec fn are_halves(parent: Bubble, first: Bubble, second: Bubble) -> Bool {
 pub fn Foam.split(self, trace: [Int], edit rng: Rng) -> Foam {
   proved require @has_each_once(trace)
   claim result.bubbles.size == @bubbles.size + trace.size and identical(result.eggs, @eggs)
-  claim result.is_split_of(self, trace)
+  claim result.is_split_of(self, trace) and result.next_id == @next_id + 2 * trace.size
 
   var foam = Foam { ..self, bubbles: @untraced(trace).map(place => @bubbles[place]) }
   spec kept = foam.bubbles

@@ -3,7 +3,7 @@ import random { Rng }
 import ./aging { Fate, age, is_due, size_after }
 import ./board { Board }
 import ./egg { Egg, drops_after, most_drops }
-import ./foam { Foam, egg_count, first_foam, only_these_are_gone }
+import ./foam { Foam, egg_count, first_bubble_count, first_foam, only_these_are_gone }
 import ./reletter { has_room_for_word, has_word, reletter_if_stuck }
 import ./safety { Route, is_shortest, shortest_routes }
 import ./walls { has_no_slivers }
@@ -28,6 +28,7 @@ pub type Game {
 }
   claim @moves.size <= turn_count
   claim @foam.bubbles.size >= fewest_bubbles
+  claim @foam.next_id <= first_bubble_count + 2 * longest_word * @moves.size
   claim identical(@board, @foam.board()) and @board.letters.size == @foam.bubbles.size
   claim @eggs.size == egg_count and @foam.eggs.size == egg_count
   claim has_no_slivers(@board.shapes)
@@ -48,6 +49,11 @@ pub data Turn {
 
 // The same number always gives the same nest.
 pub fn Game.new(nest_number: Int) -> Game {
+  claim never panics
+  claim terminates
+  claim result.nest_number == nest_number and result.moves.is_empty()
+  claim every egg in result.eggs { egg.drops == 5 }
+
   var rng = random.new(nest_number)
   var nest = first_foam(edit rng)
   relettered = reletter_if_stuck(edit nest, edit rng)
@@ -96,6 +102,9 @@ fn Game.losses(self, word_size: Int) -> Int {
 }
 
 pub fn Game.play(self, trace: [Int]) -> Turn {
+  // A legal word always finishes its turn, and any other trace is refused.
+  claim never panics
+  claim terminates
   claim succeeds
     == (not @is_over()
       and @board.is_chain(trace)

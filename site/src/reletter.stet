@@ -68,6 +68,7 @@ fn write_word(edit foam: Foam, word: [u8], chain: [Int]) {
 
 pub spec fn differs_only_in_letters(a: Foam, b: Foam) -> Bool {
   identical(a.eggs, b.eggs)
+    and a.next_id == b.next_id
     and a.bubbles.size == b.bubbles.size
     and (every i, bubble in a.bubbles {
       identical(bubble, foam.Bubble { ..b.bubbles[i], letter: bubble.letter })

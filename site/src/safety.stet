@@ -54,6 +54,11 @@ pub fn shortest_routes(shapes: [Shape], bubble_count: Int) -> List<Route?> {
   })
 
   while find_shortcut(shapes, bubble_count, routes) is some((cell, route)) {
+    decreases (
+      routes.count(found => found is none),
+      routes.sum(found => max(found?.bubbles else 0, 0)),
+    )
+
     // The routes are real from the start, and only ever get shorter.
     invariant every i, found in routes {
       if found is some(known) { leads_to(shapes, bubble_count, known, i) }
