@@ -178,7 +178,7 @@ pub fn Foam.split(self, trace: [Int], edit rng: Rng) -> Foam {
   claim result.bubbles.size == @bubbles.size + trace.size and identical(result.eggs, @eggs)
   claim result.is_split_of(self, trace) and result.next_id == @next_id + 2 * trace.size
 
-  var foam = Foam { ..self, bubbles: @untraced(trace).map(place => @bubbles[place]) }
+  var foam = Foam { ..copy self, bubbles: @untraced(trace).map(place => @bubbles[place]) }
   spec kept = foam.bubbles
   for done, traced in trace {
     invariant foam.bubbles.size == kept.size + 2 * done and foam.next_id == @next_id + 2 * done

@@ -113,6 +113,10 @@ pub fn Game.play(self, trace: [Int]) -> Turn {
 
   // A word takes one turn, whether or not the frog reletters.
   claim if succeeds { result.after.turn() == @turn() + 1 }
+  claim if succeeds {
+    result.after.nest_number == @nest_number
+      and result.after.moves.map(move => move.trace) == @moves.map(move => move.trace) + [trace]
+  }
 
   // Each letter adds a bubble, and some bubbles always go.
   claim if succeeds {
@@ -187,7 +191,7 @@ pub fn Game.play(self, trace: [Int]) -> Turn {
 
   next_board = nest.board()
   eggs = @dried_eggs(routes_to_eggs(next_board))
-  moves = @moves + [Move { trace, word: @board.spell(trace).utf8_lossy() }]
+  moves = copy @moves + [Move { trace, word: @board.spell(trace).utf8_lossy() }]
   after = Game {
     nest_number: @nest_number,
     foam: nest,

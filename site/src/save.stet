@@ -14,13 +14,78 @@ pub data Save {
 
 pub Save is Json
 
-// A save that has been damaged is followed as far as its moves are legal.
+pub fn Save.of(position: Game, hinted_turns: [Int]) -> Save {
+  traces = position.moves.map(move => move.trace)
+  Save { nest_number: position.nest_number, traces, hinted_turns }
+}
+
+fn followed(position: Game, trace: [Int]) -> Game? {
+  turn = position.play(trace) catch Refusal(_) { return none }
+  turn.after
+}
+
+// The game that comes of playing these traces in turn, if they're all legal.
+pub spec fn played(first: Game, traces: [List<Int>]) -> Game? {
+  trace = traces.last() else return first
+  followed(try played(first, traces[..traces.size - 1]), trace)
+}
+
 pub fn Save.replayed(self) -> Game {
+  claim never panics
+  claim terminates
+
+  // A save that has been damaged is followed just as far as its moves are legal.
+  claim result.turn() <= @traces.size
+  claim if Game(@nest_number) returns first {
+    played(first, @traces[..result.turn()]) is some(position)
+      and identical(result, position)
+      and (result.turn() == @traces.size or played(first, @traces[..result.turn() + 1]) is none)
+  }
+
   var position = Game(@nest_number)
-  for trace in @traces {
-    turn = position.play(trace) catch Refusal(_) { break }
-    position = turn.after
+  spec start = position
+  for done, trace in @traces {
+    invariant position.turn() == done
+    invariant played(start, @traces[..done]) is some(so_far) and identical(position, so_far)
+
+    position = followed(position, trace) else break
   }
 
   position
+}
+
+// Any game that has been played comes back from its save's text exactly as it was, down to the
+// letters that have yet to be dealt. So do the hints that were used.
+pub proof fn comes_back(nest_number: NestNumber, traces: List<List<Int>>, hinted_turns: List<Int>) {
+  claim if Game(nest_number) returns first
+      and played(first, traces) is some(position)
+      and Save.of(position, hinted_turns) returns kept
+      and json.encode(kept) returns text
+      and json.try_decode<Save>(text) returns found {
+    found is some(loaded)
+      and loaded.hinted_turns == hinted_turns
+      and (if loaded.replayed() returns resumed { identical(resumed, position) })
+  }
+
+  if Game(nest_number) returns first {
+    remembers_its_moves(first, traces)
+    was_legal_all_along(first, traces)
+  }
+}
+
+proof fn remembers_its_moves(first: Game, traces: [List<Int>]) {
+  require first.moves.is_empty()
+  claim if played(first, traces) is some(position) {
+    position.nest_number == first.nest_number and position.moves.map(move => move.trace) == traces
+  }
+
+  if not traces.is_empty() { remembers_its_moves(first, traces[..traces.size - 1]) }
+}
+
+proof fn was_legal_all_along(first: Game, traces: [List<Int>]) {
+  claim if played(first, traces) is not none {
+    every done in 0..=traces.size { played(first, traces[..done]) is not none }
+  }
+
+  if not traces.is_empty() { was_legal_all_along(first, traces[..traces.size - 1]) }
 }

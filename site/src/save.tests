@@ -1,4 +1,5 @@
 import json
+import ./players { play_through }
 
 // This was saved when the air could still get through sealed cracks.
 const earlier_save = `{"nest_number":2,"traces":[[5,34,37],[43,37,42,44],[30,37,5,33],[29,2,4],`
@@ -10,4 +11,15 @@ test "a game that an earlier version saved is followed to its end" {
   set_time_limit(120s)
   expect json.decode<Save>(earlier_save).replayed().moves.map(move => move.word).join(" ")
     == "rat lats neap one ate iris ilea pee self sage not rad eel oiled shop oily eels elate torr curie"
+}
+
+test "a game comes back from its save's text at its start, in its middle and at its end" {
+  set_time_limit(120s)
+  history = play_through(9999, :careless)
+  for position in [history[0], history[9], history[history.size - 1]] {
+    kept = json.decode<Save>(json.encode(Save.of(position, [0, 7])))
+    resumed = kept.replayed()
+    expect resumed.foam == position.foam and resumed.eggs == position.eggs
+    expect resumed.moves == position.moves and kept.hinted_turns == [0, 7]
+  }
 }

@@ -28,6 +28,11 @@ var hinted_turns = @saved.value.hinted_turns
 pub live hints_left = max(hints_per_game - @hinted_turns.size, 0)
 pub live can_hint = @hints_left > 0 or @hinted_turns.has(@current.turn())
 
+// No event leaves a move or a hint unsaved. (A damaged save may go on past the game's last move.)
+tested claim @saved.value.nest_number == @current.nest_number
+  and @saved.value.hinted_turns == @hinted_turns
+  and (every turn, move in @current.moves { @saved.value.traces.get(turn) == move.trace })
+
 // The latest turn, and the seconds since it was played.
 pub var latest: Playback? = none
 pub var since_turn = long_ago
@@ -70,10 +75,7 @@ fn resume(kept: Save) {
   @news = ""
 }
 
-fn keep() {
-  traces = @current.moves.map(move => move.trace)
-  @saved.set(Save { nest_number: @current.nest_number, traces, hinted_turns: @hinted_turns })
-}
+fn keep() { @saved.set(Save.of(@current, @hinted_turns)) }
 
 pub fn pass_time(seconds: F64) { @since_turn = min(@since_turn + seconds, long_ago) }
 pub fn skip_settling() { @since_turn = max(@since_turn, settled_at) }

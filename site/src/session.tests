@@ -8,7 +8,9 @@ test "a reload carries on with the same foam" {
   set_time_limit(120s)
   tab = open_first_nest()
   for word in ["torch", "par"] { play_word(tab, word) }
+  bubbles = tab.texts(css(".bubbles li"))
   tab.reload()
+  expect bubbles.size == 48 and tab.texts(css(".bubbles li")) == bubbles
   expect tab.texts(css(".words li")) == ["TORCH", "PAR"]
   expect tab.texts(css(".eggs b")) == ["2", "2", "2", "2", "1", "2"]
   expect tab.count(css(".drops .full")) == 29
@@ -30,6 +32,17 @@ test "a damaged save is followed as far as it makes sense, and play goes on from
   torch = Game(1).board.chains_for("torch")[0]
   tab.store(:local, "foam-nest", json.encode(Save { traces: [torch, [-1, 900, 2], torch] }))
   tab.reload()
+  play_word(tab, "par")
+  tab.reload()
+  expect tab.texts(css(".words li")) == ["TORCH", "PAR"]
+}
+
+test "a move that couldn't be saved is saved with the next one" {
+  set_time_limit(120s)
+  tab = open_first_nest()
+  tab.set_storage_full(true)
+  play_word(tab, "torch")
+  tab.set_storage_full(false)
   play_word(tab, "par")
   tab.reload()
   expect tab.texts(css(".words li")) == ["TORCH", "PAR"]
