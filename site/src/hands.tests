@@ -1,7 +1,9 @@
 // What a person does with the page, for the page tests to share.
+import json
 import test_tabs { BrowserTab, css, open_blank_tab, wait }
 import ./camera { Camera }
 import ./game { Game }
+import ./save { Save }
 import ./vector { Vector }
 
 pub const canvas = css("canvas")
@@ -18,6 +20,12 @@ pub fn open_nest(nest_number: Int) -> BrowserTab {
   tab.click("New nest")
   tab.type(css("dialog input"), "{nest_number}")
   tab.click("Start")
+  tab
+}
+
+pub fn open_saved(position: Game) -> BrowserTab {
+  tab = open_first_nest()
+  tab.store(:local, "foam-nest", json.encode(Save.of(position, [])))
   tab
 }
 
