@@ -4,7 +4,7 @@ import ./aging { Fate, age, is_due, size_after }
 import ./board { Board }
 import ./egg { Egg, drops_after, most_drops }
 import ./foam { Foam, egg_count, first_bubble_count, first_foam, only_these_are_gone }
-import ./reletter { has_room_for_word, has_word, reletter_if_stuck }
+import ./reletter { has_room_for_word, has_word, letters_move_no_walls, reletter_if_stuck }
 import ./safety { Route, is_shortest, shortest_routes }
 import ./walls { has_no_slivers }
 import ./weather { bubbles_due, safety_needed, turn_count }
@@ -47,12 +47,19 @@ pub data Turn {
   after: Game,
 }
 
+// Whether this is the board that the turn would leave if the frog didn't reletter.
+pub spec fn Turn.would_leave(self, unhelped: Board) -> Bool {
+  identical(unhelped.shapes, @after.board.shapes)
+    and unhelped.letters.size == @whipped.bubbles.size - @fates.size
+    and (every i, letter in unhelped.letters { letter == @whipped.bubbles[@fates.size + i].letter })
+}
+
 // The same number always gives the same nest.
 pub fn Game.new(nest_number: Int) -> Game {
   claim never panics
   claim terminates
   claim result.nest_number == nest_number and result.moves.is_empty()
-  claim every egg in result.eggs { egg.drops == 5 }
+  claim result.eggs.size == 6 and (every egg in result.eggs { egg.drops == 5 })
 
   var rng = random.new(nest_number)
   var nest = first_foam(edit rng)
@@ -71,7 +78,12 @@ pub fn Game.new(nest_number: Int) -> Game {
 }
 
 pub fn Game.turn(self) -> Int { @moves.size }
-pub fn Game.living_eggs(self) -> Int { @eggs.count(egg => egg.is_alive()) }
+
+pub fn Game.living_eggs(self) -> Int {
+  claim result == @eggs.count(egg => egg.drops > 0)
+
+  @eggs.count(egg => egg.is_alive())
+}
 
 pub fn Game.is_over(self) -> Bool {
   claim result == (@turn() == 20 or (every egg in @eggs { egg.drops == 0 }) or @has_fallen_apart)
@@ -163,6 +175,17 @@ pub fn Game.play(self, trace: [Int]) -> Turn {
     }
   }
 
+  // No letter changes unless the frog points it out, and she never does that if a word was left.
+  claim if succeeds {
+    every i, letter in result.after.board.letters {
+      result.relettered.has(i) or letter == result.whipped.bubbles[result.fates.size + i].letter
+    }
+  }
+
+  claim if succeeds and not result.relettered.is_empty() {
+    any unhelped: Board { result.would_leave(unhelped) and not has_word(unhelped) }
+  }
+
   // An egg dries by the safety that it has once the foam has settled.
   claim if succeeds {
     every i, egg in result.after.eggs {
@@ -186,7 +209,9 @@ pub fn Game.play(self, trace: [Int]) -> Turn {
   var nest = copy whipped
   fates = age(edit nest, @losses(trace.size))
   nest = nest.settled()
+  spec aged = nest
   relettered = reletter_if_stuck(edit nest, edit rng)
+  proof letters_move_no_walls(nest, aged)
   proof only_these_are_gone(@foam, trace, just_split, fates.size, nest)
 
   next_board = nest.board()

@@ -17,3 +17,10 @@ test "the playback ends on the foam that's played next, with the merged bubbles 
     expect outline.middle().distance_to(left[i].middle()) < 1.0
   }
 }
+
+test "the bubbles that stay amber as the word splits are those that were marked before it" {
+  shown = second_turn()
+  doomed = shown.before.doomed(shown.turn.after.moves[1].trace)
+  amber = shown.picture_at(0.3).faces.filter(face => face.mark == :doomed)
+  expect amber.map(face => face.letter) == shown.before.board.spell(doomed) and amber.size == 3
+}

@@ -75,7 +75,7 @@ pub spec fn differs_only_in_letters(a: Foam, b: Foam) -> Bool {
     })
 }
 
-proof fn letters_move_no_walls(a: Foam, b: Foam) {
+pub proof fn letters_move_no_walls(a: Foam, b: Foam) {
   require differs_only_in_letters(a, b)
   claim if a.board() returns first and b.board() returns second {
     identical(first.shapes, second.shapes)

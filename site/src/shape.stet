@@ -37,7 +37,17 @@ pub fn Shape.has_wall_with(self, cell: Int) -> Bool {
   @edges.any(edge => edge.beyond == :cell(cell) and edge.length() >= shortest_wall)
 }
 
+pub spec fn shows_wall(shapes: [Shape], cell: Int, other: Int) -> Bool {
+  shapes.get(cell) is some(outline)
+    and (any edge in outline.edges {
+      edge.beyond is :cell(named) and named == other and edge.length() >= 12.0
+    })
+}
+
 pub fn share_wall(shapes: [Shape], a: Int, b: Int) -> Bool {
+  // Both cells have to show the wall, and for long enough to be seen.
+  claim result == (shows_wall(shapes, a, b) and shows_wall(shapes, b, a))
+
   0 <= a < shapes.size
     and 0 <= b < shapes.size
     and shapes[a].has_wall_with(b)

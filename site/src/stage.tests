@@ -1,7 +1,7 @@
 import test_tabs { BrowserTab, TestColor, css, wait }
 import ./game { Game }
-import ./hands { open_first_nest, open_nest, pixel_of, play_word, type_letters }
-import ./players { after_words }
+import ./hands { open_first_nest, open_nest, open_saved, pixel_of, play_word, type_letters }
+import ./players { after_words, play_through }
 
 with test_tabs
 
@@ -10,11 +10,12 @@ fn color_near(tab: BrowserTab, position: Game, cell: Int, offset: Vector) -> Tes
   tab.color_at(hands.canvas, pixel.x, pixel.y)
 }
 
-// The bubbles' colors just below their letters.
+// The bubbles' colors just below their letters, which are larger in larger bubbles.
 fn tints(tab: BrowserTab, position: Game, bubbles: [Int]) -> List<Text> {
   wait(300ms)
   bubbles.map(bubble => {
-    seen = color_near(tab, position, bubble, Vector(0.0, 15.0))
+    below = 0.29 * position.board.shapes[bubble].area().sqrt()
+    seen = color_near(tab, position, bubble, Vector(0.0, below))
     if seen.r > seen.g + 15 and seen.g > seen.b + 30 { "amber" } else { "pale" }
   })
 }
@@ -25,6 +26,18 @@ test "the oldest bubbles are amber, and tracing one passes the mark to the next"
   expect tints(tab, Game(1), [0, 1, 2, 3, 4]) == ["amber", "amber", "amber", "pale", "pale"]
   type_letters(tab, "can")
   expect tints(tab, Game(1), [3, 4]) == ["amber", "pale"]
+}
+
+test "four bubbles are amber from turn 9, and five from turn 17" {
+  set_time_limit(5m)
+  history = play_through(2, :careless)
+  for (turn, going) in [(8, 3), (9, 4), (16, 4), (17, 5)] {
+    tab = open_saved(history[turn - 1])
+    expect tints(tab, history[turn - 1], [0, 1, 2, 3, 4, 5])
+      == List<Text>.filled_by(6, bubble => if bubble < going { "amber" } else { "pale" })
+    expect tab.is_visible("The {going} oldest bubbles go after this turn.")
+    tab.close()
+  }
 }
 
 test "the eggs that are too shallow have a red badge" {
