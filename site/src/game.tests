@@ -5,6 +5,8 @@ import ./players { Style, after_words, all_moves, play_through }
 import ./reletter { is_stuck }
 import ./shape { Shape, share_wall }
 import ./vector { Vector }
+import ./wording { report }
+import ./words { pond_words, word_list }
 
 // Walks round just outside `a`, a unit at a time, and counts the steps that land in `b`. This goes
 // by the outlines alone, as an eye would, and not by what their edges say is beyond them.
@@ -185,4 +187,33 @@ test "a word still finishes its turn if the foam falls apart, and the living egg
   turn = position.play(all_moves(position)[0])
   expect turn.after.has_fallen_apart and turn.relettered.is_empty()
   expect turn.after.is_over() and turn.after.turn() == 1 and turn.after.living_eggs() == 6
+}
+
+// A new nest, but all its letters are Qs except for one ZOO.
+fn down_to_one_word(nest_number: Int) -> Game {
+  var nest = Game(nest_number).foam
+  for bubble in 0..nest.bubbles.size { nest.set_letter(bubble, 'q') }
+  for i, bubble in nest.board().chains_for("qqq")[0] { nest.set_letter(bubble, "zoo"[i]) }
+  Game { ..game_with(nest), rng: random.new(nest_number) }
+}
+
+test "when a turn leaves no word, the frog writes one for free, and it can be played" {
+  set_time_limit(120s)
+  (nest_number, word_size) = each((2, 3), (4, 4), (14, 5))
+  position = down_to_one_word(nest_number)
+  turn = position.play(all_moves(position)[0])
+  expect turn.relettered.size == word_size and turn.after.turn() == 1
+  expect pond_words.has(turn.after.board.spell(turn.relettered).utf8_lossy())
+  expect report(position, turn).ends_with("the frog relettered {word_size} bubbles for free.")
+
+  dealt = turn.whipped.board().letters[turn.fates.size..]
+  unhelped = Board { ..turn.after.board, letters: dealt }
+  expect not word_list().any(word => unhelped.can_trace(word))
+  expect turn.after.play(turn.relettered).after.turn() == 2
+}
+
+test "if the last word's new bubbles make another, the frog stays out of it" {
+  position = down_to_one_word(1)
+  turn = position.play(all_moves(position)[0])
+  expect turn.relettered.is_empty() and not all_moves(turn.after).is_empty()
 }
