@@ -1,0 +1,17 @@
+#!/bin/sh
+# With the real word list, the frog hardly ever has to reletter. So this tests a copy of the page
+# whose words.txt is empty, which leaves only the words that she writes herself.
+set -eu
+
+copy=$(mktemp -d)
+trap 'rm -rf "$copy"' EXIT
+
+mkdir -p "$copy/site/src"
+cp package.stet "$copy"
+cp -R site/index.html site/style.css site/public "$copy/site"
+cp site/src/*.stet site/src/*.css site/src/hands.tests "$copy/site/src"
+cp test/few_words/app.tests.in "$copy/site/src/app.tests"
+: > "$copy/site/src/words.txt"
+
+cd "$copy"
+stet test site/src/app.tests

@@ -1,0 +1,60 @@
+// test/few_words.sh runs these, on a copy of the page that only knows the frog's own words.
+import test_tabs { BrowserTab, css, wait }
+import ./game { Game, Turn }
+import ./hands { open_first_nest, open_nest, pixel_of, play_word, status_shown, type_letters }
+import ./words { pond_words }
+
+with test_tabs
+
+// FOAM is in nest 5, and playing it leaves no word.
+fn first_turn() -> Turn { Game(5).play(Game(5).board.chains_for("foam")[0]) }
+
+fn frogs_word(turn: Turn) -> Text { turn.after.board.spell(turn.relettered).utf8_lossy() }
+
+fn bubbles_shown(tab: BrowserTab) -> List<Text> { tab.texts(css(".bubbles li")) }
+
+// The bubbles that are green in the middle.
+fn glowing(tab: BrowserTab, position: Game) -> List<Int> {
+  List.filled_by(position.board.letters.size, bubble => bubble).filter(bubble => {
+    pixel = pixel_of(tab, position, bubble)
+    seen = tab.color_at(hands.canvas, pixel.x, pixel.y)
+    seen.g > seen.r + 15 and seen.g > seen.b + 30
+  })
+}
+
+test "the frog reletters for free, says so, and lights up her word" {
+  set_time_limit(120s)
+  (tab, turn) = (open_nest(5), first_turn())
+  expect pond_words.has(frogs_word(turn))
+  play_word(tab, "foam")
+  said = "No word was left, so the frog relettered {frogs_word(turn).size} bubbles for free."
+  expect status_shown(tab).ends_with(said)
+  expect tab.texts(css(".turn h2")) == ["Turn 2 of 20"] and tab.is_enabled("Hint, 3 left")
+  expect glowing(tab, turn.after) == turn.relettered.sorted()
+  wait(2s)
+  expect glowing(tab, turn.after).is_empty()
+  type_letters(tab, frogs_word(turn))
+  expect tab.is_enabled("Whip")
+}
+
+test "her word is still there after a reload, and so is the turn that plays it" {
+  set_time_limit(120s)
+  (tab, word) = (open_nest(5), frogs_word(first_turn()))
+  for next in ["foam", word] {
+    play_word(tab, next)
+    before = bubbles_shown(tab)
+    tab.reload()
+    expect bubbles_shown(tab) == before and not before.is_empty()
+  }
+
+  expect tab.texts(css(".words li")) == ["FOAM", word.upper_ascii()]
+}
+
+test "a nest that's dealt with no word gets one before its first turn" {
+  set_time_limit(120s)
+  word = pond_words.first_where(it => Game(1).board.can_trace(it)) else panic("there's no word")
+  tab = open_first_nest()
+  expect tab.texts(css(".turn h2")) == ["Turn 1 of 20"]
+  play_word(tab, word)
+  expect tab.texts(css(".words li")) == [word.upper_ascii()]
+}
