@@ -84,6 +84,15 @@ pub fn age(edit foam: Foam, count: Int) -> List<Fate> {
     invariant every i, met in fates { is_due(before, shapes, count, fates[..i], met) }
 
     fate = fate_of(foam, shapes, bubble, count)
+
+    // The room that a neighbor has now is the room that the earlier fates have left it.
+    prove every other in count..before.size {
+      can_take(before, shapes, fates, other) == fits(foam, shapes, bubble, other)
+    }
+
+    // So this fate is due. Without these two steps, the proof takes minutes.
+    prove is_due(before, shapes, count, fates, fate)
+
     if fate is :merged(into) { foam.swell(into, bubble) }
     fates.push(fate)
   }
@@ -95,7 +104,17 @@ pub fn age(edit foam: Foam, count: Int) -> List<Fate> {
 // A bubble in the open air bursts. Any other merges into its oldest neighbor that's staying and
 // has room for it, or bursts if there's none.
 fn fate_of(foam: Foam, shapes: [Shape], bubble: Int, first_staying: Int) -> Fate {
-  claim if result is :merged(into) { into >= first_staying and share_wall(shapes, bubble, into) }
+  proved require 0 <= bubble < foam.bubbles.size <= shapes.size and first_staying >= 0
+  claim if result is :merged(into) {
+    not shapes[bubble].touches_air()
+      and first_staying <= into < foam.bubbles.size
+      and fits(foam, shapes, bubble, into)
+      and (every older in first_staying..into { not fits(foam, shapes, bubble, older) })
+  }
+
+  claim if result is :burst and not shapes[bubble].touches_air() {
+    every other in first_staying..foam.bubbles.size { not fits(foam, shapes, bubble, other) }
+  }
 
   if shapes[bubble].touches_air() { return :burst }
   for other in first_staying..foam.bubbles.size {
@@ -104,4 +123,10 @@ fn fate_of(foam: Foam, shapes: [Shape], bubble: Int, first_staying: Int) -> Fate
   }
 
   :burst
+}
+
+spec fn fits(foam: Foam, shapes: [Shape], bubble: Int, other: Int) -> Bool {
+  require 0 <= bubble < foam.bubbles.size and 0 <= other < foam.bubbles.size
+
+  share_wall(shapes, bubble, other) and foam.bubbles[other].size + foam.bubbles[bubble].size <= 11
 }

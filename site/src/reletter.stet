@@ -91,18 +91,32 @@ fn choose_word(board: Board, edit rng: Rng) -> (Text, List<Int>)? {
     pond_words.has(word) and board.is_chain(chain) and chain.size == word.size
   }
 
-  // With one letter in every bubble, a search for that letter repeated finds all chains of a
-  // length.
-  blank = Board { ..board, letters: List.filled(board.letters.size, u8('a')) }
   var choices = pond_words
   rng.shuffle(edit choices)
-  for word in choices {
-    if rng.choice(blank.chains_for(List.filled(word.size, u8('a')))) is some(chain) {
-      return (word, chain)
+  for tried, word in choices {
+    // A word of three letters would have fitted.
+    invariant if has_room_for_word(board) {
+      every passed in choices[..tried] { passed.size != 3 }
     }
+
+    if rng.choice(chains_of_size(board, word.size)) is some(chain) { return (word, chain) }
   }
 
+  // One of her words has just three letters.
   prove choices.has("dew")
-  prove every chain: List<Int> { not blank.traces(chain, List.filled(3, u8('a'))) }
   none
+}
+
+fn chains_of_size(board: Board, size: Size) -> List<List<Int>> {
+  claim every chain in result { board.is_chain(chain) and chain.size == size }
+  claim if size == 3 and has_room_for_word(board) { not result.is_empty() }
+
+  // With one letter in every bubble, a search for that letter repeated finds them all.
+  blank = Board { ..board, letters: List.filled(board.letters.size, u8('a')) }
+  word = List.filled(size, u8('a'))
+  prove every chain: List<Int> {
+    if board.is_chain(chain) and chain.size == size { blank.traces(chain, word) }
+  }
+
+  blank.chains_for(word)
 }
