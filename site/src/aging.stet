@@ -81,6 +81,8 @@ pub fn age(edit foam: Foam, count: Int) -> List<Fate> {
     invariant fates.size == bubble and foam.bubbles.size == before.size
     invariant every i, now in foam.bubbles { now.size == size_after(before, fates, i) }
     invariant every i in 0..count { foam.bubbles[i].size == before[i].size }
+
+    // Each fate was due when it was chosen, though later merges have used up more room.
     invariant every i, met in fates { is_due(before, shapes, count, fates[..i], met) }
 
     fate = fate_of(foam, shapes, bubble, count)

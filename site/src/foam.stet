@@ -182,8 +182,6 @@ pub fn Foam.split(self, trace: [Int], edit rng: Rng) -> Foam {
   spec kept = foam.bubbles
   for done, traced in trace {
     invariant foam.bubbles.size == kept.size + 2 * done and foam.next_id == @next_id + 2 * done
-    invariant every i, bubble in kept { identical(foam.bubbles[i], bubble) }
-    invariant every i in kept.size..foam.bubbles.size { foam.bubbles[i].id >= @next_id }
     invariant every i in 0..done {
       are_halves(
         @bubbles[trace[i]],
@@ -217,10 +215,6 @@ pub proof fn only_these_are_gone(
   require every i, kept in after.bubbles { kept.id == just_split.bubbles[count + i].id }
   claim every place, bubble in before.bubbles {
     after.holds(bubble.id) == not (trace.has(place) or before.untraced(trace)[..count].has(place))
-  } by {
-    if before.untraced(trace).find(place) is some(at) and at >= count {
-      prove after.bubbles[at - count].id == bubble.id
-    }
   }
 }
 

@@ -58,12 +58,7 @@ fn write_word(edit foam: Foam, word: [u8], chain: [Int]) {
     chain.has(i) or bubble.letter == (old foam).bubbles[i].letter
   }
 
-  for i, bubble in chain {
-    invariant differs_only_in_letters(foam, old foam)
-    invariant every done in 0..i { foam.bubbles[chain[done]].letter == word[done] }
-
-    foam.set_letter(bubble, word[i])
-  }
+  for i, bubble in chain { foam.set_letter(bubble, word[i]) }
 }
 
 pub spec fn differs_only_in_letters(a: Foam, b: Foam) -> Bool {
@@ -80,9 +75,6 @@ pub proof fn letters_move_no_walls(a: Foam, b: Foam) {
   claim if a.board() returns first and b.board() returns second {
     identical(first.shapes, second.shapes)
   }
-
-  prove every i, bubble in a.bubbles { identical(bubble.disc(), b.bubbles[i].disc()) }
-  prove if a.discs() returns first and b.discs() returns second { identical(first, second) }
 }
 
 fn choose_word(board: Board, edit rng: Rng) -> (Text, List<Int>)? {
@@ -113,10 +105,5 @@ fn chains_of_size(board: Board, size: Size) -> List<List<Int>> {
 
   // With one letter in every bubble, a search for that letter repeated finds them all.
   blank = Board { ..board, letters: List.filled(board.letters.size, u8('a')) }
-  word = List.filled(size, u8('a'))
-  prove every chain: List<Int> {
-    if board.is_chain(chain) and chain.size == size { blank.traces(chain, word) }
-  }
-
-  blank.chains_for(word)
+  blank.chains_for(List.filled(size, u8('a')))
 }
