@@ -1,6 +1,10 @@
 import json
 import test_tabs { css }
-import ./hands { open_first_nest, play_word, type_letters, word_shown }
+import ./hands {
+  click_each, open_first_nest, open_saved, play_word, status_shown, type_letters, wait_for_foam,
+  word_shown,
+}
+import ./words { word_list }
 
 with test_tabs
 
@@ -86,4 +90,39 @@ test "there are three hints, one that's asked for twice counts once, and a reloa
   tab.click("Whip")
   tab.reload()
   expect tab.is_disabled("Hint, 0 left") and tab.count(css(".words li")) == 3
+}
+
+// A long search found this game, in which USE then leaves no word. If a change to the foam spoils
+// it, test/few_words.sh still reaches relettering.
+const nearly_stuck = Save {
+  nest_number: 3176,
+  traces: [
+    [39, 45, 35], [23, 32, 37], [32, 9, 28], [31, 16, 1], [0, 14, 45], [27, 23, 16], [45, 42, 1],
+    [34, 29, 32], [33, 35, 34], [11, 27, 30], [39, 5, 2], [21, 25, 24], [16, 6, 5], [2, 3, 29],
+    [16, 14, 13], [33, 34, 5], [35, 28, 34], [17, 6, 10],
+  ],
+}
+
+test "in a real game the frog reletters for free, and her word can be played after a reload" {
+  set_time_limit(10m)
+  (before, trace) = (nearly_stuck.replayed(), [18, 25, 24])
+  turn = before.play(trace)
+  var unhelped = copy turn.after.board
+  unhelped.letters = turn.whipped.board().letters[turn.fates.size..]
+  expect not word_list().any(word => unhelped.can_trace(word))
+  expect capitals(turn.after.board.spell(turn.relettered)) == "HATCH"
+
+  tab = open_saved(before)
+  click_each(tab, before, trace)
+  tab.click("Whip")
+  wait_for_foam()
+  expect status_shown(tab).ends_with("No word was left, so the frog relettered 5 bubbles for free.")
+  expect tab.texts(css(".turn h2")) == ["Turn 20 of 20"] and tab.is_enabled("Hint, 3 left")
+
+  bubbles = tab.texts(css(".bubbles li"))
+  tab.reload()
+  expect bubbles.size == 32 and tab.texts(css(".bubbles li")) == bubbles
+  play_word(tab, "hatch")
+  tab.reload()
+  expect tab.texts(css(".words li"))[18..] == ["USE", "HATCH"]
 }
