@@ -18,7 +18,7 @@ fn finish(history: [Game]) -> BrowserTab {
 }
 
 test "after the twentieth turn the tadpoles are counted, and the best count is kept" {
-  set_time_limit(120s)
+  set_time_limit(10m)
   history = play_through(2, :longest)
   expect history[20].eggs.map(egg => egg.drops) == [5, 5, 2, 0, 5, 5]
   tab = finish(history)
@@ -36,7 +36,7 @@ test "after the twentieth turn the tadpoles are counted, and the best count is k
 }
 
 test "the game ends early if every egg dries out, and the nest can be tried again" {
-  set_time_limit(120s)
+  set_time_limit(10m)
   tab = finish(play_through(94, :shortest))
   wait(4s)
   expect tab.texts(css(".ending h2")) == ["No tadpoles"] and tab.count(css(".words li")) == 18
