@@ -4,18 +4,25 @@ A word game on a canvas. A tree frog has laid six eggs in a nest of foam, and ev
 
 Drag through a word and let go to play it. Or tap its bubbles or type it, see what it would do to each egg, and then press Whip or Enter. Point at an egg to see where the air would get in. There are three hints a game. The browser keeps the game, and a nest's number always gives the same nest, so a friend can try yours.
 
-    stet run --watch    # serves the page, and prints its address
-    stet test           # needs Node 22.15 or later, and Chromium
+    stet run --watch       # serves the page, and prints its address
+    stet test --scripts    # needs Node 22.15 or later, and Chromium
     stet prove
-    stet release        # writes the site to site/dist
+    stet release           # writes the site to site/dist
 
 It's written in Stet, whose pages are experimental. It has only been tried in Chromium.
+
+## Open questions
+
+The spec doesn't cover these two cases, and neither has been seen in play.
+
+- What's the safety of an egg that's adrift in a closed hole? For now it's 4, since the air can't cross a closed hole. Counting the bubbles round the hole might give less.
+- What if no three bubbles make a chain, so that relettering can't help? For now the game ends there, and the living eggs hatch.
 
 ## The rules
 
 - A word is three to eight letters from the built-in list. Each bubble must share a wall with the last, and none is used twice. Cells that meet along too short a wall to see are drawn apart, and don't count.
 - Each bubble in the word splits into two new ones, with new letters.
-- Then the oldest bubbles go: three at first, four from turn 9 and five from turn 17, but never so many that fewer than 24 are left. One that touches the air bursts. Any other merges into its oldest neighbor that's staying and has room, or else bursts. The foam settles.
+- Then the oldest bubbles go: three at first, four from turn 9 and five from turn 17, but never so many that fewer than 24 are left. One that touches the air bursts. Any other merges into its oldest neighbor that's staying and has room, or else bursts. A new bubble holds 4 to 6 measures of air, and has room for 11. The foam settles.
 - An egg's safety is the fewest bubbles between it and the air. Another egg isn't a bubble. An egg that's adrift in a closed hole, with no chain of walls to the outside, has safety 4, which is enough for any weather.
 - The air is the open sky round the nest. It gets in only by a gap that's **more than 12 units wide** all the way from outside, where a bubble is about 60 across. Liquid is drawn 5.5 deep round every cell, so a narrower crack or pinhole is full of it, or shows just a hairline, and is sealed. Whatever lies only behind one is a closed hole, however large. Safety, drying, the forecast, the red arrows, bursting and what a screen reader is told all mean this same air.
 - Each turn's weather calls for a safety of 1, 2 or 3. An egg holds five drops of water, loses one for each bubble that it's short of, and gains one if it has any to spare. With none left it's lost.
@@ -24,26 +31,30 @@ It's written in Stet, whose pages are experimental. It has only been tried in Ch
 
 ## What's proved
 
-These hold for every call that returns.
-
-- A trace is accepted exactly when the game isn't over and it's a chain of distinct bubbles, joined by shared walls, that spells a listed word. A shared wall is an edge of at least 12 units in both cells' outlines, and no outline marks a wall with any other cell.
-- The safety that the game holds for an egg is that of a real way in through shared walls, and no way in crosses fewer bubbles. A way in starts at a cell that touches the air, and finding those cells is only tested.
-- A turn adds one bubble for each letter and removes three to five. Those that go are older than all that stay, and the neighbor that's chosen for a merge shares a wall with the bubble.
-- There are always six eggs. Each loses and gains water by the rule above, being deeper never harms one, and a lost one never comes back.
-- A word takes one turn, and there are at most twenty.
-- The search for a word finds every chain that spells it. The frog changes nothing while any word can be traced, and then changes only letters.
-
-There's a listed word to trace whenever three bubbles make a chain.
+- **A turn always finishes.** Starting a nest, playing a trace and replaying a save never panic and always end, wherever the cells lie. That leaves out running out of memory, and how long they take. The rest of this list is about calls that return.
+- **Legal words.** A trace is accepted exactly when the game isn't over and it's a chain of three to eight distinct bubbles, joined by shared walls, that spells a listed word. A shared wall is an edge of at least 12 units in both cells' outlines, and no outline marks a wall with any other cell. Looking a word up is only tested.
+- **Splitting.** Each traced bubble is replaced by two new ones, which start on either side of where it was. No other splits.
+- **Which bubbles go.** They're the oldest, and exactly as many as the turn's number and the floor of 24 call for. A bubble is gone after a turn exactly if it was traced, or if the picture of that whole word marked it as doomed. Painting that mark amber is only tested.
+- **Bursting and merging.** An old bubble that touches the air bursts. Any other merges into its oldest staying neighbor that has room, counting the turn's earlier merges, and bursts only if there's none. That neighbor gets all of its air. This goes by the foam as it lies once the word has split.
+- **Safety.** If an egg has a way in through shared walls, its safety is that of a real one, and none crosses fewer bubbles. If it has none, it loses no water. A way in starts at a cell that touches the air, and finding those cells is only tested.
+- **Eggs.** There are always six, which start with five drops. Each loses and gains water by the rule above, being deeper never harms one, and a lost one never comes back. The safety that each turn calls for is only tested.
+- **Turns.** A word takes one turn, and the game is over exactly when the rules above say.
+- **Relettering.** There's a listed word to trace whenever three bubbles make a chain. The frog changes nothing while any word can be traced. Then she changes only letters, and only in the bubbles that she points out, which spell a word. That every listed word is of a length that can be played is tested, on the whole list.
+- **Choosing a word.** Pressing, dragging, typing, rubbing out and moving the word all keep a chain. Typing drops no letter, and the search for a word finds every chain that spells it.
+- **Saving.** Any game that's played comes back from its save's JSON exactly as it was, with its hints and the letters that have yet to be dealt. A save with an illegal move is followed up to that move. This holds within one version of the code, and stops short of the browser's storage.
 
 ## What's only tested
 
-- The geometry: that the outlines are right, that cells which share no wall don't look as if they do, and that each letter has room. Tests measure the walls through whole games.
+- The geometry: that the outlines are right, that cells which share no wall don't look as if they do, that each letter has room, and that the foam holds together. Tests measure the walls through whole games.
 - Which cells touch the air. A slow model, in eye.tests, paints the foam and floods the sky in. Whole games and generated foams have to agree with it, except at a hairline or a pinhole, where the limit is tested on shapes made by hand.
-- That the bubbles which split are the traced ones, that the amber ones are those that go, which of them merge or burst, and where a merged bubble's air goes.
-- The weather, the word list, the hints and saving.
-- The page: its gestures, its figures and sentences, and a sample of the canvas's pixels.
+- The weather, the word list, the dealing of letters, the hints, and one save from an earlier version.
+- The page: its gestures, figures, sentences and reloads. Two tested claims in session.stet check after each event that no move or hint is left unsaved, and that the chosen word is a chain in the present foam.
+- The canvas: a sample of its pixels, which takes in the amber bubbles, and the safety digits, which badges.tests reads by their shapes.
+- Relettering on the page and through a reload. It's very rare, and session.tests has the one real game that's known to need it. test/few_words.sh brings it about at will, by running the page with only the frog's words.
 
-No test reads the digits on the canvas, the scenery, the hatching or the sound.
+No test reads the scenery, the drops that float up from an egg, the hatching, the sound, or the result card's line about a foam that fell apart.
+
+The hints, the handlers and the drawing aren't proved to be free of panics. Their indexes are checked at run time, and so is the rule that a hint can be played.
 
 ## The code
 
