@@ -12,3 +12,19 @@ test "one Enter too many on New nest doesn't throw the game away" {
   tab.press("enter")
   expect tab.texts(css(".words li")) == ["TORCH"]
 }
+
+test "wherever the focus is, pressing one key over and over keeps the game" {
+  set_time_limit(5m)
+  (tab, key) = (open_first_nest(), each("enter", "space"))
+  play_word(tab, "torch")
+  for stop in 0..tab.count(css("button:enabled, [tabindex='0']")) {
+    tab.reload()
+    for _ in 0..=stop { tab.press("tab") }
+    for _ in 0..3 {
+      tab.press(key)
+      wait(1s)
+    }
+
+    expect tab.texts(css(".words li")).first() == "TORCH"
+  }
+}
