@@ -5,6 +5,7 @@ import ./session
 
 pub view NewNestDialog(on.close) {
   var number: NestNumber? = session.another_nest_number()
+  live is_mid_game = session.current.turn() > 0 and not session.current.is_over()
 
   fn start() {
     session.start(@number else return)
@@ -14,17 +15,18 @@ pub view NewNestDialog(on.close) {
   <dialog.Dialog aria-label="New nest" on.close={on.close()}>
     <form on.submit={start()}>
       <h2>"New nest"</h2>
-      if session.current.turn() > 0 and not session.current.is_over() {
-        <p>"This ends the game that you're playing."</p>
-      }
+      if @is_mid_game { <p>"This ends the game that you're playing."</p> }
       <label>
         "Nest number"
         <input inputmode="numeric" value={edit @number}/>
         <small>"From 1 to 9999. A friend who picks the same number gets the same nest."</small>
       </label>
       <footer>
-        <button type="button" on.click={on.close()}>"Cancel"</button>
-        <button class="primary" autofocus disabled={@number is none}>"Start"</button>
+        // The key that opened the dialog mustn't end a game if it's pressed again.
+        <button type="button" autofocus={@is_mid_game} on.click={on.close()}>"Cancel"</button>
+        <button class="primary" autofocus={not @is_mid_game} disabled={@number is none}>
+          "Start"
+        </button>
       </footer>
     </form>
   </dialog.Dialog>

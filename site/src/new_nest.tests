@@ -28,3 +28,15 @@ test "wherever the focus is, pressing one key over and over keeps the game" {
     expect tab.texts(css(".words li")).first() == "TORCH"
   }
 }
+
+test "Start has the focus if there's no game to lose, and otherwise it's one Tab away" {
+  set_time_limit(120s)
+  tab = open_first_nest()
+  tab.click("New nest")
+  expect tab.is_focused("Start")
+  tab.press("escape")
+  play_word(tab, "torch")
+  tab.click("New nest")
+  for key in ["tab", "enter"] { tab.press(key) }
+  expect tab.texts(css(".turn h2")) == ["Turn 1 of 20"]
+}
