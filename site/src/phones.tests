@@ -1,0 +1,30 @@
+// The page on small screens, where a finger is the only way to get about.
+import test_tabs { BrowserTab, css, wait }
+import ./hands { open_first_nest }
+
+with test_tabs
+
+// The tray is in view, or one swipe up from the window's bottom right corner gets to it.
+fn expect_tray_in_reach(width: Int, height: Int) {
+  tab = open_first_nest()
+  tab.resize(width, height)
+  (x, y) = (F64(width - 20), F64(height - 20))
+  if tray_bottom(tab) > F64(height) {
+    tab.finger_down(css("html"), x, y)
+    tab.finger_move(css("html"), x, 10.0)
+    tab.finger_up()
+    wait(500ms)
+  }
+
+  expect tray_bottom(tab) <= F64(height)
+}
+
+fn tray_bottom(tab: BrowserTab) -> F64 {
+  box = tab.bounding_box(css(".tray"))
+  box.y + box.height
+}
+
+test "a phone that's on its side can be scrolled to the word and its buttons" {
+  set_time_limit(120s)
+  expect_tray_in_reach(750, 342)
+}
