@@ -28,3 +28,8 @@ test "a phone that's on its side can be scrolled to the word and its buttons" {
   set_time_limit(120s)
   expect_tray_in_reach(750, 342)
 }
+
+test "a finger can get to the tray in a window of any shape" {
+  set_time_limit(5m)
+  expect_tray_in_reach(each(360, 667, 859, 932), each(280, 380, 450, 640))
+}
