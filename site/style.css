@@ -36,3 +36,8 @@ aside section h2 {
   .game { display: block; height: auto }
   .stage { height: clamp(32rem, 100svh - 64px, 100vw + 300px) }
 }
+
+/* A finger on the canvas traces, so a window that it would fill needs margins to scroll by. */
+@media (width < 860px) and (height < 28rem) {
+  .stage { margin-inline: 10% }
+}

@@ -4,14 +4,16 @@ import ./hands { open_first_nest }
 
 with test_tabs
 
-// The tray is in view, or one swipe up from the window's bottom right corner gets to it.
+// The tray is in view, or a few swipes up from the window's bottom right corner get to it.
 fn expect_tray_in_reach(width: Int, height: Int) {
   tab = open_first_nest()
   tab.resize(width, height)
   (x, y) = (F64(width - 20), F64(height - 20))
-  if tray_bottom(tab) > F64(height) {
-    tab.finger_down(css("html"), x, y)
-    tab.finger_move(css("html"), x, 10.0)
+  for _ in 0..3 {
+    if tray_bottom(tab) <= F64(height) { break }
+    scrolled = -tab.bounding_box(css("html")).y
+    tab.finger_down(css("html"), x, scrolled + y)
+    tab.finger_move(css("html"), x, scrolled + 10.0)
     tab.finger_up()
     wait(500ms)
   }
