@@ -35,3 +35,11 @@ test "a finger can get to the tray in a window of any shape" {
   set_time_limit(5m)
   expect_tray_in_reach(each(360, 667, 859, 932), each(280, 380, 450, 640))
 }
+
+test "on a phone, the buttons come before all of the panel's lists" {
+  set_time_limit(120s)
+  tab = open_first_nest()
+  tab.resize(360, 640)
+  buttons = tab.bounding_box(css("aside footer"))
+  for list in tab.bounding_boxes(css("aside section")) { expect buttons.y < list.y }
+}
