@@ -35,6 +35,9 @@ aside section h2 {
 @media (width < 860px) {
   .game { display: block; height: auto }
   .stage { height: clamp(32rem, 100svh - 64px, 100vw + 300px) }
+
+  /* The buttons come straight after the title, where they're a short scroll away. */
+  aside section { order: 1 }
 }
 
 /* A finger on the canvas traces, so a window that it would fill needs margins to scroll by. */

@@ -28,11 +28,6 @@ ul, ol { margin: 0; padding: 0; list-style: none }
 
 footer { display: grid; gap: 10px; margin-top: auto }
 
-/* On a phone the buttons come straight after the title, where they're a short scroll away. */
-@media (width < 860px) {
-  section { order: 1 }
-}
-
 @media (height < 760px) {
   aside { gap: 14px; padding-block: 16px }
   .eggs li { height: 27px }
