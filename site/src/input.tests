@@ -1,4 +1,4 @@
-import test_tabs { BrowserTab }
+import test_tabs { BrowserTab, css }
 import ./game { Game }
 import ./hands {
   canvas, click_each, drag_through, open_first_nest, pixel_of, point_at, status_shown, type_letters,
@@ -123,4 +123,14 @@ test "a press while the foam is moving settles it, and picks no bubble" {
   expect status_shown(tab) == "The frog whips up the foam…"
   click_each(tab, Game(1), torch()[..1])
   expect status_shown(tab) == torch_played and word_shown(tab) == ""
+}
+
+test "Enter plays the word after a click on the word itself" {
+  set_time_limit(120s)
+  tab = open_first_nest()
+  type_letters(tab, "torch")
+  tab.click(css(".word"))
+  tab.press("enter")
+  wait_for_foam()
+  expect status_shown(tab) == torch_played
 }
