@@ -134,3 +134,23 @@ test "Enter plays the word after a click on the word itself" {
   wait_for_foam()
   expect status_shown(tab) == torch_played
 }
+
+test "the keys work after a click on any part of the page that isn't a control" {
+  set_time_limit(5m)
+  (tab, part) = (open_first_nest(), css(each(".tray [role=status]", "h1", ".eggs", ".days")))
+  for key in ["z", "escape", "r", "a", "z", "backspace", "p", "enter"] {
+    tab.click(part)
+    tab.press(key)
+  }
+
+  wait_for_foam()
+  expect tab.texts(css(".words li")) == ["RAP"]
+}
+
+test "Enter on a button presses that button, and doesn't play the word" {
+  set_time_limit(120s)
+  tab = open_first_nest()
+  type_letters(tab, "torch")
+  tab.press_in("Turn sound off", "enter")
+  expect tab.is_visible("Turn sound on") and word_shown(tab) == "TORCH"
+}
