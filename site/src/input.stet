@@ -69,6 +69,8 @@ pub fn press_key(event: KeyEvent) {
   if event.ctrl or event.meta or event.alt or session.current.is_over() { return }
   (word, cells) = (session.chosen, session.current.board)
   match event.key.lower_ascii().bytes {
+    // Nothing has the focus. The nest and the buttons hear Enter for themselves.
+    "enter" if event.target_is_self => submit()
     "escape" => clear()
     "backspace" => session.choose(word.shortened())
     "arrowright" => session.choose(word.moved(cells, 1))
