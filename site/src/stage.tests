@@ -80,6 +80,13 @@ test "pointing at an egg shows where the air would get in" {
   expect shows_way_in(tab, Game(1), 4) and not shows_way_in(tab, Game(1), 3)
 }
 
+test "the keyboard can show where the air would get in too" {
+  set_time_limit(120s)
+  tab = open_first_nest()
+  tab.press("5")
+  expect shows_way_in(tab, Game(1), 4) and not shows_way_in(tab, Game(1), 3)
+}
+
 test "letters are drawn in their own bubbles: an I or a T has ink in its middle, and an O or a U has none" {
   set_time_limit(120s)
   (tab, position) = (open_first_nest(), Game(1))
