@@ -87,6 +87,21 @@ test "the keyboard can show where the air would get in too" {
   expect shows_way_in(tab, Game(1), 4) and not shows_way_in(tab, Game(1), 3)
 }
 
+test "each egg's key shows what pointing at it does, hides it again, and leaves the word alone" {
+  set_time_limit(5m)
+  (tab, position) = (open_first_nest(), Game(1))
+  type_letters(tab, "to")
+  for egg in 0..position.eggs.size {
+    for is_shown in [true, false] {
+      tab.press("{egg + 1}")
+      expect shows_way_in(tab, position, egg) == is_shown and hands.word_shown(tab) == "TO"
+    }
+
+    hands.point_at(tab, position, 46 + egg)
+    expect shows_way_in(tab, position, egg)
+  }
+}
+
 test "letters are drawn in their own bubbles: an I or a T has ink in its middle, and an O or a U has none" {
   set_time_limit(120s)
   (tab, position) = (open_first_nest(), Game(1))
