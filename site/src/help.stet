@@ -25,7 +25,7 @@ pub view HelpDialog(on.close) {
         <p>
           <b>"An egg's safety "</b>
           "is the fewest bubbles between it and the air. Other eggs don't count. "
-          "Point at an egg to see the air's way in, and whip there."
+          "Point at an egg, or press 1 to 6, to see the air's way in, and whip there."
         </p>
       </li>
       <li>

@@ -1,5 +1,6 @@
 // Turns the pointer's and the keyboard's events into changes to the word.
 import ./camera { Camera }
+import ./foam { egg_count }
 import ./selection { Selection, bubble_at }
 import ./session
 import ./vector { Vector }
@@ -10,7 +11,7 @@ type Drag { pointer: Int, point: Vector, is_on_last: Bool, has_traced: Bool = fa
 
 var drag: Drag? = none
 
-// The egg that the pointer is on, or that was last tapped.
+// The egg that the pointer is on, or that was last picked by a tap or by its number.
 pub var inspected_egg: Int? = none
 
 pub fn press(event: PointerEvent) {
@@ -75,6 +76,9 @@ pub fn press_key(event: KeyEvent) {
     "backspace" => session.choose(word.shortened())
     "arrowright" => session.choose(word.moved(cells, 1))
     "arrowleft" => session.choose(word.moved(cells, -1))
+    [digit] if digit.to_digit(10) is some(number) and 1 <= number <= egg_count => {
+      @inspected_egg = if @inspected_egg == number - 1 { none } else { number - 1 }
+    }
     [letter] if letter is 'a'..='z' => {
       // One letter too many is let in, so that a longer word is refused and not cut short.
       if word.trace.size + word.stray.size <= longest_word {
