@@ -44,12 +44,14 @@ pub fn describe_bubble(cells: Board, bubble: Int) -> Text {
   neighbors =
     List.filled_by(cells.shapes.size, i => i).filter(cell => share_wall(cells.shapes, bubble, cell))
   letters = neighbors.filter(cell => cell < count).map(cell => capitals([cells.letters[cell]]))
-  var things: List<Text> = [letters.sorted().join(" ")]
+  var things = List<Text>()
+  if not letters.is_empty() { things.push(letters.sorted().join(" ")) }
   for cell in neighbors {
     if cell >= count { things.push(EggName.all[cell - count].label) }
   }
 
   if cells.shapes[bubble].touches_air() { things.push("the air") }
+  if things.is_empty() { things.push("nothing") }
   "{capitals([cells.letters[bubble]])}, touching {things.join(", ")}"
 }
 
