@@ -37,6 +37,14 @@ test "the frog reletters for free, says so, and lights up her word" {
   expect tab.is_enabled("Whip")
 }
 
+test "she lights up her word with reduced motion too" {
+  set_time_limit(120s)
+  (tab, turn) = (open_nest(5), first_turn())
+  tab.set_reduced_motion(true)
+  play_word(tab, "foam")
+  expect glowing(tab, turn.after) == turn.relettered.sorted()
+}
+
 test "her word is still there after a reload, and so is the turn that plays it" {
   set_time_limit(120s)
   (tab, word) = (open_nest(5), frogs_word(first_turn()))
