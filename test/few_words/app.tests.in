@@ -45,6 +45,26 @@ test "she lights up her word with reduced motion too" {
   expect glowing(tab, turn.after) == turn.relettered.sorted()
 }
 
+test "a turn tells the player the same things with reduced motion as without" {
+  set_time_limit(5m)
+  nest_number = each(1..=3)
+  position = Game(nest_number)
+  word = pond_words.first_where(it => position.board.can_trace(it)) else panic("there's no word")
+  trace = position.board.chains_for(word)[0]
+  after = position.play(trace).after
+  told = [false, true].map(is_reduced => {
+    tab = open_nest(nest_number)
+    tab.set_reduced_motion(is_reduced)
+    hands.click_each(tab, position, trace)
+    play_word(tab, "")
+    seen = (tab.screen(), glowing(tab, after))
+    tab.close()
+    seen
+  })
+
+  expect told[0] == told[1]
+}
+
 test "her word is still there after a reload, and so is the turn that plays it" {
   set_time_limit(120s)
   (tab, word) = (open_nest(5), frogs_word(first_turn()))
