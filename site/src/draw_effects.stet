@@ -27,8 +27,12 @@ pub fn draw_effects(pen: Pen, shown: Playback, seconds: F64) {
     if change != 0 { draw_water_change(pen, after.foam.eggs[i], change, share) }
   }
 
+  light_relettered(pen, shown, 1.0 - share)
+}
+
+pub fn light_relettered(pen: Pen, shown: Playback, opacity: F64) {
   for bubble in shown.turn.relettered {
-    fill_glow(pen, after.board.shapes[bubble].middle(), 46.0, Color(0x9be564), 1.0 - share)
+    fill_glow(pen, shown.turn.after.board.shapes[bubble].middle(), 46.0, Color(0x9be564), opacity)
   }
 }
 

@@ -2,7 +2,7 @@
 import ./backdrop { draw_backdrop, light_at }
 import ./camera { Camera }
 import ./draw_air { draw_way_in }
-import ./draw_effects { draw_effects }
+import ./draw_effects { draw_effects, light_relettered }
 import ./draw_eggs { draw_egg, draw_jelly }
 import ./draw_foam { draw_bubbles, draw_letters, draw_trace }
 import ./draw_frog { draw_branch, draw_frog }
@@ -63,5 +63,9 @@ fn paint_nest(pen: Pen, seconds: F64) {
     if not has_hatched { draw_egg(pen, picture, egg, seconds) }
   }
 
-  if session.latest is some(played) { draw_effects(pen, played, session.since_turn) }
+  played = session.latest else return
+  draw_effects(pen, played, session.since_turn)
+
+  // With reduced motion there are no effects, so the frog's word has a steady light instead.
+  if session.wants_stillness() and session.chosen.is_empty() { light_relettered(pen, played, 0.5) }
 }
