@@ -3,7 +3,7 @@ import icons { Icon }
 import ./input
 import ./session
 import ./wording { capitals, explain, predict }
-import ./words { shortest_word }
+import ./words { longest_word, shortest_word }
 
 live traced = capitals(session.current.board.spell(session.chosen.trace))
 live stray = capitals(session.chosen.stray)
@@ -13,6 +13,7 @@ fn status() -> Text {
   if session.forecast is some(turn) { return predict(session.current, turn) }
   if not session.news.is_empty() { return session.news }
   if not @stray.is_empty() { return explain(:not_a_chain, @traced + @stray) }
+  if @traced.size > longest_word { return explain(:too_long, @traced) }
   if @traced.size >= shortest_word { return "That isn't a word yet." }
   if not @traced.is_empty() { return "Go on to a bubble that shares a wall with this one." }
   is_newcomer = session.current.nest_number == 1 and session.current.turn() == 0
