@@ -57,7 +57,7 @@ fn Lens.read_badge(self) -> Text {
   text
 }
 
-fn is_badge(color: TestColor) -> Bool {
+pub fn is_badge(color: TestColor) -> Bool {
   (color.r, color.g, color.b) is (0x0b, 0x22, 0x26) | (0xd9, 0x3a, 0x17)
 }
 

@@ -1,8 +1,11 @@
 import test_tabs { BrowserTab, wait }
-import ./badges { read_badges }
+import ./badges { is_badge, read_badges }
+import ./board { Board }
 import ./game { Game }
-import ./hands { open_nest, open_saved, play_word, type_letters }
+import ./hands { open_nest, open_saved, pixel_of, play_word, type_letters }
 import ./players { after_words, play_through }
+import ./save { Save }
+import ./shape { share_wall }
 
 with test_tabs
 
@@ -36,4 +39,28 @@ test "an egg that has dried out has no badge, and the others keep their own" {
     else panic("no egg was lost")
   expect badges_shown(open_saved(position), position)
     == position.eggs.map(egg => if egg.is_alive() { "{egg.safety()}" } else { "" })
+}
+
+fn expect_letters_uncovered(position: Game) {
+  tab = open_saved(position)
+  wait(300ms)
+  Board { letters, shapes } = position.board
+  for bubble in 0..letters.size {
+    for egg in letters.size..shapes.size {
+      if not share_wall(shapes, bubble, egg) { continue }
+      for (x, y) in [(-8.0, -8.0), (0.0, -8.0), (8.0, -8.0), (-8.0, 0.0), (-8.0, 8.0)] {
+        pixel = pixel_of(tab, position, bubble, offset: Vector(x, y))
+        expect not is_badge(tab.color_at(hands.canvas, pixel.x, pixel.y))
+      }
+    }
+  }
+}
+
+test "a squeezed egg's badge doesn't cover the letter beside it" {
+  set_time_limit(5m)
+  traces: List<List<Int>> = [
+    [16, 45, 26, 1, 27, 10], [39, 40, 48, 47, 43, 41, 42], [35, 34, 40, 3, 29, 9, 39],
+    [43, 49, 26, 23, 21, 14], [47, 46, 45, 44, 40, 49, 51],
+  ]
+  expect_letters_uncovered(Save { nest_number: 2421, traces }.replayed())
 }
