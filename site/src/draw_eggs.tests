@@ -48,8 +48,10 @@ fn expect_letters_uncovered(position: Game) {
   for bubble in 0..letters.size {
     for egg in letters.size..shapes.size {
       if not share_wall(shapes, bubble, egg) { continue }
-      for (x, y) in [(-8.0, -8.0), (0.0, -8.0), (8.0, -8.0), (-8.0, 0.0), (-8.0, 8.0)] {
-        pixel = pixel_of(tab, position, bubble, offset: Vector(x, y))
+
+      // This circle passes through the corners of a small letter.
+      for step in 0..12 {
+        pixel = pixel_of(tab, position, bubble, offset: Vector.at_angle(F64(step) / 2.0) * 12.0)
         expect not is_badge(tab.color_at(hands.canvas, pixel.x, pixel.y))
       }
     }
@@ -63,4 +65,25 @@ test "a squeezed egg's badge doesn't cover the letter beside it" {
     [43, 49, 26, 23, 21, 14], [47, 46, 45, 44, 40, 49, 51],
   ]
   expect_letters_uncovered(Save { nest_number: 2421, traces }.replayed())
+}
+
+// How near any letter comes to where a living egg's badge usually is.
+fn room_for_badges(position: Game) -> F64 {
+  Board { letters, shapes } = position.board
+  var nearest = 1000.0
+  for i, egg in position.eggs {
+    if not egg.is_alive() { continue }
+    badge = shapes[letters.size + i].middle() + Vector(14.0, 15.0)
+    for outline in shapes[..letters.size] {
+      nearest = min(nearest, outline.middle().distance_to(badge))
+    }
+  }
+
+  nearest
+}
+
+test "no badge covers a letter, even on the most crowded turn of a game" {
+  set_time_limit(10m)
+  turns = play_through(each(19, 94), :longest).filter(position => not position.is_over())
+  expect_letters_uncovered(turns.min_by(room_for_badges) else panic("there were no turns"))
 }
