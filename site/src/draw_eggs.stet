@@ -11,6 +11,10 @@ import ./weather { turn_count }
 
 const tadpole_color = "#24201f"
 
+// A badge that's this far from the middle of a letter misses its corners.
+const letter_clearance = 24.0
+const slide_steps = 20
+
 pub fn draw_jelly(pen: Pen, picture: Picture) {
   for i, egg in picture.eggs {
     follow_outline(pen, picture.egg_shape(i))
@@ -43,7 +47,7 @@ pub fn draw_egg(pen: Pen, picture: Picture, index: Int, seconds: F64) {
       () => draw_tadpole(pen, 0.3 + growth * 0.5, seconds * 3.0 + F64(index)),
     )
     fill_oval(pen, Vector(-7.0, -9.0), Vector(4.0, 2.0), "#ffffffc0", angle: -0.7)
-    draw_safety(pen, egg.safety(), picture.coming_safety(index), picture.is_at_risk(index))
+    draw_safety(pen, picture, index)
   })
 }
 
@@ -75,12 +79,34 @@ fn draw_water(pen: Pen, egg: Egg) {
   }
 }
 
-fn draw_safety(pen: Pen, safety: Int, coming: Int, is_at_risk: Bool) {
+fn draw_safety(pen: Pen, picture: Picture, egg: Int) {
+  (safety, coming) = (picture.eggs[egg].safety(), picture.coming_safety(egg))
   (text, stretch) = if coming == safety { ("{safety}", 0.0) } else { ("{safety}→{coming}", 24.0) }
-  ends = [Vector(14.0 - stretch, 15.0), Vector(14.01, 15.0)]
+  ends = badge_ends(picture, egg, stretch)
   stroke_line(pen, ends, 23.0, "#fff")
-  stroke_line(pen, ends, 20.0, if is_at_risk { "#d93a17" } else { "#0b2226" })
+  stroke_line(pen, ends, 20.0, if picture.is_at_risk(egg) { "#d93a17" } else { "#0b2226" })
   write(pen, text, ends[0].toward(ends[1], 0.5), 16.0, "#fff")
+}
+
+// A badge is at the egg's lower right, but slides inward if it would cover a neighbor's letter.
+fn badge_ends(picture: Picture, egg: Int, stretch: F64) -> List<Vector> {
+  outline = picture.egg_shape(egg)
+  neighbors = outline.edges.filter_map(edge => {
+    :cell(other) = edge.beyond else return none
+    some(picture.shapes[other].middle() - outline.middle())
+  })
+
+  var ends: List<Vector> = [Vector(14.0 - stretch, 15.0), Vector(14.01, 15.0)]
+  step = ends[0].toward(ends[1], 0.5) / F64(slide_steps)
+  for _ in 0..slide_steps {
+    if neighbors.all(middle => ends.all(end => end.distance_to(middle) >= letter_clearance)) {
+      break
+    }
+
+    for edit end in ends { end -= step }
+  }
+
+  ends
 }
 
 fn draw_husk(pen: Pen) {
