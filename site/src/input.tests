@@ -1,4 +1,5 @@
-import test_tabs { BrowserTab, css }
+import random
+import test_tabs { BrowserTab, css, wait }
 import ./game { Game }
 import ./hands {
   canvas, click_each, drag_through, open_first_nest, pixel_of, point_at, status_shown, type_letters,
@@ -153,4 +154,36 @@ test "Enter on a button presses that button, and doesn't play the word" {
   type_letters(tab, "torch")
   tab.press_in("Turn sound off", "enter")
   expect tab.is_visible("Turn sound on") and word_shown(tab) == "TORCH"
+}
+
+// The handlers and the drawing aren't proved to be free of panics. Any panic fails this test, and
+// so does breaking one of the session's claims.
+test "after any jumble of drags, keys and turns, a reload brings back the same game" {
+  set_time_limit(10m)
+  var rng = random.new(each(0..2))
+  tab = open_first_nest()
+  keys = ["e", "t", "a", "s", "3", "enter", "escape", "backspace", "left", "right"]
+  for _ in 0..12 {
+    tab.point_at(canvas, 200.0 + 500.0 * rng.float(), 100.0 + 500.0 * rng.float())
+    tab.pointer_down()
+    for _ in 0..rng.below(5) {
+      match rng.below(4) {
+        0 => tab.point_at(canvas, 900.0 * rng.float(), 750.0 * rng.float())
+        1 => tab.press(keys[rng.below(keys.size)])
+        2 => wait(500ms)
+        else => {
+          tab.press("escape")
+          type_letters(tab, ["rap", "ton", "sea", "ore"][rng.below(4)])
+          tab.press("enter")
+        }
+      }
+    }
+
+    tab.pointer_up()
+  }
+
+  wait_for_foam()
+  before = tab.texts(css(".bubbles li, .words li, .eggs li"))
+  tab.reload()
+  expect tab.texts(css(".bubbles li, .words li, .eggs li")) == before
 }
