@@ -30,6 +30,10 @@ pub fn Picture.at_rest(game: Game, trace: [Int], foreseen_eggs: [Egg]) -> Pictur
       and (face.mark is :doomed) == (not game.is_over() and game.doomed(trace).has(i))
   }
 
+  // Its eggs are the game's own too, and aren't mixed up with those of the forecast.
+  claim identical(result.eggs, game.eggs) and result.turn == game.turn()
+  claim result.foreseen_eggs == foreseen_eggs
+
   doomed = if game.is_over() { List<Int>() } else { game.doomed(trace) }
   letters = game.board.letters
   faces = List.filled_by(letters.size, i => {
