@@ -2,7 +2,7 @@
 
 A word game on a canvas. A tree frog has laid six eggs in a nest of foam, and every bubble holds a letter. Trace words to whip up more foam, keep the eggs from the air for twenty turns, and count the tadpoles.
 
-Drag through a word and let go to play it. Or tap its bubbles or type it, see what it would do to each egg, and then press Whip or Enter. Point at an egg to see where the air would get in. There are three hints a game. The browser keeps the game, and a nest's number always gives the same nest, so a friend can try yours.
+Drag through a word and let go to play it. Or tap its bubbles or type it, see what it would do to each egg, and then press Whip or Enter. Point at an egg, or press 1 to 6, to see where the air would get in. There are three hints a game. The browser keeps the game, and a nest's number always gives the same nest, so a friend can try yours.
 
     stet run --watch       # serves the page, and prints its address
     stet test --scripts    # needs Node 22.15 or later, and Chromium
@@ -13,10 +13,12 @@ It's written in Stet, whose pages are experimental. It has only been tried in Ch
 
 ## Open questions
 
-The spec doesn't cover these two cases, and neither has been seen in play.
+The spec doesn't settle these. The first two never came up in 4,900 whole games.
 
-- What's the safety of an egg that's adrift in a closed hole? For now it's 4, since the air can't cross a closed hole. Counting the bubbles round the hole might give less.
-- What if no three bubbles make a chain, so that relettering can't help? For now the game ends there, and the living eggs hatch.
+- What's the safety of an egg that's adrift in a closed hole? For now it's 4, since the air can't cross a closed hole. That's so even if the hole's rim is one bubble thick, where counting the bubbles round it would give 1.
+- What if no three bubbles make a chain, so that relettering can't help? For now the game ends there, and the living eggs hatch, so it could be a perfect nest in under twenty turns. The turns that are left could dry them instead.
+- Should the slurs that are still in the word list go? There are some two dozen, and a hint can offer one. For now they stay, since taking a word out cuts short any saved game that has played it.
+- Should the player be told when a new version cuts their saved game short? For now it goes back to the last legal move without a word, and the next move saves over the rest.
 
 ## The rules
 
@@ -40,16 +42,16 @@ The spec doesn't cover these two cases, and neither has been seen in play.
 - **Eggs.** There are always six, which start with five drops. Each loses and gains water by the rule above, being deeper never harms one, and a lost one never comes back. The safety that each turn calls for is only tested.
 - **Turns.** A word takes one turn, and the game is over exactly when the rules above say.
 - **Relettering.** There's a listed word to trace whenever three bubbles make a chain. The frog changes nothing while any word can be traced. Then she changes only letters, and only in the bubbles that she points out, which spell a word. That every listed word is of a length that can be played is tested, on the whole list.
-- **Choosing a word.** Pressing, dragging, typing, rubbing out and moving the word all keep a chain. Typing drops no letter, and the search for a word finds every chain that spells it.
+- **Choosing a word.** Pressing, dragging, typing, rubbing out and moving the word all keep a chain. Typing drops no letter that it's given, and the search for a word finds every chain that spells it. The page gives it just the first nine, which is already too many to play.
 - **Saving.** Any game that's played comes back from its save's JSON exactly as it was, with its hints and the letters that have yet to be dealt. A save with an illegal move is followed up to that move. This holds within one version of the code, and stops short of the browser's storage.
 
 ## What's only tested
 
-- The geometry: that the outlines are right, that cells which share no wall don't look as if they do, that each letter has room, and that the foam holds together. Tests measure the walls through whole games.
+- The geometry: that the outlines are right, that cells which share no wall don't look as if they do, that each letter has room, and that the foam holds together. Tests measure the walls through whole games. In about one game in 170, some cell is squeezed below the area that they ask for. The smallest that was found could still be read.
 - Which cells touch the air. A slow model, in eye.tests, paints the foam and floods the sky in. Whole games and generated foams have to agree with it, except at a hairline or a pinhole, where the limit is tested on shapes made by hand.
 - The weather, the word list, the dealing of letters, the hints, and one save from an earlier version.
-- The page: its gestures, figures, sentences and reloads. Two tested claims in session.stet check after each event that no move or hint is left unsaved, and that the chosen word is a chain in the present foam.
-- The canvas: a sample of its pixels, which takes in the amber bubbles, and the safety digits, which badges.tests reads by their shapes.
+- The page: its gestures, keys, figures, sentences and reloads, and scrolling it on a phone. The forecast's words and drops are in this group, though the turn behind them is proved. Two tested claims in session.stet check after each event that no move or hint is left unsaved, and that the chosen word is a chain in the present foam.
+- The canvas: a sample of its pixels, which takes in the amber bubbles, the letters beside the eggs' badges, and the safety digits, which badges.tests reads by their shapes.
 - Relettering on the page and through a reload. It's very rare, and session.tests has the one real game that's known to need it. test/few_words.sh brings it about at will, by running the page with only the frog's words.
 
 No test reads the scenery, the drops that float up from an egg, the hatching, the sound, or the result card's line about a foam that fell apart.
@@ -72,4 +74,4 @@ A saved game is its nest's number and its moves. So a change to how the foam set
 
 The page uses Stet's look, dialogs, tooltips and icons. It leaves extra/data_table, since the six eggs are a fixed legend with nothing to sort or filter; shortcuts, since every letter key spells; and toasts, since a turn's report should stay until the next word.
 
-words.txt has about 44,000 words from Vim's English spelling dictionary. Names, and the abbreviations and slurs that were spotted, have been taken out.
+words.txt has about 44,000 words from Vim's English spelling dictionary. Names have been taken out, and so have many abbreviations and slurs, but not all.
