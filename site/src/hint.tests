@@ -4,3 +4,11 @@ test "every hint can be played, and following them hatches nearly every egg" {
   while suggest(position) is some(trace) { position = position.play(trace).after }
   expect position.turn() == 20 and position.living_eggs() >= 5
 }
+
+test "the first hint isn't a slur in the nests where one would be the best word" {
+  set_time_limit(120s)
+  (nest_number, slur) = each((6327, "limeys"), (8898, "papist"))
+  position = Game(nest_number)
+  trace = suggest(position) else panic("there's no hint")
+  expect position.board.can_trace(slur) and position.play(trace).after.moves[0].word != slur
+}

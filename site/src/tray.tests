@@ -1,6 +1,6 @@
-import test_tabs
+import test_tabs { css }
 import ./game { Game }
-import ./hands { click_each, open_first_nest, status_shown }
+import ./hands { click_each, open_first_nest, open_nest, play_word, status_shown }
 
 with test_tabs
 
@@ -17,4 +17,14 @@ test "a tapped chain that spells no word gets the right advice at each length" {
 
     expect status_shown(tab) == advice
   }
+}
+
+test "a slur is refused like any other word that isn't listed" {
+  set_time_limit(120s)
+  tab = open_nest(159)
+  play_word(tab, "kraut")
+  expect status_shown(tab) == "KRAUT isn't in the frog's word list."
+  expect tab.texts(css(".turn h2")) == ["Turn 1 of 20"]
+  play_word(tab, "saint")
+  expect tab.texts(css(".words li")) == ["SAINT"]
 }

@@ -16,3 +16,13 @@ test "every word is three to eight small letters" {
 test "the frog only writes words from the list" {
   for word in pond_words { expect word_list().has(word) }
 }
+
+test "slurs aren't words, but harmless words that look like them or have been used as them are" {
+  for word in ["kraut", "limeys", "papist", "micks", "gypsies", "bushmen"] {
+    expect not is_word(word)
+  }
+
+  for word in ["cracker", "guinea", "gypsum", "mongrel", "pansy", "spice", "white"] {
+    expect is_word(word)
+  }
+}
