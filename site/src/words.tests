@@ -26,3 +26,21 @@ test "slurs aren't words, but harmless words that look like them or have been us
     expect is_word(word)
   }
 }
+
+// How the slurs that were in the dictionary begin, in each of their spellings.
+const slur_stems: List<Text> = [
+  "bushm", "coloreds", "faggot", "fagot", "gimp", "gips", "golliw", "gollyw", "gringo", "gyp",
+  "harelip", "kraut", "limey", "mick", "midget", "mongol", "octoroon", "oriental", "paleface",
+  "papis", "pom", "poofs", "redneck", "schizo", "sheeni", "sheeny", "sodomit", "welsh", "whitey",
+  "whitie",
+]
+
+// The player, the hints and the frog have no words but these.
+test "the only words that begin as a slur does are harmless ones, whatever their endings" {
+  alike = (word_list().map(word => "{word}") + pond_words).filter(
+    word => slur_stems.any(stem => word.starts_with(stem))
+  )
+  expect alike.join(" ")
+    == "gypsum gypsums mickey mickeys pomade pomaded pomades pomading pomander pommel pommeled "
+      + "pommels pomp pompano pompanos pompom pompoms pompous pomps schizoid welsh"
+}
