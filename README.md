@@ -17,12 +17,12 @@ The spec doesn't settle these. The first two never came up in 4,900 whole games.
 
 - What's the safety of an egg that's adrift in a closed hole? For now it's 4, since the air can't cross a closed hole. That's so even if the hole's rim is one bubble thick, where counting the bubbles round it would give 1.
 - What if no three bubbles make a chain, so that relettering can't help? For now the game ends there, and the living eggs hatch, so it could be a perfect nest in under twenty turns. The turns that are left could dry them instead.
-- Should the slurs that are still in the word list go? There are some two dozen, and a hint can offer one. For now they stay, since taking a word out cuts short any saved game that has played it.
 - Should the player be told when a new version cuts their saved game short? For now it goes back to the last legal move without a word, and the next move saves over the rest.
 
 ## The rules
 
 - A word is three to eight letters from the built-in list. Each bubble must share a wall with the last, and none is used twice. Cells that meet along too short a wall to see are drawn apart, and don't count.
+- The list leaves out any word whose usual meaning is a slur on a race, nation, religion, sexuality or disability, with its plurals and other endings. A word whose usual meaning is harmless stays. The list may still miss one. A word that's been taken out is refused like any other that isn't listed, so a save that played it is cut short there.
 - Each bubble in the word splits into two new ones, with new letters.
 - Then the oldest bubbles go: three at first, four from turn 9 and five from turn 17, but never so many that fewer than 24 are left. One that touches the air bursts. Any other merges into its oldest neighbor that's staying and has room, or else bursts. A new bubble holds 4 to 6 measures of air, and has room for 11. The foam settles.
 - An egg's safety is the fewest bubbles between it and the air. Another egg isn't a bubble. An egg that's adrift in a closed hole, with no chain of walls to the outside, has safety 4, which is enough for any weather.
@@ -74,4 +74,4 @@ A saved game is its nest's number and its moves. So a change to how the foam set
 
 The page uses Stet's look, dialogs, tooltips and icons. It leaves extra/data_table, since the six eggs are a fixed legend with nothing to sort or filter; shortcuts, since every letter key spells; and toasts, since a turn's report should stay until the next word.
 
-words.txt has about 44,000 words from Vim's English spelling dictionary. Names have been taken out, and so have many abbreviations and slurs, but not all.
+words.txt has about 44,000 words from Vim's English spelling dictionary. Names and slurs have been taken out, and so have many abbreviations. To take out another slur, add its stem to words.tests too.

@@ -1,27 +1,27 @@
 import json
 import test_tabs { BrowserTab, css, wait }
 import ./hands { click_each, open_first_nest }
-import ./players { play_through }
+import ./players { fern_dries_out, play_through }
 import ./save { Save }
 
 with test_tabs
 
 // Loads the game as it was before its last turn, and plays that turn by hand.
-fn finish(history: [Game]) -> BrowserTab {
-  (before, end) = (history[history.size - 2], history[history.size - 1])
+fn finish(whole: Save) -> BrowserTab {
+  last = whole.traces.size - 1
+  kept = Save { ..whole, traces: whole.traces[..last] }
   tab = open_first_nest()
-  kept = Save { nest_number: before.nest_number, traces: before.moves.map(move => move.trace) }
   tab.store(:local, "foam-nest", json.encode(kept))
-  click_each(tab, before, end.moves[before.turn()].trace)
+  click_each(tab, kept.replayed(), whole.traces[last])
   tab.click("Whip")
   tab
 }
 
 test "after the twentieth turn the tadpoles are counted, and the best count is kept" {
   set_time_limit(10m)
-  history = play_through(2, :longest)
-  expect history[20].eggs.map(egg => egg.drops) == [5, 5, 2, 0, 5, 5]
-  tab = finish(history)
+  end = fern_dries_out.replayed()
+  expect end.turn() == 20 and end.eggs.map(egg => egg.drops) == [5, 5, 2, 0, 5, 5]
+  tab = finish(fern_dries_out)
   wait(6s)
   expect tab.texts(css(".ending h2")) == ["5 tadpoles!"]
 
@@ -37,7 +37,8 @@ test "after the twentieth turn the tadpoles are counted, and the best count is k
 
 test "the game ends early if every egg dries out, and the nest can be tried again" {
   set_time_limit(10m)
-  tab = finish(play_through(94, :shortest))
+  history = play_through(94, :shortest)
+  tab = finish(Save.of(history[history.size - 1], []))
   wait(4s)
   expect tab.texts(css(".ending h2")) == ["No tadpoles"] and tab.count(css(".words li")) == 18
 

@@ -5242,8 +5242,6 @@ bushiest
 bushing
 bushings
 bushland
-bushman
-bushmen
 bushy
 busied
 busier
@@ -7610,7 +7608,6 @@ colophon
 color
 colorant
 colored
-coloreds
 colorful
 coloring
 colorist
@@ -13309,8 +13306,6 @@ faffing
 faffs
 fagged
 fagging
-faggoted
-fagoting
 faience
 fail
 failed
@@ -16091,11 +16086,6 @@ gimmes
 gimmick
 gimmicks
 gimmicky
-gimp
-gimped
-gimping
-gimps
-gimpy
 gin
 ginger
 gingered
@@ -16111,8 +16101,6 @@ ginning
 gins
 ginseng
 ginsengs
-gipsies
-gipsy
 giraffe
 giraffes
 gird
@@ -16475,7 +16463,6 @@ golfing
 golfs
 gollies
 golly
-gollywog
 gonad
 gonadal
 gonads
@@ -16880,8 +16867,6 @@ grinder
 grinders
 grinding
 grinds
-gringo
-gringos
 grinned
 grinner
 grinning
@@ -17273,12 +17258,8 @@ gymnasts
 gyms
 gymslip
 gymslips
-gypsies
-gypster
-gypsters
 gypsum
 gypsums
-gypsy
 gyrate
 gyrated
 gyrates
@@ -17593,8 +17574,6 @@ hardy
 hare
 harebell
 hared
-harelip
-harelips
 harem
 harems
 hares
@@ -20916,8 +20895,6 @@ kowtowed
 kowtows
 kraal
 kraals
-kraut
-krauts
 krill
 krona
 krone
@@ -21839,8 +21816,6 @@ limed
 limekiln
 limerick
 limes
-limey
-limeys
 limier
 limiest
 liming
@@ -23633,10 +23608,8 @@ mica
 micas
 mice
 micelles
-mick
 mickey
 mickeys
-micks
 micro
 microbe
 microbes
@@ -23659,8 +23632,6 @@ middy
 midfield
 midge
 midges
-midget
-midgets
 midi
 midis
 midland
@@ -24242,8 +24213,6 @@ moneys
 monger
 mongered
 mongers
-mongol
-mongols
 mongoose
 mongrel
 mongrels
@@ -25873,7 +25842,6 @@ octavos
 octet
 octets
 octopus
-octoroon
 ocular
 oculars
 oculist
@@ -26268,7 +26236,6 @@ orgy
 oriel
 oriels
 orient
-oriental
 oriented
 orients
 orifice
@@ -26812,7 +26779,6 @@ palazzi
 palazzo
 pale
 paled
-paleface
 palely
 paleness
 paler
@@ -26953,8 +26919,6 @@ papers
 papery
 papilla
 papillae
-papist
-papists
 papoose
 papooses
 pappies
@@ -28659,7 +28623,6 @@ polymers
 polyp
 polyps
 polys
-pom
 pomade
 pomaded
 pomades
@@ -28668,8 +28631,6 @@ pomander
 pommel
 pommeled
 pommels
-pommies
-pommy
 pomp
 pompano
 pompanos
@@ -28677,7 +28638,6 @@ pompom
 pompoms
 pompous
 pomps
-poms
 ponce
 ponced
 ponces
@@ -28721,7 +28681,6 @@ poodle
 poodles
 pooed
 poof
-poofs
 pooh
 poohed
 poohing
@@ -30876,8 +30835,6 @@ redials
 redid
 redirect
 redivide
-redneck
-rednecks
 redness
 redo
 redoes
@@ -33319,9 +33276,7 @@ scherzos
 schism
 schisms
 schist
-schizo
 schizoid
-schizos
 schlep
 schleps
 schlock
@@ -34219,9 +34174,7 @@ shed
 shedding
 sheds
 sheen
-sheenier
 sheens
-sheeny
 sheep
 sheepdog
 sheepish
@@ -35792,7 +35745,6 @@ sodding
 sodium
 sodomies
 sodomise
-sodomite
 sodomize
 sodomy
 sods
@@ -42663,11 +42615,6 @@ wellness
 wells
 welly
 welsh
-welshed
-welsher
-welshers
-welshes
-welshing
 welt
 welted
 welter
@@ -42882,8 +42829,6 @@ whiteout
 whiter
 whites
 whitest
-whitey
-whiteys
 whither
 whiting
 whitings
