@@ -29,6 +29,15 @@ pub fn open_saved(position: Game) -> BrowserTab {
   tab
 }
 
+// Opens the page with this text already saved.
+pub fn open_with_save(text: Str) -> BrowserTab {
+  tab = open_blank_tab()
+  tab.set_frame_rate(4)
+  tab.store(:local, "foam-nest", text)
+  tab.visit("/")
+  tab
+}
+
 // Where the middle of a cell is on the canvas, or a point that's `offset` from it.
 pub fn pixel_of(tab: BrowserTab, position: Game, cell: Int, offset: Vector = Vector {}) -> Vector {
   box = tab.bounding_box(canvas)
