@@ -1,6 +1,9 @@
 // What the page says when a saved game doesn't come back whole.
-import test_tabs { BrowserTab, css }
-import ./hands { open_first_nest, open_with_save, play_word, status_shown }
+import json
+import test_tabs { BrowserTab, css, wait }
+import ./hands { open_first_nest, open_with_save, play_word, status_shown, type_letters }
+import ./players { fern_dries_out }
+import ./save { Save }
 
 with test_tabs
 
@@ -50,4 +53,125 @@ test "a save that can't be read says so, but a first visit doesn't" {
   newcomer.close()
   tab = open_with_save(`{"nest_nu`)
   expect whereabouts(tab) == "Turn 1 of 20. This is nest 1." and status_shown(tab) == unreadable
+}
+
+// TORCH, PAR and BOLERO, in nest 1.
+const legal_traces: List<List<Int>> = [[9, 19, 12, 27, 30], [11, 33, 22], [33, 34, 35, 37, 39, 41]]
+
+// Any sentence about the save that's on the page. A screen reader speaks an alert even if it's
+// there from the start, which it doesn't do for a status.
+fn told(tab: BrowserTab) -> List<Text> {
+  alerts = tab.texts(css("[role=alert]")).filter(text => text.contains("saved game"))
+  expect tab.screen().contains("saved game") == not alerts.is_empty()
+  alerts
+}
+
+// The page says this whether another tab saves the text or it's there on opening, and leaves it be.
+fn expect_told_of(tab: BrowserTab, text: Str, said: List<Text>) {
+  tab.store(:local, "foam-nest", text)
+  expect told(tab) == said
+  tab.reload()
+  expect told(tab) == said and tab.stored(:local, "foam-nest") == text
+}
+
+test "wherever a save goes wrong, the player is told just how many of its words are missing" {
+  set_time_limit(5m)
+  (tab, kept) = (open_first_nest(), each(0..3))
+  three_dropped =
+    "Your saved game couldn't be followed to its end, so its last 3 words were dropped."
+  next = legal_traces[kept]
+  endings: List<(List<List<Int>>, List<Text>)> = [
+    ([next[..2]], [one_dropped]),
+    ([], []),
+    ([[], next], [two_dropped]),
+    ([[-1, 900, 2], next, next], [three_dropped]),
+  ]
+  for (ending, said) in endings {
+    expect_told_of(tab, json.encode(Save { traces: legal_traces[..kept] + ending }), said)
+    expect tab.count(css(".words li")) == kept
+  }
+}
+
+test "the player is told of any save that can't be read" {
+  set_time_limit(5m)
+  tab = open_first_nest()
+  for text in ["", "null", "[]", `{"nest_number":0}`, `{"nest_number":7,"traces":[[1,2,3],4]}`] {
+    expect_told_of(tab, text, [unreadable])
+  }
+}
+
+test "what's said goes by the save that's there now, whichever one another tab has replaced" {
+  set_time_limit(5m)
+  tab = open_first_nest()
+  saves: List<(Text?, List<Text>)> = [
+    (none, []),
+    (json.encode(Save {}), []),
+    (json.encode(Save { traces: [[]] }), [one_dropped]),
+    (`{"nest_nu`, [unreadable]),
+  ]
+  for earlier in saves {
+    for later in saves {
+      for (text, said) in [earlier, later] {
+        tab.store(:local, "foam-nest", text)
+        expect told(tab) == said
+      }
+    }
+  }
+}
+
+type Deed = look_around | start_word | play | take_hint | start_nest
+
+test "the sentence stays until a word or a nest is begun, and comes back until something is saved" {
+  set_time_limit(5m)
+  (text, said) = each((`{"traces":[[]]}`, one_dropped), (`{"nest_nu`, unreadable))
+  (tab, deed) = (open_with_save(text), each(Deed.all))
+  match deed {
+    :look_around => {
+      for key in ["5", "escape", "backspace", "enter", "right"] { tab.press(key) }
+      for label in ["How to play", "Got it", "New nest", "Cancel", "Turn sound off"] {
+        tab.click(label)
+      }
+
+      wait(5s)
+    }
+    :start_word => for key in ["t", "escape"] { tab.press(key) }
+    :play => play_word(tab, "torch")
+    :take_hint => tab.click("Hint, 3 left")
+    :start_nest => {
+      tab.click("New nest")
+      tab.type(css("dialog input"), "1")
+      tab.click("Start")
+    }
+  }
+
+  expect told(tab).has(said) == (deed == :look_around)
+  tab.reload()
+  expect told(tab).has(said) == (deed is :look_around | :start_word)
+}
+
+test "moves that come after the end are dropped too, and the result card says so" {
+  set_time_limit(10m)
+  verdict = "All but one! The frog is very proud."
+  tab = open_with_save(json.encode(Save {
+    ..fern_dries_out,
+    traces: fern_dries_out.traces + [[1], [2]],
+  }))
+
+  type_letters(tab, "to")
+  expect tab.texts(css(".ending [role=alert] p")) == [verdict, two_dropped]
+  tab.store(:local, "foam-nest", json.encode(fern_dries_out))
+  expect tab.texts(css(".ending [role=alert] p")) == [verdict]
+}
+
+test "a hint that was used on a turn that's been dropped isn't given again when that turn comes" {
+  set_time_limit(5m)
+  tab = open_with_save(json.encode(Save { traces: [[], [], []], hinted_turns: [0, 1, 2] }))
+
+  // The game is back at the very foam that the first hint was paid for.
+  expect tab.is_enabled("Hint, 0 left")
+  play_word(tab, "torch")
+  expect tab.is_disabled("Hint, 0 left")
+  tab.reload()
+  play_word(tab, "par")
+  expect tab.is_disabled("Hint, 0 left")
 }
