@@ -2,7 +2,7 @@
 import ./foam { egg_count }
 import ./game { Game }
 import ./session
-import ./wording { capitals }
+import ./wording { capitals, explain_loss }
 
 table verdict(tadpoles: Int) -> Str {
   0      => "Longer words, traced between the eggs and the air, will keep them deeper."
@@ -22,6 +22,7 @@ pub view Ending(position: Game) {
       </h2>
       if position.has_fallen_apart { <p>"The foam fell apart, and left no room for a word."</p> }
       <p>{verdict(tadpoles)}</p>
+      if session.loss is some(loss) { <p>{explain_loss(loss)}</p> }
     </div>
     <dl>
       <div><dt>"Hatched"</dt><dd>"{tadpoles} of {egg_count}"</dd></div>

@@ -119,6 +119,28 @@ test "what's said goes by the save that's there now, whichever one another tab h
   }
 }
 
+test "a game that another tab spoils gives way to a new nest, which is then saved" {
+  set_time_limit(120s)
+  tab = open_with_save(json.encode(Save { traces: legal_traces[..1] }))
+  tab.store(:local, "foam-nest", `{"nest_nu`)
+  expect whereabouts(tab) == "Turn 1 of 20. This is nest 1." and told(tab) == [unreadable]
+  play_word(tab, "torch")
+  expect status_shown(tab).starts_with("TORCH split 5 bubbles")
+  tab.reload()
+  expect tab.texts(css(".words li")) == ["TORCH"] and told(tab).is_empty()
+}
+
+test "play goes on after a save that can't be read, even if there's no room to replace it" {
+  set_time_limit(120s)
+  tab = open_with_save("?")
+  tab.set_storage_full(true)
+  play_word(tab, "torch")
+  tab.set_storage_full(false)
+  play_word(tab, "par")
+  tab.reload()
+  expect tab.texts(css(".words li")) == ["TORCH", "PAR"] and told(tab).is_empty()
+}
+
 type Deed = look_around | start_word | play | take_hint | start_nest
 
 test "the sentence stays until a word or a nest is begun, and comes back until something is saved" {

@@ -14,6 +14,9 @@ pub data Save {
 
 pub Save is Json
 
+// How much of a saved game didn't come back.
+pub type Loss = everything | last_words(Int)
+
 pub fn Save.of(position: Game, hinted_turns: [Int]) -> Save {
   traces = position.moves.map(move => move.trace)
   Save { nest_number: position.nest_number, traces, hinted_turns }
@@ -52,6 +55,29 @@ pub fn Save.replayed(self) -> Game {
   }
 
   position
+}
+
+// `resumed` is the game that this save was replayed to.
+pub fn Save.loss(self, resumed: Game) -> Loss? {
+  dropped = @traces.size - resumed.turn()
+  if dropped == 0 { none } else { :last_words(dropped) }
+}
+
+// There's a loss exactly when the save can't be played to its end, and it counts the moves from
+// the first illegal one on.
+pub proof fn loss_is_counted(kept: Save) {
+  claim if Game(kept.nest_number) returns first and kept.replayed() returns resumed {
+    match kept.loss(resumed) {
+      none => played(first, kept.traces) is not none
+      some(:last_words(dropped)) => played(first, kept.traces) is none
+        and 1 <= dropped <= kept.traces.size
+        and played(first, kept.traces[..kept.traces.size - dropped]) is not none
+        and played(first, kept.traces[..kept.traces.size - dropped + 1]) is none
+      some(:everything) => false
+    }
+  }
+
+  if Game(kept.nest_number) returns first { was_legal_all_along(first, kept.traces) }
 }
 
 // Any game that has been played comes back from its save's text exactly as it was, down to the

@@ -4,7 +4,7 @@ import ./egg { Egg }
 import ./game { Game, Refusal, Turn }
 import ./hint { hints_per_game, suggest }
 import ./playback { Playback, counted_at, settled_at }
-import ./save { NestNumber, Save, nest_count }
+import ./save { Loss, NestNumber, Save, nest_count }
 import ./selection { Selection }
 import ./sound
 import ./wording { capitals, explain, report }
@@ -28,10 +28,12 @@ var hinted_turns = @saved.value.hinted_turns
 pub live hints_left = max(hints_per_game - @hinted_turns.size, 0)
 pub live can_hint = @hints_left > 0 or @hinted_turns.has(@current.turn())
 
-// No event leaves a move or a hint unsaved. (A damaged save may go on past the game's last move.)
-tested claim @saved.value.nest_number == @current.nest_number
-  and @saved.value.hinted_turns == @hinted_turns
-  and (every turn, move in @current.moves { @saved.value.traces.get(turn) == move.trace })
+// No event leaves a move or a hint unsaved. (A damaged save may go on past the game's last move,
+// and one that can't be read stays until there's something to save.)
+tested claim (@saved.is_unreadable and Save.of(@current, @hinted_turns) == Save {})
+  or (@saved.value.nest_number == @current.nest_number
+    and @saved.value.hinted_turns == @hinted_turns
+    and (every turn, move in @current.moves { @saved.value.traces.get(turn) == move.trace }))
 
 // The latest turn, and the seconds since it was played.
 pub var latest: Playback? = none
@@ -44,6 +46,9 @@ pub live shown = if @is_settling and @latest is some(played) { played.before } e
 
 // What came of the last thing that the player did. It's dropped when they start on another word.
 pub var news = ""
+
+// What didn't come back from the save. The page says so until the player starts on a word or nest.
+pub var loss = loss_from_save()
 
 // What the chosen word would lead to, if it can be played. Playing it adopts this very turn.
 pub live forecast = foresee(@current, @chosen)
@@ -64,7 +69,21 @@ pub fn another_nest_number() -> NestNumber {
   (@current.nest_number + Random.below(nest_count - 1)) % nest_count + 1
 }
 
-fn follow_other_tab() { resume(@saved.value) }
+// If another tab saves text that can't be read, the slot reports no change and keeps its value.
+task follow_unreadable_save {
+  run while @saved.is_unreadable
+
+  follow_other_tab()
+}
+
+fn follow_other_tab() {
+  resume(if @saved.is_unreadable { Save {} } else { @saved.value })
+  @loss = loss_from_save()
+}
+
+fn loss_from_save() -> Loss? {
+  if @saved.is_unreadable { :everything } else { @saved.value.loss(@current) }
+}
 
 fn resume(kept: Save) {
   @chosen = Selection {}
@@ -73,9 +92,19 @@ fn resume(kept: Save) {
   @latest = none
   @since_turn = long_ago
   @news = ""
+  @loss = none
 }
 
-fn keep() { @saved.set(Save.of(@current, @hinted_turns)) }
+fn keep() {
+  kept = Save.of(@current, @hinted_turns)
+
+  // The slot won't write the value that it already holds, even over text that can't be read.
+  if @saved.is_unreadable and kept == @saved.value {
+    @saved.set(Save { nest_number: another_nest_number() })
+  }
+
+  @saved.set(kept)
+}
 
 pub fn pass_time(seconds: F64) { @since_turn = min(@since_turn + seconds, long_ago) }
 pub fn skip_settling() { @since_turn = max(@since_turn, settled_at) }
@@ -87,6 +116,7 @@ pub fn choose(take word: Selection) {
   if not word.trace.is_empty() and word.stray.is_empty() { sound.play_letter(word.trace.size) }
   @chosen = word
   @news = ""
+  @loss = none
 }
 
 pub fn show_hint() {

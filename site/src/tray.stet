@@ -2,7 +2,7 @@
 import icons { Icon }
 import ./input
 import ./session
-import ./wording { capitals, explain, predict }
+import ./wording { capitals, explain, explain_loss, predict }
 import ./words { longest_word, shortest_word }
 
 live traced = capitals(session.current.board.spell(session.chosen.trace))
@@ -52,6 +52,13 @@ pub view Tray() {
         "Whip"
       </button>
     </div>
-    <p role="status">{status()}</p>
+    <p role="status">
+      // A screen reader doesn't speak a status that's there from the start, but does an alert.
+      if session.loss is some(loss) {
+        <span role="alert">{explain_loss(loss)}</span>
+      } else {
+        {status()}
+      }
+    </p>
   </div>
 }

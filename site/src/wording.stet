@@ -2,6 +2,7 @@
 import ./board { Board }
 import ./game { Game, Refusal, Turn }
 import ./names { EggName }
+import ./save { Loss }
 import ./shape { share_wall }
 
 pub fn capitals(letters: [u8]) -> Text { letters.utf8_lossy().upper_ascii() }
@@ -37,6 +38,14 @@ pub fn report(before: Game, turn: Turn) -> Text {
     },
   ])
 }
+
+pub table explain_loss(loss: Loss) -> Text {
+  :everything          => "Your saved game couldn't be read, so this is a new nest."
+  :last_words(1)       => "{cut_short} word was dropped."
+  :last_words(dropped) => "{cut_short} {dropped} words were dropped."
+}
+
+const cut_short = "Your saved game couldn't be followed to its end, so its last"
 
 // This is for someone who can't see the canvas.
 pub fn describe_bubble(cells: Board, bubble: Int) -> Text {
