@@ -29,7 +29,7 @@ The spec doesn't settle these. The first two never came up in 4,900 whole games.
 - Each turn's weather calls for a safety of 1, 2 or 3. An egg holds five drops of water, loses one for each bubble that it's short of, and gains one if it has any to spare. With none left it's lost.
 - If no word can be traced, the frog writes one into the foam. That takes no turn.
 - The game ends after twenty turns, or when no egg is left, or if the foam ever falls apart so that no three bubbles make a chain. Each living egg hatches.
-- A save is followed as far as its last legal move, and the page says how many words were dropped, counting any that come after the game is over. A save that can't be read gives nest 1, and the page says that too.
+- A save is followed as far as its last legal move, and the page says how many words were dropped, counting any that come after the game is over. Hints that were used stay used, and one from a dropped turn isn't given again when that turn comes. A save that can't be read gives nest 1, and the page says that too.
 - That sentence goes where a turn's report does, or on the result card, and is an alert for a screen reader. It stays until the player starts on a word or a nest, and it also shows if the save comes from another tab. Opening the page saves nothing, so a reload says it again until a word is played, a hint is taken or a nest is started.
 
 ## What's proved

@@ -4,6 +4,9 @@ import ./game { Game, Refusal }
 
 pub const nest_count = 9999
 
+// This stands for a turn that's no longer part of the game.
+const dropped_turn = -1
+
 pub type NestNumber = Int where 1 <= it <= nest_count, "Choose a number from 1 to 9999."
 
 pub data Save {
@@ -61,6 +64,17 @@ pub fn Save.replayed(self) -> Game {
 pub fn Save.loss(self, resumed: Game) -> Loss? {
   dropped = @traces.size - resumed.turn()
   if dropped == 0 { none } else { :last_words(dropped) }
+}
+
+// A hint on a turn that was dropped stays used, but mustn't pay for that turn when it comes again.
+pub fn Save.hints_used(self, resumed: Game) -> List<Int> {
+  claim result.size == @hinted_turns.size
+  claim every turn in result { turn <= resumed.turn() }
+  claim every i, turn in @hinted_turns {
+    if turn <= resumed.turn() { result[i] == turn } else { result[i] < 0 }
+  }
+
+  @hinted_turns.map(turn => if turn <= resumed.turn() { turn } else { dropped_turn })
 }
 
 // There's a loss exactly when the save can't be played to its end, and it counts the moves from

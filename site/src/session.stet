@@ -24,7 +24,7 @@ pub var chosen = Selection {}
 tested claim @current.board.is_chain(@chosen.trace)
 
 // A hint that has been paid for can be seen again until its turn is over.
-var hinted_turns = @saved.value.hinted_turns
+var hinted_turns = @saved.value.hints_used(@current)
 pub live hints_left = max(hints_per_game - @hinted_turns.size, 0)
 pub live can_hint = @hints_left > 0 or @hinted_turns.has(@current.turn())
 
@@ -32,7 +32,7 @@ pub live can_hint = @hints_left > 0 or @hinted_turns.has(@current.turn())
 // and one that can't be read stays until there's something to save.)
 tested claim (@saved.is_unreadable and Save.of(@current, @hinted_turns) == Save {})
   or (@saved.value.nest_number == @current.nest_number
-    and @saved.value.hinted_turns == @hinted_turns
+    and @saved.value.hints_used(@current) == @hinted_turns
     and (every turn, move in @current.moves { @saved.value.traces.get(turn) == move.trace }))
 
 // The latest turn, and the seconds since it was played.
@@ -88,7 +88,7 @@ fn loss_from_save() -> Loss? {
 fn resume(kept: Save) {
   @chosen = Selection {}
   @current = kept.replayed()
-  @hinted_turns = kept.hinted_turns
+  @hinted_turns = kept.hints_used(@current)
   @latest = none
   @since_turn = long_ago
   @news = ""
