@@ -12,6 +12,26 @@ table verdict(tadpoles: Int) -> Str {
   else   => "Every egg hatched. It was a perfect nest."
 }
 
+// What the card says below the count.
+fn remarks(position: Game) -> List<Text> {
+  claim result.has("The foam fell apart, and left no room for a word.") == position.has_fallen_apart
+  claim result.has(verdict(position.living_eggs()))
+    == (not position.has_fallen_apart or position.turn() == 20)
+
+  // A nest is never called perfect unless all six eggs were kept for all twenty turns.
+  claim if position.is_over() and result.has(verdict(6)) {
+    position.turn() == 20 and position.living_eggs() == 6
+  }
+
+  var lines = List<Text>()
+  if position.has_fallen_apart {
+    lines.push("The foam fell apart, and left no room for a word.")
+  }
+
+  lines.push(verdict(position.living_eggs()))
+  lines
+}
+
 pub view Ending(position: Game) {
   tadpoles = position.living_eggs()
 
@@ -20,8 +40,7 @@ pub view Ending(position: Game) {
       <h2>
         if tadpoles == 0 { "No tadpoles" } else { "{tadpoles.with_noun("tadpole", "tadpoles")}!" }
       </h2>
-      if position.has_fallen_apart { <p>"The foam fell apart, and left no room for a word."</p> }
-      <p>{verdict(tadpoles)}</p>
+      for line in remarks(position) { <p>{line}</p> }
       if session.loss is some(loss) { <p>{explain_loss(loss)}</p> }
     </div>
     <dl>

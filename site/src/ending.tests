@@ -1,7 +1,8 @@
 import json
 import test_tabs { BrowserTab, css, wait }
+import ./game { about_to_fall_apart }
 import ./hands { click_each, open_first_nest }
-import ./players { fern_dries_out, play_through }
+import ./players { all_moves, fern_dries_out, play_through }
 import ./save { Save }
 
 with test_tabs
@@ -24,6 +25,7 @@ test "after the twentieth turn the tadpoles are counted, and the best count is k
   tab = finish(fern_dries_out)
   wait(6s)
   expect tab.texts(css(".ending h2")) == ["5 tadpoles!"]
+  expect tab.texts(css(".ending p")) == ["All but one! The frog is very proud."]
 
   // There were ten words of eight letters, eight of seven and two of six.
   expect tab.texts(css(".ending dd")) == ["5 of 6", "148", "GRANDAMS"]
@@ -41,9 +43,22 @@ test "the game ends early if every egg dries out, and the nest can be tried agai
   tab = finish(Save.of(history[history.size - 1], []))
   wait(4s)
   expect tab.texts(css(".ending h2")) == ["No tadpoles"] and tab.count(css(".words li")) == 18
+  expect tab.texts(css(".ending p"))
+    == ["Longer words, traced between the eggs and the air, will keep them deeper."]
 
   // One Enter too many doesn't sweep the result away.
   tab.press("enter")
   tab.click("Try this nest again")
   expect tab.texts(css(".record")) == ["This is nest 94."] and tab.count(css(".drops .full")) == 30
+}
+
+test "the card says that the foam fell apart, and gives a verdict only after twenty words" {
+  set_time_limit(120s)
+  words = each(1, 19, 20)
+  position = about_to_fall_apart(turns: words - 1)
+  end = position.play(all_moves(position)[0]).after
+  expect end.turn() == words and end.living_eggs() == 6
+  reason = "The foam fell apart, and left no room for a word."
+  expect remarks(end).join(" ")
+    == if words < 20 { reason } else { "{reason} Every egg hatched. It was a perfect nest." }
 }

@@ -177,11 +177,15 @@ test "an egg that's adrift in a closed hole is safe in any weather" {
   expect dried[0].drops == 5 and dried[1].drops < 4
 }
 
-test "a word still finishes its turn if the foam falls apart, and the living eggs hatch" {
-  // One bubble is so far off that rounding wrecks the settling.
+// One bubble is so far off that rounding wrecks the settling.
+pub fn about_to_fall_apart(turns: Int = 0) -> Game {
   var bubbles = Game(1).foam.bubbles
   bubbles[45].center = Vector(1e30, 0.0)
-  position = game_with(foam_of(bubbles, Game(1).foam.eggs))
+  game_with(foam_of(bubbles, Game(1).foam.eggs), turns: turns)
+}
+
+test "a word still finishes its turn if the foam falls apart, and the living eggs hatch" {
+  position = about_to_fall_apart()
   expect not position.is_over()
 
   turn = position.play(all_moves(position)[0])
