@@ -16,7 +16,6 @@ It's written in Stet, whose pages are experimental. It has only been tried in Ch
 The spec doesn't settle these. The first two never came up in 4,900 whole games.
 
 - What's the safety of an egg that's adrift in a closed hole? For now it's 4, since the air can't cross a closed hole. That's so even if the hole's rim is one bubble thick, where counting the bubbles round it would give 1.
-- What if no three bubbles make a chain, so that relettering can't help? For now the game ends there, and the living eggs hatch, so it could be a perfect nest in under twenty turns. The turns that are left could dry them instead.
 
 ## The rules
 
@@ -28,7 +27,7 @@ The spec doesn't settle these. The first two never came up in 4,900 whole games.
 - The air is the open sky round the nest. It gets in only by a gap that's **more than 12 units wide** all the way from outside, where a bubble is about 60 across. Liquid is drawn 5.5 deep round every cell, so a narrower crack or pinhole is full of it, or shows just a hairline, and is sealed. Whatever lies only behind one is a closed hole, however large. Safety, drying, the forecast, the red arrows, bursting and what a screen reader is told all mean this same air.
 - Each turn's weather calls for a safety of 1, 2 or 3. An egg holds five drops of water, loses one for each bubble that it's short of, and gains one if it has any to spare. With none left it's lost.
 - If no word can be traced, the frog writes one into the foam. That takes no turn.
-- The game ends after twenty turns, or when no egg is left, or if the foam ever falls apart so that no three bubbles make a chain. Each living egg hatches.
+- The game ends after twenty turns, or when no egg is left, or if the foam ever falls apart so that no three bubbles make a chain. Each living egg hatches. If the foam falls apart with fewer than twenty words played, the result card gives the count, says why the game ended, and has no verdict.
 - A save is followed as far as its last legal move, and the page says how many words were dropped, counting any that come after the game is over. Hints that were used stay used, and one from a dropped turn isn't given again when that turn comes. A save that can't be read gives nest 1, and the page says that too.
 - That sentence goes where a turn's report does, or on the result card, and is an alert for a screen reader. It stays until the player starts on a word or a nest, and it also shows if the save comes from another tab. Opening the page saves nothing, so a reload says it again until a word is played, a hint is taken or a nest is started.
 

@@ -2,6 +2,7 @@
 import ./foam { egg_count }
 import ./game { Game }
 import ./session
+import ./weather { turn_count }
 import ./wording { capitals, explain_loss }
 
 table verdict(tadpoles: Int) -> Str {
@@ -28,7 +29,10 @@ fn remarks(position: Game) -> List<Text> {
     lines.push("The foam fell apart, and left no room for a word.")
   }
 
-  lines.push(verdict(position.living_eggs()))
+  if not position.has_fallen_apart or position.turn() == turn_count {
+    lines.push(verdict(position.living_eggs()))
+  }
+
   lines
 }
 
