@@ -1,7 +1,9 @@
 import json
 import test_tabs { BrowserTab, css, wait }
+import ./camera { pond_depth }
 import ./game { about_to_fall_apart }
 import ./hands { click_each, open_first_nest }
+import ./names { EggName }
 import ./players { all_moves, fern_dries_out, play_through }
 import ./save { Save }
 
@@ -16,6 +18,28 @@ fn finish(whole: Save) -> BrowserTab {
   click_each(tab, kept.replayed(), whole.traces[last])
   tab.click("Whip")
   tab
+}
+
+// Whose tadpoles are in the pond, by their colors. Each is wider than a step.
+fn swimmers(tab: BrowserTab) -> List<Str> {
+  box = tab.bounding_box(hands.canvas)
+  var colors = Set<Text>()
+  for x in 0..box.width.to_int_clamped() by 12 {
+    for depth in 1..pond_depth.to_int_clamped() by 12 {
+      seen = tab.color_at(hands.canvas, F64(x), box.height - F64(depth))
+      colors.add("#{seen.r.hex(2)}{seen.g.hex(2)}{seen.b.hex(2)}")
+    }
+  }
+
+  EggName.all.filter(egg => colors.has("{egg.color}")).map(egg => egg.label)
+}
+
+test "each living egg lets a tadpole fall into the pond, and one that has dried out doesn't" {
+  set_time_limit(10m)
+  tab = finish(fern_dries_out)
+  expect swimmers(tab).is_empty()
+  wait(6s)
+  expect swimmers(tab).join(" ") == "Pearl Coral Sunny Iris Rose"
 }
 
 test "after the twentieth turn the tadpoles are counted, and the best count is kept" {

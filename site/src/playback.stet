@@ -14,6 +14,8 @@ const between_hatches = 0.45
 
 // When this egg's tadpole comes out, if the game has ended with it alive.
 pub fn hatches_at(position: Game, egg: Int) -> F64? {
+  claim (result is not none) == (position.is_over() and position.eggs[egg].drops > 0)
+
   if not position.is_over() or not position.eggs[egg].is_alive() { return none }
   settled_at + between_hatches * F64(position.eggs[..egg + 1].count(other => other.is_alive()))
 }
