@@ -11,19 +11,13 @@ Drag through a word and let go to play it. Or tap its bubbles or type it, see wh
 
 It's written in Stet, whose pages are experimental. It has only been tried in Chromium.
 
-## Open questions
-
-The spec doesn't settle these. The first two never came up in 4,900 whole games.
-
-- What's the safety of an egg that's adrift in a closed hole? For now it's 4, since the air can't cross a closed hole. That's so even if the hole's rim is one bubble thick, where counting the bubbles round it would give 1.
-
 ## The rules
 
 - A word is three to eight letters from the built-in list. Each bubble must share a wall with the last, and none is used twice. Cells that meet along too short a wall to see are drawn apart, and don't count.
 - The list leaves out any word whose usual meaning is a slur on a race, nation, religion, sexuality or disability, with its plurals and other endings. A word whose usual meaning is harmless stays. The list may still miss one. A word that's been taken out is refused like any other that isn't listed, so a save that played it is cut short there.
 - Each bubble in the word splits into two new ones, with new letters.
 - Then the oldest bubbles go: three at first, four from turn 9 and five from turn 17, but never so many that fewer than 24 are left. One that touches the air bursts. Any other merges into its oldest neighbor that's staying and has room, or else bursts. A new bubble holds 4 to 6 measures of air, and has room for 11. The foam settles.
-- An egg's safety is the fewest bubbles between it and the air. Another egg isn't a bubble. An egg that's adrift in a closed hole, with no chain of walls to the outside, has safety 4, which is enough for any weather.
+- An egg's safety is the fewest bubbles between it and the air. Another egg isn't a bubble. An egg that's adrift in a closed hole, with no chain of walls to the outside, has safety 4, which is enough for any weather. That's so even if the hole's rim is one bubble thick.
 - The air is the open sky round the nest. It gets in only by a gap that's **more than 12 units wide** all the way from outside, where a bubble is about 60 across. Liquid is drawn 5.5 deep round every cell, so a narrower crack or pinhole is full of it, or shows just a hairline, and is sealed. Whatever lies only behind one is a closed hole, however large. Safety, drying, the forecast, the red arrows, bursting and what a screen reader is told all mean this same air.
 - Each turn's weather calls for a safety of 1, 2 or 3. An egg holds five drops of water, loses one for each bubble that it's short of, and gains one if it has any to spare. With none left it's lost.
 - If no word can be traced, the frog writes one into the foam. That takes no turn.
@@ -41,20 +35,22 @@ The spec doesn't settle these. The first two never came up in 4,900 whole games.
 - **Safety.** If an egg has a way in through shared walls, its safety is that of a real one, and none crosses fewer bubbles. If it has none, it loses no water. A way in starts at a cell that touches the air, and finding those cells is only tested.
 - **Eggs.** There are always six, which start with five drops. Each loses and gains water by the rule above, being deeper never harms one, and a lost one never comes back. The safety that each turn calls for is only tested.
 - **Turns.** A word takes one turn, and the game is over exactly when the rules above say.
+- **The ending.** An egg has a time to hatch exactly if the game is over and it's alive. The card's sentences say that the foam fell apart exactly when it did, and have a verdict unless that was before the twentieth word. A nest is only called perfect after twenty words, with all six eggs alive. Drawing the tadpoles and the card is only tested.
 - **Relettering.** There's a listed word to trace whenever three bubbles make a chain. The frog changes nothing while any word can be traced. Then she changes only letters, and only in the bubbles that she points out, which spell a word. That every listed word is of a length that can be played is tested, on the whole list.
 - **Choosing a word.** Pressing, dragging, typing, rubbing out and moving the word all keep a chain. Typing drops no letter that it's given, and the search for a word finds every chain that spells it. The page gives it just the first nine, which is already too many to play.
-- **Saving.** Any game that's played comes back from its save's JSON exactly as it was, with its hints and the letters that have yet to be dealt. A save with an illegal move is followed up to that move. This holds within one version of the code, and stops short of the browser's storage.
+- **Saving.** Any game that's played comes back from its save's JSON exactly as it was, with its hints and the letters that have yet to be dealt. A save with an illegal move is followed up to that move. The words that are counted as dropped are that one and those after it, and a save with no illegal move has none. The count of hints used stays the same. This holds within one version of the code, and stops short of the browser's storage. Telling the player, and noticing a save that can't be read, are only tested.
 
 ## What's only tested
 
 - The geometry: that the outlines are right, that cells which share no wall don't look as if they do, that each letter has room, and that the foam holds together. Tests measure the walls through whole games. In about one game in 170, some cell is squeezed below the area that they ask for. The smallest that was found could still be read.
 - Which cells touch the air. A slow model, in eye.tests, paints the foam and floods the sky in. Whole games and generated foams have to agree with it, except at a hairline or a pinhole, where the limit is tested on shapes made by hand.
-- The weather, the word list, the dealing of letters, the hints, and one save from an earlier version.
+- The weather, the word list, the dealing of letters, the hints, and two saves from earlier versions. The player, the hints and the frog all go by the list, and words.tests checks it for the slurs that were taken out, with any ending.
 - The page: its gestures, keys, figures, sentences and reloads, and scrolling it on a phone. The forecast's words and drops are in this group, though the turn behind them is proved. Two tested claims in session.stet check after each event that no move or hint is left unsaved, and that the chosen word is a chain in the present foam.
-- The canvas: a sample of its pixels, which takes in the amber bubbles, the letters beside the eggs' badges, and the safety digits, which badges.tests reads by their shapes.
+- The canvas: a sample of its pixels, which takes in the amber bubbles, the letters beside the eggs' badges, the tadpoles in the pond, and the figures on the badges and on the drops that float up, which badges.tests reads by their shapes.
 - Relettering on the page and through a reload. It's very rare, and session.tests has the one real game that's known to need it. test/few_words.sh brings it about at will, by running the page with only the frog's words.
+- The result card for a foam that fell apart. No real game is known to get there, so test/ruined_nest.sh forces it in a copy of the page.
 
-No test reads the scenery, the drops that float up from an egg, the hatching, the sound, or the result card's line about a foam that fell apart.
+No test reads the scenery, the tadpoles' fall or the sound. The tests check which sentences are marked for a screen reader, but don't run one.
 
 The hints, the handlers and the drawing aren't proved to be free of panics. Their indexes are checked at run time, and so is the rule that a hint can be played.
 
@@ -70,7 +66,7 @@ It's all in site/src.
 | The canvas | stage, scene, camera, picture, playback, backdrop, hatching, draw_*, pen, color |
 | The rest of the page | app, tray, panel, almanac, menu, help, new_nest, ending, wording, names |
 
-A saved game is its nest's number and its moves. So a change to how the foam settles, which bubbles burst or how letters are dealt can cut old saves short, at their first illegal move, and change the nests that the page tests use.
+A saved game is its nest's number and its moves. So a change to how the foam settles, which bubbles burst or how letters are dealt can cut old saves short, at their first illegal move, and change the nests that the page tests use. Taking out a word cuts short only the saves that played it. If it was the last word left in a saved foam, the frog reletters.
 
 The page uses Stet's look, dialogs, tooltips and icons. It leaves extra/data_table, since the six eggs are a fixed legend with nothing to sort or filter; shortcuts, since every letter key spells; and toasts, since a turn's report should stay until the next word.
 
