@@ -11,6 +11,10 @@ Drag through a word and let go to play it. Or tap its bubbles or type it, see wh
 
 It's written in Stet, whose pages are experimental. It has only been tried in Chromium.
 
+## An open question
+
+- Does a hint halve the turn at which a damaged save is cut short? It does for now. That turn's word is dropped, but the game is back at the very foam that the hint was for, and shows it again for free. Only the turns after it count as dropped.
+
 ## The rules
 
 - A word is three to eight letters from the built-in list. Each bubble must share a wall with the last, and none is used twice. Cells that meet along too short a wall to see are drawn apart, and don't count.
@@ -18,12 +22,27 @@ It's written in Stet, whose pages are experimental. It has only been tried in Ch
 - Each bubble in the word splits into two new ones, with new letters.
 - Then the oldest bubbles go: three at first, four from turn 9 and five from turn 17, but never so many that fewer than 24 are left. One that touches the air bursts. Any other merges into its oldest neighbor that's staying and has room, or else bursts. A new bubble holds 4 to 6 measures of air, and has room for 11. The foam settles.
 - An egg's safety is the fewest bubbles between it and the air. Another egg isn't a bubble. An egg that's adrift in a closed hole, with no chain of walls to the outside, has safety 4, which is enough for any weather. That's so even if the hole's rim is one bubble thick.
-- The air is the open sky round the nest. It gets in only by a gap that's **more than 12 units wide** all the way from outside, where a bubble is about 60 across. Liquid is drawn 5.5 deep round every cell, so a narrower crack or pinhole is full of it, or shows just a hairline, and is sealed. Whatever lies only behind one is a closed hole, however large. Safety, drying, the forecast, the red arrows, bursting and what a screen reader is told all mean this same air.
+- The air is the open sky round the nest. It gets in only by a gap that's **more than 12 units wide** all the way from outside, where a bubble is about 60 across. Liquid is drawn 5.5 deep round every cell, and fills a narrower crack or pinhole, which is sealed. Whatever lies only behind one is a closed hole, however large, and is drawn full of liquid too. Safety, drying, the forecast, the red arrows, bursting and what a screen reader is told all mean this same air.
 - Each turn's weather calls for a safety of 1, 2 or 3. An egg holds five drops of water, loses one for each bubble that it's short of, and gains one if it has any to spare. With none left it's lost.
 - If no word can be traced, the frog writes one into the foam. That takes no turn.
 - The game ends after twenty turns, or when no egg is left, or if the foam ever falls apart so that no three bubbles make a chain. Each living egg hatches. If the foam falls apart with fewer than twenty words played, the result card gives the count, says why the game ended, and has no verdict.
 - A save is followed as far as its last legal move, and the page says how many words were dropped, counting any that come after the game is over. Hints that were used stay used, and one from a dropped turn isn't given again when that turn comes. A save that can't be read gives nest 1, and the page says that too.
 - That sentence goes where a turn's report does, or on the result card, and is an alert for a screen reader. It stays until the player starts on a word or a nest, and it also shows if the save comes from another tab. Opening the page saves nothing, so a reload says it again until a word is played, a hint is taken or a nest is started.
+
+### Points
+
+- Words of three to eight letters are worth 1, 2, 4, 6, 9 and 12, times the sheltered eggs. Those are the living ones that have at least the safety that the turn calls for, once the foam has settled.
+- A word that has already been played in this game scores 0, through whichever bubbles. On a turn with a hint, any word scores half, rounded down. A hint from a dropped turn halves nothing.
+- However the game ends, each tadpole adds 50, and 10 for each of its drops.
+- The forecast's points are the points that the word gets. A score is worked out from the saved moves and hints, so a reload never changes it and older saves have one too. Scoring changes no letter, move or drop.
+
+### Records
+
+- A nest's record is the highest score that it has been finished with, even if that's 0, and a tie keeps the earlier game. Only playing a game's last word sets one. No other game, other tab or damaged save lowers it or loses it.
+- The card says "New record!" only in the tab that played that word, and until a reload. Otherwise it gives the nest's record, if there is one.
+- During a game, the page gives the nest's record, and from the first word on it compares the words' points with that game's after as many words, or after all of them if it ended sooner. These figures wait for the foam to settle, as the score does.
+- Records lists the ten highest, with equal scores by the lower nest number. Play asks first if a word has been played and the game isn't over.
+- If any part of the records can't be read, none of them counts. The list says so, and the next finished game starts them afresh.
 
 ## What's proved
 
