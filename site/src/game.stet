@@ -15,7 +15,8 @@ const fewest_bubbles = 24
 
 pub type Refusal = game_over | not_a_chain | too_short | too_long | not_a_word
 
-pub data Move { trace: List<Int>, word: Text }
+// `sheltered` counts the living eggs that the word left deep enough for its turn's weather.
+pub data Move { trace: List<Int>, word: Text, sheltered: Int }
 
 pub type Game {
   pub readonly nest_number: Int,
@@ -27,6 +28,7 @@ pub type Game {
   rng: Rng,
 }
   claim @moves.size <= turn_count
+  claim every move in @moves { 0 <= move.sheltered <= egg_count }
   claim @foam.bubbles.size >= fewest_bubbles
   claim @foam.next_id <= first_bubble_count + 2 * longest_word * @moves.size
   claim identical(@board, @foam.board()) and @board.letters.size == @foam.bubbles.size
@@ -201,6 +203,14 @@ pub fn Game.play(self, trace: [Int]) -> Turn {
     }
   }
 
+  // The move is noted with its word and the eggs that it sheltered, and the earlier ones stay.
+  claim if succeeds {
+    result.after.moves[..@turn()] == @moves
+      and result.after.moves[@turn()].word == @board.spell(trace).utf8_lossy()
+      and result.after.moves[@turn()].sheltered
+        == result.after.eggs.count(egg => egg.drops > 0 and egg.safety() >= safety_needed(@turn()))
+  }
+
   if @refusal(trace) is some(reason) { fail reason }
 
   var rng = @rng
@@ -216,7 +226,8 @@ pub fn Game.play(self, trace: [Int]) -> Turn {
 
   next_board = nest.board()
   eggs = @dried_eggs(routes_to_eggs(next_board))
-  moves = copy @moves + [Move { trace, word: @board.spell(trace).utf8_lossy() }]
+  sheltered = eggs.count(egg => egg.is_alive() and egg.safety() >= safety_needed(@turn()))
+  moves = copy @moves + [Move { trace, word: @board.spell(trace).utf8_lossy(), sheltered }]
   after = Game {
     nest_number: @nest_number,
     foam: nest,

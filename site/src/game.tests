@@ -77,7 +77,7 @@ test "a turn removes just the traced bubbles and those that were marked as doome
 // A game that has somehow come to this foam after this many turns, with four drops in each egg.
 pub fn game_with(nest: Foam, turns: Int = 0) -> Game {
   eggs = routes_to_eggs(nest.board()).map(route => Egg { drops: 4, route })
-  moves = List.filled(turns, Move { trace: [], word: "" })
+  moves = List.filled(turns, Move { trace: [], word: "", sheltered: 0 })
   Game {
     nest_number: 1,
     foam: nest,

@@ -54,3 +54,19 @@ pub const fern_dries_out = Save {
     [33, 19, 74, 76, 82, 83, 79, 81],
   ],
 }
+
+// Eighteen short words, the last of which dries out the last eggs.
+pub const all_dry_out = Save {
+  nest_number: 36,
+  traces: [
+    [30, 26, 1], [22, 20, 26], [5, 6, 8], [40, 41, 42], [37, 45, 40], [30, 39, 45], [43, 38, 37],
+    [44, 45, 43], [4, 16, 14], [37, 32, 31], [38, 43, 42], [5, 34, 38], [9, 19, 7], [31, 26, 22],
+    [36, 37, 38], [16, 36, 18], [1, 2, 0], [12, 11, 10],
+  ],
+}
+
+// ORC, ATE and LAG, after which ATE can be played again.
+pub const about_to_repeat = Save {
+  nest_number: 4,
+  traces: [[41, 35, 7], [35, 39, 13], [22, 12, 15]],
+}
