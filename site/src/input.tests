@@ -9,7 +9,7 @@ import ./hands {
 with test_tabs
 
 // The first nest's three oldest bubbles all touch the air.
-const torch_played = "TORCH split 5 bubbles, then 0 merged and 3 burst."
+const torch_played = "TORCH split 5 bubbles for 24 points, then 0 merged and 3 burst."
 
 fn torch() -> List<Int> { Game(1).board.chains_for("torch")[0] }
 
@@ -28,7 +28,8 @@ test "a dragged word is played when it's let go" {
   set_time_limit(120s)
   tab = open_first_nest()
   drag_through(tab, Game(1), torch())
-  expect word_shown(tab) == "TORCH" and status_shown(tab) == "No egg would lose water."
+  expect word_shown(tab) == "TORCH"
+    and status_shown(tab) == "24 points (4 × 6 eggs). No egg would lose water."
   tab.pointer_up()
   wait_for_foam()
   expect status_shown(tab) == torch_played and word_shown(tab) == ""

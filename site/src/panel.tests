@@ -26,11 +26,12 @@ test "a word's forecast is what then happens" {
   tab = open_first_nest()
   play_word(tab, "torch")
   type_letters(tab, "par")
-  expect status_shown(tab) == "Iris would lose water."
+  expect status_shown(tab) == "5 points (1 × 5 eggs). Iris would lose water."
   expect tab.texts(css(".eggs b")) == ["2", "2", "2", "1 → 2", "1", "2"]
   expect tab.count(css(".losing")) == 1 and tab.count(css("li:nth-child(5) .losing")) == 1
   play_word(tab, "")
-  expect status_shown(tab) == "PAR split 3 bubbles, then 2 merged and 1 burst. Iris lost water."
+  expect status_shown(tab)
+    == "PAR split 3 bubbles for 5 points, then 2 merged and 1 burst. Iris lost water."
   expect tab.texts(css(".eggs b")) == ["2", "2", "2", "2", "1", "2"]
   expect tab.name_of(css("li:nth-child(5) .drops")) == "4 of 5 drops"
   expect tab.count(css(".drops .full")) == 29
@@ -41,8 +42,9 @@ test "an egg beside a closed hole isn't forecast to lose water, and loses none" 
   tab = open_nest(46)
   for word in ["rifle", "wager"] { play_word(tab, word) }
   type_letters(tab, "crops")
-  expect status_shown(tab) == "Rose would lose water."
+  expect status_shown(tab) == "20 points (4 × 5 eggs). Rose would lose water."
   play_word(tab, "")
-  expect status_shown(tab) == "CROPS split 5 bubbles, then 1 merged and 2 burst. Rose lost water."
+  expect status_shown(tab)
+    == "CROPS split 5 bubbles for 20 points, then 1 merged and 2 burst. Rose lost water."
   expect tab.texts(css(".eggs b")) == ["2", "2", "1", "2", "1", "0"]
 }

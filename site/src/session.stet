@@ -24,7 +24,7 @@ pub var chosen = Selection {}
 tested claim @current.board.is_chain(@chosen.trace)
 
 // A hint that has been paid for can be seen again until its turn is over.
-var hinted_turns = @saved.value.hints_used(@current)
+pub var hinted_turns = @saved.value.hints_used(@current)
 pub live hints_left = max(hints_per_game - @hinted_turns.size, 0)
 pub live can_hint = @hints_left > 0 or @hinted_turns.has(@current.turn())
 
@@ -133,7 +133,7 @@ pub fn submit() {
 
 fn adopt(take turn: Turn) {
   sound.play_turn(turn, @chosen.trace.size)
-  @news = report(@current, turn)
+  @news = report(@current, turn, @hinted_turns)
   @chosen = Selection {}
   @latest = Playback { before: @current, turn }
   @since_turn = if wants_stillness() { long_ago } else { 0.0 }

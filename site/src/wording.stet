@@ -3,6 +3,7 @@ import ./board { Board }
 import ./game { Game, Refusal, Turn }
 import ./names { EggName }
 import ./save { Loss }
+import ./score { Tally }
 import ./shape { share_wall }
 
 pub fn capitals(letters: [u8]) -> Text { letters.utf8_lossy().upper_ascii() }
@@ -17,18 +18,36 @@ pub fn explain(reason: Refusal, word: Str) -> Text {
   }
 }
 
-pub fn predict(before: Game, turn: Turn) -> Text {
+pub fn in_points(count: Int) -> Text { count.with_noun("point", "points") }
+
+pub fn predict(before: Game, turn: Turn, hinted_turns: [Int]) -> Text {
   (drier, lost) = harm_done(before, turn.after)
-  if drier.is_empty() and lost.is_empty() { return "No egg would lose water." }
-  sentences([about(lost, "would dry out"), about(drier, "would lose water")])
+  sentences([
+    explain_points(Tally.of_last_word(turn.after, hinted_turns)),
+    if drier.is_empty() and lost.is_empty() { "No egg would lose water." } else { "" },
+    about(lost, "would dry out"),
+    about(drier, "would lose water"),
+  ])
 }
 
-pub fn report(before: Game, turn: Turn) -> Text {
+fn explain_points(tally: Tally) -> Text {
+  points = in_points(tally.points())
+  if tally.is_repeat { return "{points}, since it's a repeat." }
+  product = "{tally.worth} × {tally.sheltered.with_noun("egg", "eggs")}"
+  if tally.is_halved {
+    "{points} ({product}, halved for the hint)."
+  } else {
+    "{points} ({product})."
+  }
+}
+
+pub fn report(before: Game, turn: Turn, hinted_turns: [Int]) -> Text {
   word = turn.after.moves[before.turn()].word
+  points = in_points(Tally.of_last_word(turn.after, hinted_turns).points())
   bursts = turn.fates.count(fate => fate == :burst)
   (drier, lost) = harm_done(before, turn.after)
   sentences([
-    "{capitals(word)} split {word.size} bubbles, then {turn.fates.size - bursts} merged and {bursts} burst.",
+    "{capitals(word)} split {word.size} bubbles for {points}, then {turn.fates.size - bursts} merged and {bursts} burst.",
     about(lost, "dried out"),
     about(drier, "lost water"),
     if turn.relettered.is_empty() {

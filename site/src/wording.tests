@@ -3,10 +3,17 @@ import ./save { Save }
 
 expect about(["Fern", "Iris", "Rose"], "lost water") == "Fern, Iris and Rose lost water."
 
+test "a single point or egg isn't plural" {
+  tally = Tally { worth: 1, sheltered: 1, is_repeat: false, is_halved: false }
+  expect explain_points(tally) == "1 point (1 × 1 egg)."
+  expect explain_points(Tally { ..tally, is_halved: true })
+    == "0 points (1 × 1 egg, halved for the hint)."
+}
+
 test "the player is told when the frog reletters" {
   turn = Game(1).play(Game(1).board.chains_for("torch")[0])
-  expect not report(Game(1), turn).contains("relettered")
-  said = report(Game(1), Turn { ..turn, relettered: [4, 9, 2, 30] })
+  expect not report(Game(1), turn, []).contains("relettered")
+  said = report(Game(1), Turn { ..turn, relettered: [4, 9, 2, 30] }, [])
   expect said.ends_with("No word was left, so the frog relettered 4 bubbles for free.")
 }
 
