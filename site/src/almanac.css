@@ -3,6 +3,10 @@
 .turn h2 span { font-size: 1.1rem; font-weight: 400 }
 .turn p { display: flex; align-items: center; gap: 6px; margin: 2px 0 0 }
 
+.headline { display: flex; align-items: center; gap: 10px }
+.score { padding: 1px 10px; border-radius: 99px; background: #061a1ed0; font-size: 0.85rem; white-space: nowrap }
+.score strong { color: var(--safe); font-size: 1.1rem }
+
 .turn b {
   display: inline-grid;
   place-content: center;

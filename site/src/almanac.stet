@@ -1,13 +1,17 @@
-// The turn, and the weather for it and for those to come.
+// The turn and the score, and the weather for this turn and for those to come.
 import icons { Icon }
 import ./game { Game }
+import ./score { Score }
 import ./weather { Hour, day_of, hour_of, safety_needed, turn_count }
 
-pub view TurnHeading(position: Game) {
+pub view TurnHeading(position: Game, score: Score) {
   turn = position.turn()
 
   <div class="turn">
-    <h2>"Turn {turn + 1} " <span>"of {turn_count}"</span></h2>
+    <div class="headline">
+      <h2>"Turn {turn + 1} " <span>"of {turn_count}"</span></h2>
+      <div class="score" role="status">"Score " <strong>{score.total()}</strong></div>
+    </div>
     <p>
       <HourIcon hour={hour_of(turn)}/>
       <span>"{hour_of(turn).label}: eggs need safety " <b>{safety_needed(turn)}</b></span>

@@ -13,13 +13,13 @@ view Page() {
     <div class="stage">
       <Nest/>
       if not session.shown.is_over() {
-        <TurnHeading position={session.shown}/>
+        <TurnHeading position={session.shown} score={session.shown_score}/>
         <Tray/>
       } else if session.is_counted {
         <Ending position={session.current}/>
       }
     </div>
-    <Panel position={session.shown}/>
+    <Panel position={session.shown} score={session.shown_score}/>
     <tooltips.Tooltips/>
   </main>
 }

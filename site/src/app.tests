@@ -29,7 +29,7 @@ test "the help opens and closes, and keys that are pressed in it don't reach the
   tab.click("Got it")
   expect tab.count(css("dialog")) == 0 and word_shown(tab) == ""
   play_word(tab, "torch")
-  expect tab.count(css("dialog")) == 0 and tab.texts(css(".words li")) == ["TORCH"]
+  expect tab.count(css("dialog")) == 0 and tab.texts(css(".words .spelling")) == ["TORCH"]
 }
 
 test "a screen reader is told each bubble's neighbors" {

@@ -146,7 +146,7 @@ test "the keys work after a click on any part of the page that isn't a control" 
   }
 
   wait_for_foam()
-  expect tab.texts(css(".words li")) == ["RAP"]
+  expect tab.texts(css(".words .spelling")) == ["RAP"]
 }
 
 test "Enter on a button presses that button, and doesn't play the word" {
@@ -184,7 +184,7 @@ test "after any jumble of drags, keys and turns, a reload brings back the same g
   }
 
   wait_for_foam()
-  before = tab.texts(css(".bubbles li, .words li, .eggs li"))
+  before = tab.texts(css(".bubbles li, .words li, .eggs li, .score"))
   tab.reload()
-  expect tab.texts(css(".bubbles li, .words li, .eggs li")) == before
+  expect tab.texts(css(".bubbles li, .words li, .eggs li, .score")) == before
 }

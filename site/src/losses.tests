@@ -43,7 +43,7 @@ test "a save with one illegal move says so, and is otherwise the game without th
     `{"nest_number":1,"traces":[[9,19,12,27,30],[11,33,22]` + ending + `],"hinted_turns":[0]}`
   )
   expect whereabouts(tab) == "Turn 3 of 20. This is nest 1." and tab.is_enabled("Hint, 2 left")
-  expect tab.texts(css(".words li")) == ["TORCH", "PAR"] and status_shown(tab) == said
+  expect tab.texts(css(".words .spelling")) == ["TORCH", "PAR"] and status_shown(tab) == said
 }
 
 test "a save that can't be read says so, but a first visit doesn't" {
@@ -127,7 +127,7 @@ test "a game that another tab spoils gives way to a new nest, which is then save
   play_word(tab, "torch")
   expect status_shown(tab).starts_with("TORCH split 5 bubbles")
   tab.reload()
-  expect tab.texts(css(".words li")) == ["TORCH"] and told(tab).is_empty()
+  expect tab.texts(css(".words .spelling")) == ["TORCH"] and told(tab).is_empty()
 }
 
 test "play goes on after a save that can't be read, even if there's no room to replace it" {
@@ -138,7 +138,7 @@ test "play goes on after a save that can't be read, even if there's no room to r
   tab.set_storage_full(false)
   play_word(tab, "par")
   tab.reload()
-  expect tab.texts(css(".words li")) == ["TORCH", "PAR"] and told(tab).is_empty()
+  expect tab.texts(css(".words .spelling")) == ["TORCH", "PAR"] and told(tab).is_empty()
 }
 
 type Deed = look_around | start_word | play | take_hint | start_nest

@@ -10,7 +10,7 @@ test "one Enter too many on New nest doesn't throw the game away" {
   tab.press_in("New nest", "enter")
   wait(1s)
   tab.press("enter")
-  expect tab.texts(css(".words li")) == ["TORCH"]
+  expect tab.texts(css(".words .spelling")) == ["TORCH"]
 }
 
 test "wherever the focus is, pressing one key over and over keeps the game" {
@@ -25,7 +25,7 @@ test "wherever the focus is, pressing one key over and over keeps the game" {
       wait(1s)
     }
 
-    expect tab.texts(css(".words li")).first() == "TORCH"
+    expect tab.texts(css(".words .spelling")).first() == "TORCH"
   }
 }
 

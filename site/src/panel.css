@@ -23,7 +23,8 @@ ul, ol { margin: 0; padding: 0; list-style: none }
 .worse { color: var(--dry) }
 
 .words { display: flex; flex-wrap: wrap; gap: 5px }
-.words li { margin: 0; padding: 1px 8px; border-radius: 99px; background: #ffffff14; font-size: 0.75rem; letter-spacing: 0.04em }
+.words li { position: relative; margin: 0; padding: 1px 8px; border-radius: 99px; background: #ffffff14; font-size: 0.75rem; letter-spacing: 0.04em }
+.words b { color: var(--foam) }
 .words .long { background: #b5f07e22; color: var(--safe) }
 
 footer { display: grid; gap: 10px; margin-top: auto }

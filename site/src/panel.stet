@@ -4,10 +4,11 @@ import ./egg { Egg, most_drops }
 import ./game { Game }
 import ./menu { Menu }
 import ./names { EggName }
+import ./score { Score }
 import ./session
 import ./wording { capitals }
 
-pub view Panel(position: Game) {
+pub view Panel(position: Game, score: Score) {
   <aside>
     <header>
       <h1>"The Frog's Foam Nest"</h1>
@@ -29,7 +30,14 @@ pub view Panel(position: Game) {
       if position.moves.is_empty() { <p>"None yet. Long ones make the most foam."</p> }
       <ol class="words">
         for i, move in position.moves key i {
-          <li class.long={move.word.size >= 5}>{capitals(move.word)}</li>
+          points = score.word_points[i]
+          <li class.long={move.word.size >= 5}>
+            <span class="spelling">{capitals(move.word)}</span>
+            <b>" {points}"</b>
+            <span class="sr-only">
+              if points == 1 { " point" } else { " points" }
+            </span>
+          </li>
         }
       </ol>
     </section>

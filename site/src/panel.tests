@@ -7,15 +7,15 @@ with test_tabs
 test "the panel follows the turn, the weather, the eggs and the words" {
   set_time_limit(120s)
   tab = open_first_nest()
-  expect tab.texts(css(".turn")) == ["Turn 1 of 20 Dawn: eggs need safety 1"]
+  expect tab.texts(css(".turn")) == ["Turn 1 of 20 Score 0 Dawn: eggs need safety 1"]
   expect tab.is_visible("None yet. Long ones make the most foam.")
   play_word(tab, "torch")
-  expect tab.texts(css(".turn")) == ["Turn 2 of 20 Noon: eggs need safety 2"]
+  expect tab.texts(css(".turn")) == ["Turn 2 of 20 Score 24 Noon: eggs need safety 2"]
   expect tab.texts(css(".eggs b")) == ["2", "2", "2", "1", "1", "2"]
   expect tab.texts(css(".day li")).join("") == "12111221122112211321"
   expect tab.texts(css(".day .past")) == ["1"] and tab.texts(css("[aria-current=true]")) == ["2"]
   expect tab.is_visible("The 3 oldest bubbles go after this turn.")
-  expect tab.texts(css(".words li")) == ["TORCH"]
+  expect tab.texts(css(".words li")) == ["TORCH 24 points"]
   tab.hover(css(".needs-3"))
   wait(1s)
   expect tab.is_visible("Noon, turn 18")

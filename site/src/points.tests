@@ -1,14 +1,19 @@
 // The points that the page promises and gives.
 import json
-import test_tabs { css }
-import ./hands { open_first_nest, open_with_save, play_word, status_shown, type_letters }
+import test_tabs { BrowserTab, css, wait }
+import ./hands {
+  open_first_nest, open_with_save, play_word, status_shown, type_letters, wait_for_foam,
+}
 import ./players { about_to_repeat }
 
 with test_tabs
 
-test "the forecast gives a word's points, and the report gives the same" {
+fn score_shown(tab: BrowserTab) -> Text { tab.texts(css(".score[role=status]")).join("") }
+
+test "the forecast gives a word's points, which the report, the list and the score then have" {
   set_time_limit(120s)
   tab = open_first_nest()
+  expect score_shown(tab) == "Score 0"
   for (word, promised, reported) in [
     ("torch", "24 points (4 × 6 eggs). No egg would lose water.", "for 24 points,"),
     ("par", "5 points (1 × 5 eggs). Iris would lose water.", "for 5 points,"),
@@ -19,6 +24,23 @@ test "the forecast gives a word's points, and the report gives the same" {
     play_word(tab, "")
     expect status_shown(tab).contains(reported)
   }
+
+  for _ in 0..2 {
+    expect score_shown(tab) == "Score 65"
+    expect tab.texts(css(".words li")) == ["TORCH 24 points", "PAR 5 points", "BOLERO 36 points"]
+    tab.reload()
+  }
+}
+
+test "the score waits for the foam to settle" {
+  set_time_limit(120s)
+  tab = open_first_nest()
+  type_letters(tab, "torch")
+  tab.press("enter")
+  wait(1s)
+  expect score_shown(tab) == "Score 0" and tab.count(css(".words li")) == 0
+  wait_for_foam()
+  expect score_shown(tab) == "Score 24"
 }
 
 test "a hint halves any word on its turn, even after a reload, and no word on the next" {
@@ -33,14 +55,45 @@ test "a hint halves any word on its turn, even after a reload, and no word on th
   expect status_shown(tab).starts_with("PAR split 3 bubbles for 2 points,")
   play_word(tab, "bolero")
   expect status_shown(tab).starts_with("BOLERO split 6 bubbles for 36 points,")
+  expect score_shown(tab) == "Score 62"
+  tab.reload()
+  expect score_shown(tab) == "Score 62"
+}
+
+test "a hint from a dropped turn halves nothing" {
+  set_time_limit(120s)
+  tab = open_with_save(
+    `{"nest_number":1,"traces":[[9,19,12,27,30],[0,0,0],[11,33,22]],"hinted_turns":[2]}`
+  )
+  expect score_shown(tab) == "Score 24"
+  for word in ["par", "bolero"] { play_word(tab, word) }
+  expect score_shown(tab) == "Score 65"
+  tab.reload()
+  expect score_shown(tab) == "Score 65"
+}
+
+test "a hint that can still be seen where a save was cut short halves that turn" {
+  set_time_limit(120s)
+  tab = open_with_save(`{"nest_number":1,"traces":[[9,19,12,27,30],[0,0,0]],"hinted_turns":[1]}`)
+  play_word(tab, "par")
+  expect score_shown(tab) == "Score 26"
 }
 
 test "a repeat is forecast as one, and still plays" {
   set_time_limit(120s)
   tab = open_with_save(json.encode(about_to_repeat))
+  expect score_shown(tab) == "Score 18"
   type_letters(tab, "ate")
   expect status_shown(tab).starts_with("0 points, since it's a repeat.")
   play_word(tab, "")
   expect status_shown(tab).starts_with("ATE split 3 bubbles for 0 points,")
-  expect tab.texts(css(".turn h2")) == ["Turn 5 of 20"]
+  expect tab.texts(css(".turn h2")) == ["Turn 5 of 20"] and score_shown(tab) == "Score 18"
+}
+
+test "a phone shows the score without scrolling" {
+  set_time_limit(120s)
+  tab = open_first_nest()
+  tab.resize(320, 568)
+  box = tab.bounding_box(css(".score"))
+  expect 0.0 < box.x and box.x + box.width < 320.0 and 0.0 < box.y and box.y + box.height < 60.0
 }

@@ -5,6 +5,7 @@ import ./game { Game, Refusal, Turn }
 import ./hint { hints_per_game, suggest }
 import ./playback { Playback, counted_at, settled_at }
 import ./save { Loss, NestNumber, Save, nest_count }
+import ./score { Score }
 import ./selection { Selection }
 import ./sound
 import ./wording { capitals, explain, report }
@@ -43,6 +44,7 @@ pub live is_counted = @current.is_over() and @since_turn >= counted_at(@current)
 
 // The figures on the page wait for the foam to settle.
 pub live shown = if @is_settling and @latest is some(played) { played.before } else { @current }
+pub live shown_score = Score.of(@shown, @hinted_turns)
 
 // What came of the last thing that the player did. It's dropped when they start on another word.
 pub var news = ""

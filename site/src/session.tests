@@ -15,7 +15,7 @@ test "a reload carries on with the same foam" {
   bubbles = tab.texts(css(".bubbles li"))
   tab.reload()
   expect bubbles.size == 48 and tab.texts(css(".bubbles li")) == bubbles
-  expect tab.texts(css(".words li")) == ["TORCH", "PAR"]
+  expect tab.texts(css(".words .spelling")) == ["TORCH", "PAR"]
   expect tab.texts(css(".eggs b")) == ["2", "2", "2", "2", "1", "2"]
   expect tab.count(css(".drops .full")) == 29
 }
@@ -27,7 +27,7 @@ test "two tabs share one game, and a half-traced word doesn't outlive its foam" 
   play_word(first, "torch")
   expect word_shown(second) == ""
   play_word(second, "par")
-  expect first.texts(css(".words li")) == ["TORCH", "PAR"]
+  expect first.texts(css(".words .spelling")) == ["TORCH", "PAR"]
 }
 
 test "a damaged save is followed as far as it makes sense, and play goes on from there" {
@@ -38,7 +38,7 @@ test "a damaged save is followed as far as it makes sense, and play goes on from
   tab.reload()
   play_word(tab, "par")
   tab.reload()
-  expect tab.texts(css(".words li")) == ["TORCH", "PAR"]
+  expect tab.texts(css(".words .spelling")) == ["TORCH", "PAR"]
 }
 
 test "a move that couldn't be saved is saved with the next one" {
@@ -49,7 +49,7 @@ test "a move that couldn't be saved is saved with the next one" {
   tab.set_storage_full(false)
   play_word(tab, "par")
   tab.reload()
-  expect tab.texts(css(".words li")) == ["TORCH", "PAR"]
+  expect tab.texts(css(".words .spelling")) == ["TORCH", "PAR"]
 }
 
 test "a new nest can be chosen by its number, or called off" {
@@ -65,7 +65,7 @@ test "a new nest can be chosen by its number, or called off" {
   }
 
   tab.click("Cancel")
-  expect tab.texts(css(".words li")) == ["TORCH"] and word_shown(tab) == "PAR"
+  expect tab.texts(css(".words .spelling")) == ["TORCH"] and word_shown(tab) == "PAR"
   tab.click("New nest")
   tab.type(css("dialog input"), "42")
   tab.click("Start")
@@ -124,5 +124,5 @@ test "in a real game the frog reletters for free, and her word can be played aft
   expect bubbles.size == 32 and tab.texts(css(".bubbles li")) == bubbles
   play_word(tab, "hatch")
   tab.reload()
-  expect tab.texts(css(".words li"))[18..] == ["USE", "HATCH"]
+  expect tab.texts(css(".words .spelling"))[18..] == ["USE", "HATCH"]
 }

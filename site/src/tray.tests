@@ -26,5 +26,5 @@ test "a slur is refused like any other word that isn't listed" {
   expect status_shown(tab) == "KRAUT isn't in the frog's word list."
   expect tab.texts(css(".turn h2")) == ["Turn 1 of 20"]
   play_word(tab, "saint")
-  expect tab.texts(css(".words li")) == ["SAINT"]
+  expect tab.texts(css(".words .spelling")) == ["SAINT"]
 }

@@ -75,7 +75,7 @@ test "her word is still there after a reload, and so is the turn that plays it" 
     expect bubbles_shown(tab) == before and not before.is_empty()
   }
 
-  expect tab.texts(css(".words li")) == ["FOAM", word.upper_ascii()]
+  expect tab.texts(css(".words .spelling")) == ["FOAM", word.upper_ascii()]
 }
 
 test "a nest that's dealt with no word gets one before its first turn" {
@@ -84,5 +84,5 @@ test "a nest that's dealt with no word gets one before its first turn" {
   tab = open_first_nest()
   expect tab.texts(css(".turn h2")) == ["Turn 1 of 20"]
   play_word(tab, word)
-  expect tab.texts(css(".words li")) == [word.upper_ascii()]
+  expect tab.texts(css(".words .spelling")) == [word.upper_ascii()]
 }
