@@ -16,7 +16,7 @@ view Page() {
         <TurnHeading position={session.shown} score={session.shown_score}/>
         <Tray/>
       } else if session.is_counted {
-        <Ending position={session.current}/>
+        <Ending position={session.current} score={session.shown_score}/>
       }
     </div>
     <Panel position={session.shown} score={session.shown_score}/>

@@ -18,7 +18,10 @@
 
 h2 { margin: 0 0 6px; color: var(--safe); font: 700 2.5rem/1.1 var(--font-heading) }
 p { margin: 0 }
-dl { display: flex; justify-content: space-evenly; margin: 20px 0 }
+dl { display: grid; grid-template-columns: repeat(3, 1fr); gap: 0; margin: 16px 0 }
 dt { color: var(--faint); font-size: 0.8rem }
 dd { margin: 0; font-size: 1.1rem; font-weight: 700 }
+.points { margin-bottom: 0; padding: 8px 0; border-radius: 14px; background: #ffffff10 }
+.points dd { font-size: 1.4rem }
+.total dd { color: var(--safe) }
 .row { justify-content: center }

@@ -1,6 +1,7 @@
-// The card that counts the tadpoles.
+// The card that counts the tadpoles and the points.
 import ./foam { egg_count }
 import ./game { Game }
+import ./score { Score }
 import ./session
 import ./weather { turn_count }
 import ./wording { capitals, explain_loss }
@@ -36,7 +37,7 @@ fn remarks(position: Game) -> List<Text> {
   lines
 }
 
-pub view Ending(position: Game) {
+pub view Ending(position: Game, score: Score) {
   tadpoles = position.living_eggs()
 
   <section class="ending" aria-label="Result" tabindex="-1" autofocus>
@@ -46,8 +47,13 @@ pub view Ending(position: Game) {
       </h2>
       for line in remarks(position) { <p>{line}</p> }
       if session.loss is some(loss) { <p>{explain_loss(loss)}</p> }
+      <dl class="points">
+        <div><dt>"Word points"</dt><dd>{score.for_words()}</dd></div>
+        <div><dt>"Tadpole points"</dt><dd>{score.for_tadpoles}</dd></div>
+        <div class="total"><dt>"Total"</dt><dd>{score.total()}</dd></div>
+      </dl>
     </div>
-    <dl>
+    <dl class="facts">
       <div><dt>"Hatched"</dt><dd>"{tadpoles} of {egg_count}"</dd></div>
       <div><dt>"Bubbles split"</dt><dd>{position.moves.sum(move => move.word.size)}</dd></div>
       if position.moves.max_by(move => move.word.size) is some(longest) {

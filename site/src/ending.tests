@@ -52,7 +52,9 @@ test "after the twentieth turn the tadpoles are counted, and the best count is k
   expect tab.texts(css(".ending p")) == ["All but one! The frog is very proud."]
 
   // There were ten words of eight letters, eight of seven and two of six.
-  expect tab.texts(css(".ending dd")) == ["5 of 6", "148", "GRANDAMS"]
+  expect tab.texts(css(".ending .facts dd")) == ["5 of 6", "148", "GRANDAMS"]
+  expect tab.texts(css(".ending [role=alert] dl"))
+    == ["Word points 1026 Tadpole points 470 Total 1496"]
   expect tab.texts(css(".eggs .lost")) == ["Fern Dried out"]
   tab.click("Next nest")
   expect tab.texts(css(".turn h2")) == ["Turn 1 of 20"]

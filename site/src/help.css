@@ -20,4 +20,5 @@ i {
 .traced { background: #a5ec62 }
 .doomed { background: #ffc261; outline: 2px dashed #a4570e; outline-offset: -6px }
 .safety { background: var(--deep); color: #fff }
+.points { background: var(--deep); color: var(--safe) }
 .water { background: #d93a17; color: #fff }

@@ -36,6 +36,15 @@ pub view HelpDialog(on.close) {
           "It's lost with its last drop."
         </p>
       </li>
+      <li>
+        <i class="points" aria-hidden="true">"×6"</i>
+        <p>
+          <b>"Words score points. "</b>
+          "Three to eight letters are worth 1, 2, 4, 6, 9 and 12, times the living eggs that end the turn with the safety that it needs. "
+          "A repeat scores 0, and a hint halves its turn's word, rounded down. "
+          "At the end, each tadpole adds 50, and 10 for each of its drops."
+        </p>
+      </li>
     </ul>
     <p class="muted">
       "Letting go of a drag plays the word. To think it over first, tap its bubbles or type it. "

@@ -90,6 +90,20 @@ test "a repeat is forecast as one, and still plays" {
   expect tab.texts(css(".turn h2")) == ["Turn 5 of 20"] and score_shown(tab) == "Score 18"
 }
 
+test "How to play explains the points" {
+  set_time_limit(120s)
+  tab = open_first_nest()
+  tab.click("How to play")
+  for rule in [
+    "1, 2, 4, 6, 9 and 12",
+    "repeat scores 0",
+    "hint halves",
+    "adds 50, and 10 for each",
+  ] {
+    expect tab.has_text(css("dialog"), rule)
+  }
+}
+
 test "a phone shows the score without scrolling" {
   set_time_limit(120s)
   tab = open_first_nest()
