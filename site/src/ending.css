@@ -24,4 +24,6 @@ dd { margin: 0; font-size: 1.1rem; font-weight: 700 }
 .points { margin-bottom: 0; padding: 8px 0; border-radius: 14px; background: #ffffff10 }
 .points dd { font-size: 1.4rem }
 .total dd { color: var(--safe) }
+.nest-record { margin-top: 10px }
+.new { color: #ffd37a; font-size: 1.2rem; font-weight: 700 }
 .row { justify-content: center }

@@ -52,6 +52,11 @@ pub view Ending(position: Game, score: Score) {
         <div><dt>"Tadpole points"</dt><dd>{score.for_tadpoles}</dd></div>
         <div class="total"><dt>"Total"</dt><dd>{score.total()}</dd></div>
       </dl>
+      if session.has_set_record {
+        <p class="nest-record new">"New record!"</p>
+      } else if session.record is some(record) {
+        <p class="nest-record">"Your record in this nest is {record.score}."</p>
+      }
     </div>
     <dl class="facts">
       <div><dt>"Hatched"</dt><dd>"{tadpoles} of {egg_count}"</dd></div>

@@ -1,22 +1,16 @@
-import json
 import test_tabs { BrowserTab, css, wait }
 import ./camera { pond_depth }
 import ./game { about_to_fall_apart }
-import ./hands { click_each, open_first_nest }
+import ./hands { open_first_nest, play_last_word }
 import ./names { EggName }
 import ./players { all_moves, fern_dries_out, play_through }
 import ./save { Save }
 
 with test_tabs
 
-// Loads the game as it was before its last turn, and plays that turn by hand.
 fn finish(whole: Save) -> BrowserTab {
-  last = whole.traces.size - 1
-  kept = Save { ..whole, traces: whole.traces[..last] }
   tab = open_first_nest()
-  tab.store(:local, "foam-nest", json.encode(kept))
-  click_each(tab, kept.replayed(), whole.traces[last])
-  tab.click("Whip")
+  play_last_word(tab, whole)
   tab
 }
 
@@ -49,7 +43,7 @@ test "after the twentieth turn the tadpoles are counted, and the best count is k
   tab = finish(fern_dries_out)
   wait(6s)
   expect tab.texts(css(".ending h2")) == ["5 tadpoles!"]
-  expect tab.texts(css(".ending p")) == ["All but one! The frog is very proud."]
+  expect tab.texts(css(".ending p")) == ["All but one! The frog is very proud.", "New record!"]
 
   // There were ten words of eight letters, eight of seven and two of six.
   expect tab.texts(css(".ending .facts dd")) == ["5 of 6", "148", "GRANDAMS"]
@@ -70,7 +64,7 @@ test "the game ends early if every egg dries out, and the nest can be tried agai
   wait(4s)
   expect tab.texts(css(".ending h2")) == ["No tadpoles"] and tab.count(css(".words li")) == 18
   expect tab.texts(css(".ending p"))
-    == ["Longer words, traced between the eggs and the air, will keep them deeper."]
+    == ["Longer words, traced between the eggs and the air, will keep them deeper.", "New record!"]
 
   // One Enter too many doesn't sweep the result away.
   tab.press("enter")

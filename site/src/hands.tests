@@ -77,5 +77,18 @@ pub fn play_word(tab: BrowserTab, word: Str) {
   wait_for_foam()
 }
 
+// Loads the game as it was before its last turn, and plays that turn by hand.
+pub fn play_last_word(tab: BrowserTab, whole: Save, takes_hint: Bool = false) {
+  last = whole.traces.size - 1
+  kept = Save { ..whole, traces: whole.traces[..last] }
+  tab.store(:local, "foam-nest", json.encode(kept))
+  if takes_hint {
+    for label in ["Hint, 3 left", "Clear"] { tab.click(label) }
+  }
+
+  click_each(tab, kept.replayed(), whole.traces[last])
+  tab.click("Whip")
+}
+
 pub fn word_shown(tab: BrowserTab) -> Text { tab.texts(css(".word")).join("") }
 pub fn status_shown(tab: BrowserTab) -> Text { tab.texts(css(".tray [role=status]")).join("") }

@@ -4,6 +4,8 @@ import ./egg { Egg }
 import ./game { Game, Refusal, Turn }
 import ./hint { hints_per_game, suggest }
 import ./playback { Playback, counted_at, settled_at }
+import ./record_book
+import ./records { Record }
 import ./save { Loss, NestNumber, Save, nest_count }
 import ./score { Score }
 import ./selection { Selection }
@@ -45,6 +47,10 @@ pub live is_counted = @current.is_over() and @since_turn >= counted_at(@current)
 // The figures on the page wait for the foam to settle.
 pub live shown = if @is_settling and @latest is some(played) { played.before } else { @current }
 pub live shown_score = Score.of(@shown, @hinted_turns)
+
+// This nest's record, and whether the word that was just played here set it.
+pub live record = record_book.record_of(@current.nest_number)
+pub var has_set_record = false
 
 // What came of the last thing that the player did. It's dropped when they start on another word.
 pub var news = ""
@@ -92,6 +98,7 @@ fn resume(kept: Save) {
   @current = kept.replayed()
   @hinted_turns = kept.hints_used(@current)
   @latest = none
+  @has_set_record = false
   @since_turn = long_ago
   @news = ""
   @loss = none
@@ -141,7 +148,14 @@ fn adopt(take turn: Turn) {
   @since_turn = if wants_stillness() { long_ago } else { 0.0 }
   @current = turn.after
   keep()
-  if @current.is_over() { @best.set(max(@best.value, @current.living_eggs())) }
+  if @current.is_over() { finish() }
+}
+
+fn finish() {
+  tadpoles = @current.living_eggs()
+  @best.set(max(@best.value, tadpoles))
+  finished = Record.of(Score.of(@current, @hinted_turns), tadpoles)
+  @has_set_record = record_book.offer(@current.nest_number, finished)
 }
 
 fn refuse() {

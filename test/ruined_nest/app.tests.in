@@ -11,5 +11,5 @@ test "when the foam falls apart early, the card says so and counts the tadpoles,
   wait(6s)
   expect tab.texts(css(".ending h2")) == ["6 tadpoles!"]
   expect tab.texts(css(".ending dd")) == ["6", "600", "606", "6 of 6", "3", "ACE"]
-  expect tab.texts(css(".ending p")) == ["The foam fell apart, and left no room for a word."]
+  expect tab.texts(css(".ending p")) == ["The foam fell apart, and left no room for a word.", "New record!"]
 }

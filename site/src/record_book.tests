@@ -1,0 +1,110 @@
+import test_tabs { BrowserTab, css }
+import ./hands { open_first_nest, open_with_save, play_last_word, play_word }
+import ./players { all_dry_out, fern_dries_out }
+import ./save { Save }
+
+with test_tabs
+
+// With reduced motion, the result card is there at once.
+pub fn open_still_tab() -> BrowserTab {
+  tab = open_first_nest()
+  tab.set_reduced_motion(true)
+  tab
+}
+
+// The points for the words, those for the tadpoles, the total and what's said of the record.
+pub fn card(tab: BrowserTab) -> Text {
+  tab.texts(css(".ending [role=alert] :is(dd, .nest-record)")).join(" ")
+}
+
+// Each line has a nest, its score and its tadpoles.
+fn stored_records(tab: BrowserTab) -> List<Text> {
+  text = tab.stored(:local, storage_key) else return []
+  json.decode<Records>(text)
+    .highest()
+    .map(entry => { "{entry.nest_number} {entry.score} {entry.tadpoles}" })
+}
+
+// The text of some records, each with five tadpoles and one word.
+pub fn records_text(scores: [(NestNumber, u32)]) -> Text {
+  var records = Records()
+  for (nest_number, score) in scores {
+    _ = records.offer(nest_number, Record { score, tadpoles: 5, word_points: [1] })
+  }
+
+  json.encode(records)
+}
+
+test "opening a finished save sets no record, and nor does abandoning a game" {
+  set_time_limit(5m)
+  tab = open_with_save(json.encode(fern_dries_out))
+  expect card(tab) == "1026 470 1496"
+  tab.click("Try this nest again")
+  play_word(tab, "dosages")
+  for label in ["New nest", "Start"] { tab.click(label) }
+  expect stored_records(tab).is_empty()
+}
+
+test "a nest's first finish is a new record, as is a higher one, but not a tie or a lower one" {
+  set_time_limit(10m)
+  tab = open_still_tab()
+  for (takes_hint, said) in [
+    (true, "996 470 1466 New record!"),
+    (false, "1026 470 1496 New record!"),
+    (false, "1026 470 1496 Your record in this nest is 1496."),
+    (true, "996 470 1466 Your record in this nest is 1496."),
+  ] {
+    play_last_word(tab, fern_dries_out, takes_hint: takes_hint)
+    expect card(tab) == said
+  }
+
+  expect stored_records(tab) == ["2 1496 5"]
+}
+
+test "another tab and a reload give the record, without calling it new" {
+  set_time_limit(5m)
+  (tab, other) = (open_still_tab(), open_still_tab())
+  play_last_word(tab, all_dry_out)
+  expect card(tab) == "57 0 57 New record!"
+  expect card(other) == "57 0 57 Your record in this nest is 57."
+  tab.reload()
+  expect card(tab) == card(other)
+}
+
+test "a tab that has missed another's records neither loses them nor lowers them" {
+  set_time_limit(5m)
+  tab = open_still_tab()
+  (theirs, said, left) = each(
+    (u32(56), "New record!", "36 57 0"),
+    (u32(57), "Your record in this nest is 57.", "36 57 5"),
+  )
+  tab.store(:local, storage_key, records_text([(2, 900), (36, theirs)]), is_heard: false)
+  play_last_word(tab, all_dry_out)
+  expect card(tab) == "57 0 57 {said}" and stored_records(tab) == ["2 900 5", left]
+}
+
+test "a record that there was no room for is saved with the next, beside another tab's" {
+  set_time_limit(5m)
+  tab = open_still_tab()
+  play_last_word(tab, Save { ..all_dry_out, traces: all_dry_out.traces[..17] })
+  tab.set_storage_full(true)
+  play_word(tab, "maw")
+  expect card(tab) == "57 0 57 New record!" and stored_records(tab).is_empty()
+  tab.set_storage_full(false)
+  tab.store(:local, storage_key, records_text([(7, 900)]))
+  tab.click("Next nest")
+  play_last_word(tab, fern_dries_out)
+  expect stored_records(tab) == ["2 1496 5", "7 900 5", "36 57 0"]
+}
+
+type Spoiling = before_opening | heard | unheard
+
+test "records that can't be read are started afresh by the next finished game, even the same one" {
+  set_time_limit(10m)
+  (tab, spoiling) = (open_still_tab(), each(Spoiling.all))
+  play_last_word(tab, all_dry_out)
+  tab.store(:local, storage_key, `{"by_ne`, is_heard: spoiling == :heard)
+  if spoiling == :before_opening { tab.reload() }
+  play_last_word(tab, all_dry_out)
+  expect card(tab) == "57 0 57 New record!" and stored_records(tab) == ["36 57 0"]
+}
