@@ -6,6 +6,7 @@
 .headline { display: flex; align-items: center; gap: 10px }
 .score { padding: 1px 10px; border-radius: 99px; background: #061a1ed0; font-size: 0.85rem; white-space: nowrap }
 .score strong { color: var(--safe); font-size: 1.1rem }
+.turn .chase { flex-direction: column; align-items: start; gap: 0; font-size: 0.85rem; line-height: 1.3 }
 
 .turn b {
   display: inline-grid;

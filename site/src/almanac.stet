@@ -1,10 +1,12 @@
 // The turn and the score, and the weather for this turn and for those to come.
 import icons { Icon }
 import ./game { Game }
+import ./records { Record }
 import ./score { Score }
 import ./weather { Hour, day_of, hour_of, safety_needed, turn_count }
+import ./wording { explain_lead }
 
-pub view TurnHeading(position: Game, score: Score) {
+pub view TurnHeading(position: Game, score: Score, record: Record?) {
   turn = position.turn()
 
   <div class="turn">
@@ -16,6 +18,12 @@ pub view TurnHeading(position: Game, score: Score) {
       <HourIcon hour={hour_of(turn)}/>
       <span>"{hour_of(turn).label}: eggs need safety " <b>{safety_needed(turn)}</b></span>
     </p>
+    if record is some(best) {
+      <p class="chase" role="status">
+        <span>"Record {best.score}"</span>
+        if turn > 0 { <span>{explain_lead(best.lead_of(score))}</span> }
+      </p>
+    }
   </div>
 }
 

@@ -1,5 +1,5 @@
 import test_tabs { BrowserTab, css }
-import ./hands { open_first_nest, open_with_save, play_last_word, play_word }
+import ./hands { open_first_nest, open_with_save, play_last_word, play_word, wait_for_foam }
 import ./players { all_dry_out, fern_dries_out }
 import ./save { Save }
 
@@ -95,6 +95,43 @@ test "a record that there was no room for is saved with the next, beside another
   tab.click("Next nest")
   play_last_word(tab, fern_dries_out)
   expect stored_records(tab) == ["2 1496 5", "7 900 5", "36 57 0"]
+}
+
+fn chase(tab: BrowserTab) -> List<Text> { tab.texts(css(".chase[role=status] span")) }
+
+test "a game is compared with its nest's record, which a damaged save doesn't touch" {
+  set_time_limit(10m)
+  tab = open_still_tab()
+  play_last_word(tab, fern_dries_out)
+  tab.click("Try this nest again")
+  expect chase(tab) == ["Record 1496"]
+  play_word(tab, "dosages")
+  expect chase(tab) == ["Record 1496", "Level with your record"]
+
+  tab.click("New nest")
+  tab.type(css("dialog input"), "2")
+  for label in ["Start", "Hint, 3 left", "Clear"] { tab.click(label) }
+  play_word(tab, "dosages")
+  expect chase(tab) == ["Record 1496", "27 behind your record"]
+
+  tab.store(:local, "foam-nest", `{"nest_nu`)
+  tab.reload()
+  expect tab.has_text(css(".record"), "This is nest 1.") and chase(tab).is_empty()
+  expect stored_records(tab) == ["2 1496 5"]
+}
+
+test "while the last word's foam settles, the record is still the one that it beats" {
+  set_time_limit(5m)
+  tab = open_first_nest()
+  has_record = each(false, true)
+  if has_record { tab.store(:local, storage_key, records_text([(36, 40)])) }
+  play_last_word(tab, all_dry_out)
+  expect stored_records(tab) == ["36 57 0"] and tab.is_visible("Turn 18 of 20")
+
+  // That record's game had just one word, of one point.
+  expect chase(tab).join(", ") == if has_record { "Record 40, 56 ahead of your record" } else { "" }
+  wait_for_foam()
+  expect chase(tab).is_empty()
 }
 
 type Spoiling = before_opening | heard | unheard

@@ -52,6 +52,10 @@ pub live shown_score = Score.of(@shown, @hinted_turns)
 pub live record = record_book.record_of(@current.nest_number)
 pub var has_set_record = false
 
+// Until the last word's foam has settled, the game is still compared with the record that it beat.
+var earlier_record: Record? = none
+pub live shown_record = if @is_settling and @has_set_record { @earlier_record } else { @record }
+
 // What came of the last thing that the player did. It's dropped when they start on another word.
 pub var news = ""
 
@@ -155,6 +159,7 @@ fn finish() {
   tadpoles = @current.living_eggs()
   @best.set(max(@best.value, tadpoles))
   finished = Record.of(Score.of(@current, @hinted_turns), tadpoles)
+  @earlier_record = @record
   @has_set_record = record_book.offer(@current.nest_number, finished)
 }
 

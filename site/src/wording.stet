@@ -58,6 +58,11 @@ pub fn report(before: Game, turn: Turn, hinted_turns: [Int]) -> Text {
   ])
 }
 
+pub fn explain_lead(lead: Int) -> Text {
+  if lead == 0 { return "Level with your record" }
+  if lead > 0 { "{lead} ahead of your record" } else { "{-lead} behind your record" }
+}
+
 pub table explain_loss(loss: Loss) -> Text {
   :everything          => "Your saved game couldn't be read, so this is a new nest."
   :last_words(1)       => "{cut_short} word was dropped."
