@@ -31,6 +31,9 @@ aside section h2 {
   text-transform: uppercase;
 }
 
+/* The list of records fits the narrowest phone. */
+dialog .data-table :is(th, td):not(:first-child) { padding-left: 4px }
+
 /* On a narrow screen the panel goes below, and its title shows so that it can be found. */
 @media (width < 860px) {
   .game { display: block; height: auto }

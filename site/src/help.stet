@@ -42,7 +42,8 @@ pub view HelpDialog(on.close) {
           <b>"Words score points. "</b>
           "Three to eight letters are worth 1, 2, 4, 6, 9 and 12, times the living eggs that end the turn with the safety that it needs. "
           "A repeat scores 0, and a hint halves its turn's word, rounded down. "
-          "At the end, each tadpole adds 50, and 10 for each of its drops."
+          "At the end, each tadpole adds 50, and 10 for each of its drops. "
+          "Your highest finished score in a nest is its record."
         </p>
       </li>
     </ul>

@@ -5,7 +5,6 @@ import ./session
 
 pub view NewNestDialog(on.close) {
   var number: NestNumber? = session.another_nest_number()
-  live is_mid_game = session.current.turn() > 0 and not session.current.is_over()
 
   fn start() {
     session.start(@number else return)
@@ -15,7 +14,7 @@ pub view NewNestDialog(on.close) {
   <dialog.Dialog aria-label="New nest" on.close={on.close()}>
     <form on.submit={start()}>
       <h2>"New nest"</h2>
-      if @is_mid_game { <p>"This ends the game that you're playing."</p> }
+      if session.is_mid_game { <p>"This ends the game that you're playing."</p> }
       <label>
         "Nest number"
         <input inputmode="numeric" value={edit @number}/>
@@ -23,8 +22,10 @@ pub view NewNestDialog(on.close) {
       </label>
       <footer>
         // The key that opened the dialog mustn't end a game if it's pressed again.
-        <button type="button" autofocus={@is_mid_game} on.click={on.close()}>"Cancel"</button>
-        <button class="primary" autofocus={not @is_mid_game} disabled={@number is none}>
+        <button type="button" autofocus={session.is_mid_game} on.click={on.close()}>
+          "Cancel"
+        </button>
+        <button class="primary" autofocus={not session.is_mid_game} disabled={@number is none}>
           "Start"
         </button>
       </footer>

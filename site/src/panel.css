@@ -22,8 +22,8 @@ ul, ol { margin: 0; padding: 0; list-style: none }
 .better { color: var(--safe) }
 .worse { color: var(--dry) }
 
-.words { display: flex; flex-wrap: wrap; gap: 5px }
-.words li { position: relative; margin: 0; padding: 1px 8px; border-radius: 99px; background: #ffffff14; font-size: 0.75rem; letter-spacing: 0.04em }
+.words { display: flex; flex-wrap: wrap; gap: 4px }
+.words li { position: relative; margin: 0; padding: 1px 6px; border-radius: 99px; background: #ffffff14; font-size: 0.75rem }
 .words b { color: var(--foam) }
 .words .long { background: #b5f07e22; color: var(--safe) }
 

@@ -1,7 +1,7 @@
 // The records that the browser keeps. They're apart from the saved game, which can't harm them.
 import json
 import storage
-import ./records { Record, Records }
+import ./records { Entry, Record, Records }
 import ./save { NestNumber }
 
 const storage_key = "foam-nest-records"
@@ -14,6 +14,8 @@ pub live is_unreadable = @kept.is_unreadable
 pub fn record_of(nest_number: NestNumber) -> Record? {
   if @is_unreadable { none } else { @kept.value.by_nest.get(nest_number) }
 }
+
+pub fn highest() -> List<Entry> { if @is_unreadable { [] } else { @kept.value.highest() } }
 
 // Returns whether this finished game is now its nest's record.
 pub fn offer(nest_number: NestNumber, finished: Record) -> Bool {

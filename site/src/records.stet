@@ -1,4 +1,5 @@
 // The best finished game in each nest.
+import fields
 import json { Json }
 import ./foam { egg_count }
 import ./save { NestNumber }
@@ -69,6 +70,7 @@ spec fn Records.is_no_worse_than(self, other: Records) -> Bool {
 
 // A line in the list of records.
 pub data Entry { nest_number: NestNumber, score: u32, tadpoles: Tadpoles }
+pub Entry is fields.Fields
 
 spec fn Entry.outranks(self, other: Entry) -> Bool {
   @score > other.score or (@score == other.score and @nest_number < other.nest_number)

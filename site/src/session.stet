@@ -22,6 +22,7 @@ pub live most_tadpoles = @best.value
 
 pub var current = @saved.value.replayed()
 pub var chosen = Selection {}
+pub live is_mid_game = @current.turn() > 0 and not @current.is_over()
 
 // However the foam changes, the word that's being traced is a chain in the foam that's there now.
 tested claim @current.board.is_chain(@chosen.trace)
