@@ -19,16 +19,35 @@ pub fn find_openings(shapes: [Shape]) -> List<Opening?> {
   claim never panics
 
   neighbors = neighbors_of(shapes)
-  shore = outer_shore(clear_stretches(shapes, neighbors))
+  shore = outer_shores(clear_stretches(shapes, neighbors)).flat_map(stretches => stretches)
   List.filled_by(shapes.size, cell => {
     touches = shore.filter(stretch => stretch.cell == cell).map(stretch => stretch.touch())
     most_open(touches, shapes, neighbors[cell])
   })
 }
 
+// The outline of each piece of the nest, as the ball feels it. That leaves out the inlets, and
+// takes in the sealed cracks and the closed holes.
+pub fn airtight_outlines(shapes: [Shape]) -> List<List<Vector>> {
+  outer_shores(clear_stretches(shapes, neighbors_of(shapes))).map(shore => outline_of(shore))
+}
+
+fn outline_of(take shore: List<Stretch>) -> List<Vector> {
+  var points = List<Vector>(), next = 0
+  while not shore.is_empty() {
+    stretch = shore.swap_remove(next)
+    inward = stretch.outward() * -track_offset
+    points.extend([stretch.edge.from + inward, stretch.edge.to + inward])
+    next = shore.find_where(other => leads_to(stretch.edge, other.edge)) else break
+  }
+
+  points
+}
+
+fn Stretch.outward(self) -> Vector { (@edge.to - @edge.from).direction().turned_left() }
+
 fn Stretch.touch(self) -> Opening {
-  outward = (@edge.to - @edge.from).direction().turned_left()
-  Opening { place: @edge.middle() - outward * track_offset, outward }
+  Opening { place: @edge.middle() - @outward() * track_offset, outward: @outward() }
 }
 
 // The ball can just touch a cell through a pinhole between two others, but that gap is as sealed as
@@ -94,17 +113,12 @@ fn is_walled_in(shapes: [Shape], cell: Int) -> Bool {
 
 // The stretches join up into loops. One that's inside another is the shore of a closed hole, or of
 // an island in one.
-fn outer_shore(take stretches: List<Stretch>) -> List<Stretch> {
+fn outer_shores(take stretches: List<Stretch>) -> List<List<Stretch>> {
   var shores = List<List<Stretch>>()
   while stretches.pop() is some(start) { shores.push(follow_shore(start, edit stretches)) }
-  var outer = List<Stretch>()
-  for shore in shores {
-    if not shores.any(other => other != shore and encloses(other, shore[0].edge.from)) {
-      outer.extend(shore)
-    }
-  }
-
-  outer
+  shores.filter(
+    shore => not shores.any(other => other != shore and encloses(other, shore[0].edge.from))
+  )
 }
 
 // Where the ball's center would go if it rolled round this cell alone, as it's drawn.
@@ -175,10 +189,10 @@ fn follow_shore(start: Stretch, edit rest: List<Stretch>) -> List<Stretch> {
   shore
 }
 
+fn are_joined(a: Edge, b: Edge) -> Bool { leads_to(a, b) or leads_to(b, a) }
+
 // Ends that meet differ only by rounding.
-fn are_joined(a: Edge, b: Edge) -> Bool {
-  a.to.distance_to(b.from) <= 1e-6 or b.to.distance_to(a.from) <= 1e-6
-}
+fn leads_to(a: Edge, b: Edge) -> Bool { a.to.distance_to(b.from) <= 1e-6 }
 
 // Seen from inside, a loop goes round by a whole turn, and from outside by none.
 fn encloses(shore: [Stretch], point: Vector) -> Bool {

@@ -13,7 +13,11 @@ view Page() {
     <div class="stage">
       <Nest/>
       if not session.shown.is_over() {
-        <TurnHeading position={session.shown} score={session.shown_score} record={session.shown_record}/>
+        <TurnHeading
+          position={session.shown}
+          score={session.shown_score}
+          record={session.shown_record}
+        />
         <Tray/>
       } else if session.is_counted {
         <Ending position={session.current} score={session.shown_score}/>

@@ -12,6 +12,16 @@ const ribbon = "#4aa832"
 const ink = Color(0x123a40)
 const white = Color(0xffffff)
 
+// This goes behind the cells, so that no scenery shows where the air can't get in.
+pub fn fill_closed_holes(pen: Pen, airtight: [List<Vector>]) {
+  pen.fill_style = liquid
+  for outline in airtight {
+    pen.begin_path()
+    for point in outline { pen.line_to(point.x, point.y) }
+    pen.fill()
+  }
+}
+
 pub fn draw_bubbles(pen: Pen, picture: Picture) {
   for outline in picture.shapes {
     follow_outline(pen, outline)

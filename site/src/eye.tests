@@ -40,6 +40,33 @@ pub fn expect_air_as_seen(shapes: [Shape], looks: [Look]) {
   }
 }
 
+// The outlines take in all that the sky can't reach, and none of the plain sky. This looks at a
+// sample of the pixels that are just beyond the cells' liquid.
+pub fn expect_filled_as_seen(shapes: [Shape], filled: [List<Vector>]) {
+  sheet = Sheet(shapes.flat_map(drawn_outline))
+  (any_sky, plain_sky) = (sheet.sky(liquid_depth), sheet.sky(plain_depth))
+  width = 2 * sheet.reach
+  for pixel in 0..sheet.distances.size by 7 {
+    if not (liquid_depth < sheet.distances[pixel] < 8.0) { continue }
+    point = Vector(F64(pixel % width - sheet.reach), F64(pixel / width - sheet.reach))
+    is_filled = filled.any(outline => surrounds(outline, point))
+    if plain_sky[pixel] { expect not is_filled }
+    if not sheet.is_near(any_sky, point, 3.0) { expect is_filled }
+  }
+}
+
+// A ray from a point inside crosses the outline an odd number of times.
+fn surrounds(outline: [Vector], point: Vector) -> Bool {
+  var crossings = 0
+  for i, from in outline {
+    to = outline[(i + 1) % outline.size]
+    if (from.y > point.y) == (to.y > point.y) { continue }
+    if from.toward(to, (point.y - from.y) / (to.y - from.y)).x > point.x { crossings += 1 }
+  }
+
+  crossings % 2 == 1
+}
+
 // The fewest bubbles between each cell and one of those that are in the air.
 pub fn counted_depths(shapes: [Shape], bubble_count: Int, is_in_air: [Bool]) -> List<Int> {
   var depths = is_in_air.map(is_bare => if is_bare { 0 } else { shapes.size })

@@ -70,3 +70,22 @@ pub const about_to_repeat = Save {
   nest_number: 4,
   traces: [[41, 35, 7], [35, 39, 13], [22, 12, 15]],
 }
+
+// There's a closed hole just above Iris.
+pub const holed_nest = Save {
+  nest_number: 4,
+  traces: [
+    [41, 35, 7], [35, 39, 13], [22, 12, 15], [26, 8, 19], [31, 32, 33], [29, 0, 30], [41, 44, 24],
+    [33, 30, 35], [34, 36, 5], [42, 43, 15], [36, 25, 39], [5, 33, 34], [12, 30, 32],
+  ],
+}
+
+// The frog sits high up, and an inlet at the bottom lets the air reach Sunny.
+pub const tall_nest = Save {
+  nest_number: 63,
+  traces: [
+    [24, 3, 13, 8], [25, 7, 3, 26], [39, 38, 22, 26], [37, 38, 39, 5], [39, 17, 5, 16],
+    [48, 45, 44, 43], [43, 41, 46, 49], [49, 51, 42, 27], [17, 16, 14, 27], [38, 41, 40, 43],
+    [46, 48, 49, 52],
+  ],
+}

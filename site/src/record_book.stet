@@ -15,7 +15,9 @@ pub fn record_of(nest_number: NestNumber) -> Record? {
   if @is_unreadable { none } else { @kept.value.by_nest.get(nest_number) }
 }
 
-pub fn highest() -> List<Entry> { if @is_unreadable { [] } else { @kept.value.highest() } }
+pub fn highest() -> List<Entry> {
+  if @is_unreadable { [] } else { @kept.value.highest() }
+}
 
 // Returns whether this finished game is now its nest's record.
 pub fn offer(nest_number: NestNumber, finished: Record) -> Bool {

@@ -1,10 +1,11 @@
 // Paints one frame, from the back to the front.
+import ./air { airtight_outlines }
 import ./backdrop { draw_backdrop, light_at }
 import ./camera { Camera }
 import ./draw_air { draw_way_in }
 import ./draw_effects { draw_effects, light_relettered }
 import ./draw_eggs { draw_egg, draw_jelly }
-import ./draw_foam { draw_bubbles, draw_letters, draw_trace }
+import ./draw_foam { draw_bubbles, draw_letters, draw_trace, fill_closed_holes }
 import ./draw_frog { draw_branch, draw_frog }
 import ./hatching { draw_tadpoles }
 import ./input
@@ -15,6 +16,7 @@ import ./session
 import ./vector { Vector }
 
 live resting = Picture.at_rest(session.current, session.chosen.trace, session.foreseen_eggs)
+live resting_outlines = airtight_outlines(session.current.board.shapes)
 
 // `seconds` moves the things that never stop, such as the leaves.
 pub fn paint(pen: Pen, size: Vector, seconds: F64) {
@@ -48,6 +50,10 @@ fn paint_nest(pen: Pen, seconds: F64) {
     @resting
   }
 
+  fill_closed_holes(
+    pen,
+    if session.is_settling { airtight_outlines(picture.shapes) } else { @resting_outlines },
+  )
   draw_bubbles(pen, picture)
   draw_jelly(pen, picture)
   is_players_turn = not session.is_settling and not session.current.is_over()

@@ -1,6 +1,8 @@
 import random
-import ./eye { are_in_sky, expect_air_as_seen, looks_of }
+import ./air { airtight_outlines }
+import ./eye { are_in_sky, expect_air_as_seen, expect_filled_as_seen, looks_of }
 import ./grids { block }
+import ./players { holed_nest, tall_nest }
 
 fn disc(x: F64, y: F64, radius: F64 = 40.0) -> Disc { Disc { center: Vector(x, y), radius } }
 
@@ -55,8 +57,7 @@ test "cells that barely miss each other are drawn apart too" {
 }
 
 // This foam hasn't settled, so it's full of cracks, holes, notches and loose pieces.
-test "in any scatter of cells, the air is where it's seen to be" (seed: Int) {
-  set_time_limit(5m)
+fn scatter(seed: Int) -> List<Shape> {
   var rng = random.new(seed), discs = List<Disc>()
   for (column, row) in block(6, 6) {
     if rng.below(6) == 0 { continue }
@@ -64,7 +65,24 @@ test "in any scatter of cells, the air is where it's seen to be" (seed: Int) {
     discs.push(Disc { center, radius: 36.0 + 12.0 * rng.float() })
   }
 
-  shapes = shapes_of(discs)
+  shapes_of(discs)
+}
+
+test "in a scatter of cells, liquid fills the closed holes and leaves the inlets open" {
+  set_time_limit(5m)
+  shapes = scatter(each(0..20))
+  expect_filled_as_seen(shapes, airtight_outlines(shapes))
+}
+
+test "in real nests too, liquid fills the closed holes and leaves the inlets open" {
+  set_time_limit(120s)
+  shapes = each(holed_nest, tall_nest).replayed().board.shapes
+  expect_filled_as_seen(shapes, airtight_outlines(shapes))
+}
+
+test "in any scatter of cells, the air is where it's seen to be" (seed: Int) {
+  set_time_limit(5m)
+  shapes = scatter(seed)
   expect_air_as_seen(shapes, looks_of(shapes))
 
   // A red arrow comes through the liquid at a cell's opening.
