@@ -1,7 +1,7 @@
 // Paints one frame, from the back to the front.
 import ./air { airtight_outlines }
 import ./backdrop { draw_backdrop, light_at }
-import ./camera { Camera }
+import ./camera { Camera, frog_size }
 import ./draw_air { draw_way_in }
 import ./draw_effects { draw_effects, light_relettered }
 import ./draw_eggs { draw_egg, draw_jelly }
@@ -32,8 +32,7 @@ pub fn paint(pen: Pen, size: Vector, seconds: F64) {
 
   draw_backdrop(pen, size, light, seconds)
 
-  // The frog and her leaves keep in proportion to the nest, however large it grows.
-  frog_scale = camera.scale * camera.perch.length() / 275.0
+  frog_scale = camera.scale * frog_size(camera.perch)
   placed(pen, camera.on_canvas(camera.perch), frog_scale, 0.0, () => {
     draw_branch(pen, light, seconds)
     draw_frog(pen, seconds, 1.0 - progress(session.since_turn, whipped_at, whipped_at + 0.3))
