@@ -6,10 +6,17 @@ import ./egg { Egg, most_drops }
 import ./names { EggName }
 import ./pen { Pen, fill_circle, fill_oval, placed, stroke_arc, stroke_line, stroke_path, write }
 import ./picture { Picture }
+import ./shape { Shape }
 import ./vector { Vector }
 import ./weather { turn_count }
 
 const tadpole_color = "#24201f"
+
+const ring_radius = 20.5
+const ring_width = 4.0
+
+// A ring keeps this far inside its cell, which clears the white wall and the rounded corners.
+const wall_clearance = 1.5
 
 // A badge that's this far from the middle of a letter misses its corners.
 const letter_clearance = 24.0
@@ -32,9 +39,12 @@ pub fn draw_jelly(pen: Pen, picture: Picture) {
 }
 
 pub fn draw_egg(pen: Pen, picture: Picture, index: Int, seconds: F64) {
-  egg = picture.eggs[index]
-  placed(pen, picture.egg_shape(index).middle(), 1.0, 0.0, () => {
-    if not egg.is_alive() { return draw_husk(pen) }
+  (egg, cell) = (picture.eggs[index], picture.egg_shape(index))
+  if not egg.is_alive() {
+    return placed(pen, cell.middle(), 1.0, 0.0, () => draw_husk(pen))
+  }
+
+  placed(pen, cell.middle(), size_in(cell), 0.0, () => {
     draw_water(pen, egg)
     fill_circle(pen, Vector {}, 16.0, EggName.all[index].color)
     growth = F64(picture.turn) / F64(turn_count)
@@ -47,8 +57,15 @@ pub fn draw_egg(pen: Pen, picture: Picture, index: Int, seconds: F64) {
       () => draw_tadpole(pen, 0.3 + growth * 0.5, seconds * 3.0 + F64(index)),
     )
     fill_oval(pen, Vector(-7.0, -9.0), Vector(4.0, 2.0), "#ffffffc0", angle: -0.7)
-    draw_safety(pen, picture, index)
   })
+
+  placed(pen, cell.middle(), 1.0, 0.0, () => draw_safety(pen, picture, index))
+}
+
+// A squeezed egg is drawn smaller, so that its ring of water stays inside its cell.
+fn size_in(cell: Shape) -> F64 {
+  room = cell.distance_to(cell.middle()) else return 0.0
+  ((room - wall_clearance) / (ring_radius + ring_width / 2.0)).clamp(0.0, 1.0)
 }
 
 // The tadpole faces right. Its tail is full length when `growth` is 1, and waves with `phase`.
@@ -75,7 +92,15 @@ fn draw_water(pen: Pen, egg: Egg) {
   for drop in 0..most_drops {
     from = 1.33 + part * F64(drop)
     color = if drop < egg.drops { "#6fd6ff" } else { "#00000050" }
-    stroke_arc(pen, Vector {}, 20.5, 4.0, color, from: from + 0.17, to: from + part - 0.17)
+    stroke_arc(
+      pen,
+      Vector {},
+      ring_radius,
+      ring_width,
+      color,
+      from: from + 0.17,
+      to: from + part - 0.17,
+    )
   }
 }
 

@@ -3,7 +3,7 @@ import ./badges { is_badge, read_badges }
 import ./board { Board }
 import ./game { Game }
 import ./hands { open_nest, open_saved, pixel_of, play_word, type_letters }
-import ./players { after_words, play_through }
+import ./players { Style, after_words, play_through }
 import ./save { Save }
 import ./shape { share_wall }
 
@@ -86,4 +86,46 @@ test "no badge covers a letter, even on the most crowded turn of a game" {
   set_time_limit(10m)
   turns = play_through(each(19, 94), :longest).filter(position => not position.is_over())
   expect_letters_uncovered(turns.min_by(room_for_badges) else panic("there were no turns"))
+}
+
+test "a squeezed egg's ring is whole, and inside its cell" {
+  set_time_limit(5m)
+  traces: List<List<Int>> = [
+    [9, 33, 35, 13, 42, 32], [40, 39, 31, 44, 45, 48], [44, 45, 35, 47, 9, 37],
+    [50, 43, 39, 44, 35, 46], [51, 45, 48, 52, 57, 49, 40, 54], [38, 42, 50, 26, 49, 52, 41, 51],
+  ]
+  position = Save { nest_number: 130, traces }.replayed()
+  tab = open_saved(position)
+  tab.resize(1280, 800, pixel_ratio: 2.0)
+  wait(300ms)
+
+  // Pearl has five drops and Fern has four. Each ray goes through the middle of a drop's arc.
+  for (egg, drops) in [(0, 5), (3, 4)] {
+    cell = position.board.letters.size + egg
+    outline = position.board.shapes[cell]
+    for drop in 0..5 {
+      ray = List.filled_by(16, i => Vector.at_angle(1.85 + 1.04 * F64(drop)) * F64(8 + i))
+      water = ray.filter(offset => {
+        pixel = pixel_of(tab, position, cell, offset: offset)
+        seen = tab.color_at(hands.canvas, pixel.x, pixel.y)
+        (seen.r, seen.g, seen.b) == (0x6f, 0xd6, 0xff)
+      })
+
+      expect water.is_empty() == (drop >= drops)
+      expect water.all(offset => outline.contains(outline.middle() + offset))
+    }
+  }
+}
+
+test "all through a game, each ring is clear of its cell's walls and corners, and large enough to read" {
+  set_time_limit(5m)
+  for position in play_through(each(130, 2421), each(Style.all)) {
+    for cell in position.board.shapes[position.board.letters.size..] {
+      corners =
+        cell.corners().flat_map(corner => [0.25, 0.5, 0.75].map(share => corner.part_way(share).0))
+      reach = 22.5 * size_in(cell)
+      expect reach > 10.0 and cell.edges.all(edge => edge.distance_to(cell.middle()) > reach)
+      expect corners.all(point => point.distance_to(cell.middle()) > reach)
+    }
+  }
 }
