@@ -6,7 +6,16 @@
 .headline { display: flex; align-items: center; gap: 10px }
 .score { padding: 1px 10px; border-radius: 99px; background: #061a1ed0; font-size: 0.85rem; white-space: nowrap }
 .score strong { color: var(--safe); font-size: 1.1rem }
-.turn .chase { flex-direction: column; align-items: start; gap: 0; font-size: 0.85rem; line-height: 1.3 }
+.turn .chase {
+  display: grid;
+  gap: 0;
+  width: fit-content;
+  padding: 1px 8px;
+  border-radius: 8px;
+  background: #061a1ea0;
+  font-size: 0.85rem;
+  line-height: 1.25;
+}
 
 .turn b {
   display: inline-grid;
