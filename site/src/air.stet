@@ -177,6 +177,8 @@ fn span_inside(edge: Edge, obstacle: Shape) -> (F64, F64)? {
 
 // Takes the stretches that make a loop with `start` out of `rest`.
 fn follow_shore(start: Stretch, edit rest: List<Stretch>) -> List<Stretch> {
+  claim not result.is_empty()
+
   var shore = List<Stretch>(), frontier: List<Stretch> = [start]
   while frontier.pop() is some(stretch) {
     while rest.find_where(other => are_joined(stretch.edge, other.edge)) is some(at) {

@@ -70,6 +70,7 @@ pub fn Save.loss(self, resumed: Game) -> Loss? {
 pub fn Save.hints_used(self, resumed: Game) -> List<Int> {
   claim result.size == @hinted_turns.size
   claim every turn in result { turn <= resumed.turn() }
+  claim every turn in 0..=resumed.turn() { result.has(turn) == @hinted_turns.has(turn) }
   claim every i, turn in @hinted_turns {
     if turn <= resumed.turn() { result[i] == turn } else { result[i] < 0 }
   }

@@ -1,5 +1,7 @@
 // What a game is worth. Scores are worked out from its moves and hints, and have no effect on play.
+import json
 import ./game { Game, Move }
+import ./save { NestNumber, Save, comes_back, played }
 
 pub const points_per_tadpole = 50
 pub const points_per_drop = 10
@@ -76,4 +78,49 @@ pub fn Score.total(self) -> Int {
   claim result == @word_points.sum() + @for_tadpoles
 
   @for_words() + @for_tadpoles
+}
+
+// A word adds the points that its forecast gave, and changes no earlier word's.
+pub proof fn forecast_is_kept(before: Game, trace: List<Int>, hinted_turns: List<Int>) {
+  claim if before.play(trace) returns turn
+      and Tally.of_last_word(turn.after, hinted_turns) returns forecast
+      and Score.of(before, hinted_turns) returns earlier
+      and Score.of(turn.after, hinted_turns) returns later {
+    later.word_points == earlier.word_points + [forecast.points()]
+  }
+}
+
+// Taking a hint costs nothing that has already been scored.
+pub proof fn hint_takes_nothing_back(
+  position: Game,
+  hinted_turns: List<Int>,
+  with_hint: List<Int>,
+) {
+  require with_hint == hinted_turns + [position.turn()]
+  claim if Score.of(position, hinted_turns) returns earlier
+      and Score.of(position, with_hint) returns later {
+    later == earlier
+  }
+}
+
+// Any game that has been played has the same score when it comes back from its save's text.
+pub proof fn score_comes_back(
+  nest_number: NestNumber,
+  traces: List<List<Int>>,
+  hinted_turns: List<Int>,
+) {
+  claim if Game(nest_number) returns first
+      and played(first, traces) is some(position)
+      and Score.of(position, hinted_turns) returns score
+      and Save.of(position, hinted_turns) returns kept
+      and json.encode(kept) returns text
+      and json.try_decode<Save>(text) returns found
+      and found is some(loaded)
+      and loaded.replayed() returns resumed
+      and loaded.hints_used(resumed) returns hints
+      and Score.of(resumed, hints) returns reloaded {
+    reloaded == score
+  }
+
+  comes_back(nest_number, traces, hinted_turns)
 }
