@@ -1,6 +1,6 @@
 # The Frog's Foam Nest
 
-A word game on a canvas. A tree frog has laid six eggs in a nest of foam, and every bubble holds a letter. Trace words to whip up more foam, keep the eggs from the air for twenty turns, and count the tadpoles.
+A word game on a canvas. A tree frog has laid six eggs in a nest of foam, and every bubble holds a letter. Trace words to whip up more foam, keep the eggs from the air for twenty turns, and count the tadpoles. Every word scores, and each nest keeps a record to beat.
 
 Drag through a word and let go to play it. Or tap its bubbles or type it, see what it would do to each egg, and then press Whip or Enter. Point at an egg, or press 1 to 6, to see where the air would get in. There are three hints a game. The browser keeps the game, and a nest's number always gives the same nest, so a friend can try yours.
 
@@ -43,6 +43,7 @@ It's written in Stet, whose pages are experimental. It has only been tried in Ch
 - During a game, the page gives the nest's record, and from the first word on it compares the words' points with that game's after as many words, or after all of them if it ended sooner. These figures wait for the foam to settle, as the score does.
 - Records lists the ten highest, with equal scores by the lower nest number. Play asks first if a word has been played and the game isn't over.
 - If any part of the records can't be read, none of them counts. The list says so, and the next finished game starts them afresh.
+- If there's no room to save a record, the page says so, and saves it when the next game is finished in that tab.
 
 ## What's proved
 
@@ -58,6 +59,8 @@ It's written in Stet, whose pages are experimental. It has only been tried in Ch
 - **Relettering.** There's a listed word to trace whenever three bubbles make a chain. The frog changes nothing while any word can be traced. Then she changes only letters, and only in the bubbles that she points out, which spell a word. That every listed word is of a length that can be played is tested, on the whole list.
 - **Choosing a word.** Pressing, dragging, typing, rubbing out and moving the word all keep a chain. Typing drops no letter that it's given, and the search for a word finds every chain that spells it. The page gives it just the first nine, which is already too many to play.
 - **Saving.** Any game that's played comes back from its save's JSON exactly as it was, with its hints and the letters that have yet to be dealt. A save with an illegal move is followed up to that move. The words that are counted as dropped are that one and those after it, and a save with no illegal move has none. The count of hints used stays the same. This holds within one version of the code, and stops short of the browser's storage. Telling the player, and noticing a save that can't be read, are only tested.
+- **Points.** Each word's points and the tadpoles' points follow the rules above, by the eggs that the turn really left sheltered. A word adds just the points that its forecast worked out, and neither a later word nor a hint changes an earlier word's. A game has the same score when it comes back from its save's JSON. Noting that a hint was taken, and putting the points on the page, are only tested.
+- **Records.** A game that's offered becomes its nest's record exactly if it's the first or scores more. No record is lowered or lost by that, and no other nest's changes. The list is the ten highest, or all if there are fewer, in the order above. The lead over a record is by the rule above. Which games are offered, and keeping the records in the browser, are only tested.
 
 ## What's only tested
 
@@ -65,13 +68,15 @@ It's written in Stet, whose pages are experimental. It has only been tried in Ch
 - Which cells touch the air. A slow model, in eye.tests, paints the foam and floods the sky in. Whole games and generated foams have to agree with it, except at a hairline or a pinhole, where the limit is tested on shapes made by hand.
 - The weather, the word list, the dealing of letters, the hints, and two saves from earlier versions. The player, the hints and the frog all go by the list, and words.tests checks it for the slurs that were taken out, with any ending.
 - The page: its gestures, keys, figures, sentences and reloads, and scrolling it on a phone. The forecast's words and drops are in this group, though the turn behind them is proved. Two tested claims in session.stet check after each event that no move or hint is left unsaved, and that the chosen word is a chain in the present foam.
-- The canvas: a sample of its pixels, which takes in the amber bubbles, the letters beside the eggs' badges, the tadpoles in the pond, and the figures on the badges and on the drops that float up, which badges.tests reads by their shapes.
+- Records on the page: through reloads, other tabs, a tab that has missed a save, a full disk, spoiled text, and with all 9999. A browser has no lock on its storage, so if two tabs finished games within a few milliseconds, one record could be lost.
+- That the liquid fills closed holes and leaves inlets open, which eye.tests checks too, and that the frog and the eggs' rings stay in bounds through whole games.
+- The canvas: a sample of its pixels, which takes in the amber bubbles, a closed hole, an inlet, the frog's head, squeezed rings, the letters beside the eggs' badges, the tadpoles in the pond, and the figures on the badges and on the drops that float up, which badges.tests reads by their shapes.
 - Relettering on the page and through a reload. It's very rare, and session.tests has the one real game that's known to need it. test/few_words.sh brings it about at will, by running the page with only the frog's words.
 - The result card for a foam that fell apart. No real game is known to get there, so test/ruined_nest.sh forces it in a copy of the page.
 
-No test reads the scenery, the tadpoles' fall or the sound. The tests check which sentences are marked for a screen reader, but don't run one.
+No test reads the rest of the scenery, the tadpoles' fall or the sound. The tests check which sentences are marked for a screen reader, but don't run one.
 
-The hints, the handlers and the drawing aren't proved to be free of panics. Their indexes are checked at run time, and so is the rule that a hint can be played.
+The hints, the scores, the records, the handlers and the drawing aren't proved to be free of panics. Their indexes are checked at run time, and so is the rule that a hint can be played.
 
 ## The code
 
@@ -80,13 +85,15 @@ It's all in site/src.
 | Part | Files |
 |-|-|
 | Geometry | vector, shape, walls, air, settle |
-| Rules | words, letters, board, foam, aging, reletter, safety, egg, weather, game, hint |
-| State and input | save, session, selection, input, sound |
+| Rules | words, letters, board, foam, aging, reletter, safety, egg, weather, game, hint, score, records |
+| State and input | save, record_book, session, selection, input, sound |
 | The canvas | stage, scene, camera, picture, playback, backdrop, hatching, draw_*, pen, color |
-| The rest of the page | app, tray, panel, almanac, menu, help, new_nest, ending, wording, names |
+| The rest of the page | app, tray, panel, almanac, menu, help, new_nest, record_list, ending, wording, names |
 
 A saved game is its nest's number and its moves. So a change to how the foam settles, which bubbles burst or how letters are dealt can cut old saves short, at their first illegal move, and change the nests that the page tests use. Taking out a word cuts short only the saves that played it. If it was the last word left in a saved foam, the frog reletters.
 
-The page uses Stet's look, dialogs, tooltips and icons. It leaves extra/data_table, since the six eggs are a fixed legend with nothing to sort or filter; shortcuts, since every letter key spells; and toasts, since a turn's report should stay until the next word.
+The records are saved apart from the game, each with its words' points, so they don't depend on a replay. All 9999 take about 1 MB. In Chromium on a desktop, that took under 0.1 s to read, and 0.25 s at worst to add to.
+
+The page uses Stet's look, dialogs, tooltips and icons, and extra/data_table for the records. It leaves that table for the six eggs, which are a fixed legend with nothing to sort or filter; shortcuts, since every letter key spells; and toasts, since a turn's report should stay until the next word.
 
 words.txt has about 44,000 words from Vim's English spelling dictionary. Names and slurs have been taken out, and so have many abbreviations. To take out another slur, add its stem to words.tests too.
