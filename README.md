@@ -2,7 +2,7 @@
 
 A word game on a canvas. A tree frog has laid six eggs in a nest of foam, and every bubble holds a letter. Trace words to whip up more foam, keep the eggs from the air for twenty turns, and count the tadpoles. Every word scores, and each nest keeps a record to beat.
 
-Drag through a word and let go to play it. Or tap its bubbles or type it, see what it would do to each egg, and then press Whip or Enter. Point at an egg, or press 1 to 6, to see where the air would get in. There are three hints a game. The browser keeps the game, and a nest's number always gives the same nest, so a friend can try yours.
+Drag through a word and let go to play it. Or tap its bubbles or type it, see what it would do to each egg, and then press Whip or Enter. Point at an egg, or press 1 to 6, to see where the air would get in. There are three hints a game. Take back, or Ctrl+Z or Cmd+Z, undoes the last word. The browser keeps the game, and a nest's number always gives the same nest, so a friend can try yours.
 
     stet run --watch       # serves the page, and prints its address
     stet test --scripts    # needs Node 22.15 or later, and Chromium
@@ -13,7 +13,7 @@ It's written in Stet, whose pages are experimental. It has only been tried in Ch
 
 ## An open question
 
-- Does a hint halve the turn at which a damaged save is cut short? It does for now. That turn's word is dropped, but the game is back at the very foam that the hint was for, and shows it again for free. Only the turns after it count as dropped.
+- Should a hint still halve its turn if the player takes back the word before it, and then plays that word again? It doesn't for now, just as for a turn that's dropped from a save. The hint stays used, but its foam comes back, so a player who remembers the hinted word gets full points for it. To stop that, a save would have to hold the foam that each hint was for.
 
 ## The rules
 
@@ -27,14 +27,25 @@ It's written in Stet, whose pages are experimental. It has only been tried in Ch
 - If no word can be traced, the frog writes one into the foam. That takes no turn.
 - The game ends after twenty turns, or when no egg is left, or if the foam ever falls apart so that no three bubbles make a chain. Each living egg hatches. If the foam falls apart with fewer than twenty words played, the result card gives the count, says why the game ended, and has no verdict.
 - A save is followed as far as its last legal move, and the page says how many words were dropped, counting any that come after the game is over. Hints that were used stay used, and one from a dropped turn isn't given again when that turn comes. A save that can't be read gives nest 1, and the page says that too.
-- That sentence goes where a turn's report does, or on the result card, and is an alert for a screen reader. It stays until the player starts on a word or a nest, and it also shows if the save comes from another tab. Opening the page saves nothing, so a reload says it again until a word is played, a hint is taken or a nest is started.
+- That sentence goes where a turn's report does, or on the result card, and is an alert for a screen reader. It stays until the player starts on a word or a nest, or takes a word back, and it also shows if the save comes from another tab. Opening the page saves nothing, so a reload says it again until a word is played or taken back, a hint is taken or a nest is started.
 
 ### Points
 
 - Words of three to eight letters are worth 1, 2, 4, 6, 9 and 12, times the sheltered eggs. Those are the living ones that have at least the safety that the turn calls for, once the foam has settled.
 - A word that has already been played in this game scores 0, through whichever bubbles. On a turn with a hint, any word scores half, rounded down. A hint from a dropped turn halves nothing.
+- A hint does halve the turn at which a damaged save is cut short. That turn's word is dropped, but the game is back at the very foam that the hint was for, and shows it again for free. Only the turns after it count as dropped.
 - However the game ends, each tadpole adds 50, and 10 for each of its drops.
 - The forecast's points are the points that the word gets. A score is worked out from the saved moves and hints, so a reload never changes it and older saves have one too. Scoring changes no letter, move or drop.
+
+### Taking back
+
+- Take back undoes the last word. It's that word's turn again, with the foam, letters, eggs and score as they were just before it. The word leaves the list, so playing it again isn't a repeat of itself, and any word that was being traced is cleared. It goes as far back as turn 1, and there's no redo.
+- It works while the foam is settling and after a reload, and is as quick as playing a word. The page says "TOAD was taken back." where a turn's report goes, and a screen reader is told.
+- Ctrl+Z or Cmd+Z does the same, except while a dialog is open. Holding the keys down takes back just one word, and with Shift or Alt they do nothing.
+- A finished game is final, from the moment that its last word is played. A game in which words were taken back sets a record like any other.
+- A word that's taken back and played again through the same bubbles gives the same foam, letters and eggs as the first time.
+- A word that's been taken back stays gone, after a reload and in other tabs. So a tab that has missed a save, as a frozen one can, doesn't act on its old game. When it's asked to play a word, take one back or give a hint, it catches up instead.
+- No hint comes back. As with a save that's cut short, a hint on the turn that the game goes back to still halves it, and can be seen again for free. One from a later turn stays used, halves nothing, and isn't given again when that turn comes.
 
 ### Records
 
