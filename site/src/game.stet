@@ -26,6 +26,9 @@ pub type Game {
   pub readonly moves: List<Move>,
   pub readonly has_fallen_apart: Bool,
   rng: Rng,
+
+  // The game as it was before its last word, so that taking that back needs no replay.
+  previous: Frozen<Game>? = none,
 }
   claim @moves.size <= turn_count
   claim every move in @moves { 0 <= move.sheltered <= egg_count }
@@ -236,9 +239,16 @@ pub fn Game.play(self, trace: [Int]) -> Turn {
     moves,
     has_fallen_apart: relettered is none,
     rng,
+    previous: Frozen.of(copy self),
   }
 
   Turn { just_split, whipped, fates, relettered: relettered else [], after }
+}
+
+// The game without its last word, unless it has none or is finished.
+pub fn Game.taken_back(self) -> Game? {
+  if @is_over() { return none }
+  (try @previous).value
 }
 
 fn Game.dried_eggs(self, routes: [Route?]) -> List<Egg> {

@@ -1,7 +1,7 @@
 import ./eye { counted_depths, expect_air_as_seen, looks_of }
 import ./foam { Bubble, foam_of }
 import ./grids { block }
-import ./players { Style, after_words, all_moves, play_through }
+import ./players { Style, after_words, all_dry_out, all_moves, fern_dries_out, play_through }
 import ./reletter { is_stuck }
 import ./shape { Shape, share_wall }
 import ./vector { Vector }
@@ -220,4 +220,35 @@ test "if the last word's new bubbles make another, the frog stays out of it" {
   position = down_to_one_word(1)
   turn = position.play(all_moves(position)[0])
   expect turn.relettered.is_empty() and not all_moves(turn.after).is_empty()
+}
+
+fn expect_same(one: Game, other: Game) {
+  expect one.foam == other.foam and one.board == other.board
+  expect one.eggs == other.eggs and one.moves == other.moves
+}
+
+test "words are taken back one at a time as far as the start, and play again just as they did" {
+  set_time_limit(120s)
+  history = play_through(3, each(Style.all))
+  var position = copy history[history.size - 2]
+  for turn in reverse 0..position.turn() {
+    earlier = position.taken_back() else panic("a word couldn't be taken back")
+    expect_same(earlier, history[turn])
+    expect_same(earlier.play(position.moves[turn].trace).after, position)
+    position = earlier
+  }
+
+  expect position.turn() == 0 and position.taken_back() is none
+}
+
+test "however a game ends, its last word can't be taken back" {
+  set_time_limit(120s)
+  ruined = about_to_fall_apart()
+  for end in [
+    fern_dries_out.replayed(),
+    all_dry_out.replayed(),
+    ruined.play(all_moves(ruined)[0]).after,
+  ] {
+    expect end.is_over() and end.taken_back() is none
+  }
 }
