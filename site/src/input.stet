@@ -61,6 +61,14 @@ pub fn submit() {
   session.submit()
 }
 
+pub fn take_back() {
+  @drag = none
+  session.take_back()
+
+  // The button keeps the focus for as long as it can be pressed again.
+  if not session.is_mid_game { focus_nest() }
+}
+
 pub fn ask_for_hint() {
   session.show_hint()
   focus_nest()

@@ -141,6 +141,16 @@ test "play goes on after a save that can't be read, even if there's no room to r
   expect tab.texts(css(".words .spelling")) == ["TORCH", "PAR"] and told(tab).is_empty()
 }
 
+test "taking a word back from a save that was cut short replaces the sentence, for good" {
+  set_time_limit(120s)
+  tab = open_with_save(json.encode(Save { traces: legal_traces[..2] + [[0, 0, 0]] }))
+  expect told(tab) == [one_dropped]
+  tab.click("Take back")
+  expect told(tab).is_empty() and status_shown(tab) == "PAR was taken back."
+  tab.reload()
+  expect told(tab).is_empty() and tab.texts(css(".words .spelling")) == ["TORCH"]
+}
+
 type Deed = look_around | start_word | play | take_hint | start_nest
 
 test "the sentence stays until a word or a nest is begun, and comes back until something is saved" {

@@ -97,7 +97,7 @@ test "a record that there was no room for is saved with the next, beside another
   expect stored_records(tab) == ["2 1496 5", "7 900 5", "36 57 0"]
 }
 
-fn chase(tab: BrowserTab) -> List<Text> { tab.texts(css(".chase[role=status] span")) }
+pub fn chase(tab: BrowserTab) -> List<Text> { tab.texts(css(".chase[role=status] span")) }
 
 test "a game is compared with its nest's record, which a damaged save doesn't touch" {
   set_time_limit(10m)

@@ -39,6 +39,10 @@ tested claim (@saved.is_unreadable and Save.of(@current, @hinted_turns) == Save 
     and @saved.value.hints_used(@current) == @hinted_turns
     and (every turn, move in @current.moves { @saved.value.traces.get(turn) == move.trace }))
 
+// Nor does one leave a word that was taken back in the save, where a reload would play it again.
+tested claim @saved.is_unreadable
+  or (if @saved.value.traces.get(@current.turn()) is some(next) { @current.refusal(next) is not none })
+
 // The latest turn, and the seconds since it was played.
 pub var latest: Playback? = none
 pub var since_turn = long_ago
@@ -60,7 +64,7 @@ pub live shown_record = if @is_settling and @has_set_record { @earlier_record } 
 // What came of the last thing that the player did. It's dropped when they start on another word.
 pub var news = ""
 
-// What didn't come back from the save. The page says so until the player starts on a word or nest.
+// What didn't come back from the save. The page says so until the player goes on with the game.
 pub var loss = loss_from_save()
 
 // What the chosen word would lead to, if it can be played. Playing it adopts this very turn.
@@ -98,9 +102,12 @@ fn loss_from_save() -> Loss? {
   if @saved.is_unreadable { :everything } else { @saved.value.loss(@current) }
 }
 
-fn resume(kept: Save) {
+fn resume(kept: Save) { go_to(kept.replayed(), kept) }
+
+// `position` is one that the save's moves pass through.
+fn go_to(take position: Game, kept: Save) {
   @chosen = Selection {}
-  @current = kept.replayed()
+  @current = position
   @hinted_turns = kept.hints_used(@current)
   @latest = none
   @has_set_record = false
@@ -154,6 +161,14 @@ fn adopt(take turn: Turn) {
   @current = turn.after
   keep()
   if @current.is_over() { finish() }
+}
+
+pub fn take_back() {
+  earlier = @current.taken_back() else return
+  word = capitals(@current.moves[earlier.turn()].word)
+  go_to(earlier, Save.of(@current, @hinted_turns))
+  @news = "{word} was taken back."
+  keep()
 }
 
 fn finish() {

@@ -33,6 +33,15 @@ pub view Tray() {
       >
         <Icon name={icons.lightbulb}/>{session.hints_left}
       </button>
+      <button
+        class="ghost icon"
+        aria-label="Take back"
+        data-tip="Take back"
+        disabled={not session.is_mid_game}
+        on.click={input.take_back()}
+      >
+        <Icon name={icons.undo_2}/>
+      </button>
       if session.chosen.is_empty() {
         <p class="prompt">"Drag, tap or type"</p>
       } else {
@@ -57,7 +66,8 @@ pub view Tray() {
       if session.loss is some(loss) {
         <span role="alert">{explain_loss(loss)}</span>
       } else {
-        {status()}
+        // Each turn has a new element, so that taking back the same word twice is spoken twice.
+        <span key={session.current.turn()}>{status()}</span>
       }
     </p>
   </div>

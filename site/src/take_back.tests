@@ -1,0 +1,167 @@
+// Taking a word back, on the page.
+import json
+import test_tabs { BrowserTab, css, wait }
+import ./game { Game }
+import ./hands {
+  canvas, click_each, drag_through, open_first_nest, open_with_save, play_word, status_shown,
+  type_letters, wait_for_foam, word_shown,
+}
+import ./players { about_to_repeat, all_dry_out, fern_dries_out }
+import ./record_book { card, chase }
+import ./save { Save }
+
+with test_tabs
+
+// The turn, the score and the list of words.
+fn standing(tab: BrowserTab) -> Text {
+  tab.texts(css(".turn h2, .score, .words .spelling")).join(", ")
+}
+
+// The eggs are in the order Pearl, Coral, Sunny, Fern, Iris, Rose.
+fn drops_of(tab: BrowserTab, egg: Int) -> Int {
+  tab.count(css(".eggs li:nth-child({egg + 1}) .drops .full"))
+}
+
+const fern = 3
+const iris = 4
+
+// All that the page says of the foam, the eggs and the score.
+fn figures(tab: BrowserTab) -> List<Text> {
+  tab.texts(css(".bubbles li, .words li, .eggs li, .turn"))
+    + List.filled_by(6, egg => "{drops_of(tab, egg)}")
+}
+
+fn open_part_of(whole: Save, words: Int) -> BrowserTab {
+  open_with_save(json.encode(Save { ..whole, traces: whole.traces[..words] }))
+}
+
+fn drag_word(tab: BrowserTab, word: Str) {
+  drag_through(tab, Game(1), Game(1).board.chains_for(word)[0])
+  tab.pointer_up()
+  wait_for_foam()
+}
+
+test "a drag that was let go too early is taken back, and the longer word is played" {
+  set_time_limit(120s)
+  tab = open_first_nest()
+  expect tab.is_disabled("Take back") and tab.attribute("Take back", "data-tip") == "Take back"
+  drag_word(tab, "toad")
+  expect standing(tab) == "Turn 2 of 20, Score 12, TOAD"
+  tab.click("Take back")
+  expect standing(tab) == "Turn 1 of 20, Score 0" and status_shown(tab) == "TOAD was taken back."
+  expect tab.is_disabled("Take back")
+  drag_word(tab, "toads")
+  expect standing(tab) == "Turn 2 of 20, Score 24, TOADS"
+}
+
+test "a word that's taken back gives its water back, and isn't a repeat of itself" {
+  set_time_limit(120s)
+  tab = open_first_nest()
+  for word in ["torch", "par"] { play_word(tab, word) }
+  expect standing(tab) == "Turn 3 of 20, Score 29, TORCH, PAR" and drops_of(tab, iris) == 4
+  tab.click("Take back")
+  expect standing(tab) == "Turn 2 of 20, Score 24, TORCH" and drops_of(tab, iris) == 5
+  type_letters(tab, "par")
+  expect status_shown(tab) == "5 points (1 × 5 eggs). Iris would lose water."
+  for word in ["", "bolero"] { play_word(tab, word) }
+  expect standing(tab) == "Turn 4 of 20, Score 65, TORCH, PAR, BOLERO"
+}
+
+test "a repeat that's taken back is still a repeat of the earlier word" {
+  set_time_limit(120s)
+  tab = open_with_save(json.encode(about_to_repeat))
+  play_word(tab, "ate")
+  tab.click("Take back")
+  type_letters(tab, "ate")
+  expect status_shown(tab).starts_with("0 points, since it's a repeat.")
+}
+
+test "a word can be taken back before its foam has settled" {
+  set_time_limit(120s)
+  tab = open_first_nest()
+  play_word(tab, "torch")
+  before = figures(tab)
+  type_letters(tab, "par")
+  tab.press("enter")
+  wait(500ms)
+  expect status_shown(tab) == "The frog whips up the foam…"
+  tab.click("Take back")
+  for _ in 0..2 {
+    expect standing(tab) == "Turn 2 of 20, Score 24, TORCH" and drops_of(tab, iris) == 5
+    expect figures(tab) == before and status_shown(tab) == "PAR was taken back."
+    wait(5s)
+  }
+}
+
+test "after a reload, taking back the word that dried an egg out brings it back to life" {
+  set_time_limit(10m)
+  tab = open_part_of(fern_dries_out, 14)
+  opened = figures(tab)
+  expect standing(tab).starts_with("Turn 15 of 20, Score 735,")
+  expect tab.texts(css(".eggs .lost .name")) == ["Fern"]
+  tab.click("Take back")
+  expect standing(tab).starts_with("Turn 14 of 20, Score 699,")
+  expect status_shown(tab) == "PLATOON was taken back." and tab.count(css(".eggs .lost")) == 0
+  expect drops_of(tab, fern) == 1 and tab.texts(css(".eggs b"))[fern] == "0"
+  play_word(tab, "platoon")
+  expect figures(tab) == opened
+}
+
+test "the button can be pressed again from the keyboard, and hands the focus on at turn 1" {
+  set_time_limit(120s)
+  tab = open_first_nest()
+  for word in ["torch", "par"] { play_word(tab, word) }
+  type_letters(tab, "bolero")
+  tab.press_in("Take back", "enter")
+  expect status_shown(tab) == "PAR was taken back." and word_shown(tab) == ""
+  tab.press("enter")
+  expect status_shown(tab) == "TORCH was taken back." and tab.is_focused(canvas)
+}
+
+test "a hint still halves the turn that the game goes back to, and is shown again for free" {
+  set_time_limit(120s)
+  tab = open_first_nest()
+  for label in ["Hint, 3 left", "Clear"] { tab.click(label) }
+  play_word(tab, "toad")
+  tab.click("Take back")
+  if each(false, true) { tab.reload() }
+  for label in ["Hint, 2 left", "Clear"] { tab.click(label) }
+  play_word(tab, "toads")
+  expect standing(tab) == "Turn 2 of 20, Score 12, TOADS" and tab.is_enabled("Hint, 2 left")
+}
+
+test "a hint from a turn that's been undone stays used, halves nothing and isn't given again" {
+  set_time_limit(120s)
+  tab = open_first_nest()
+  play_word(tab, "torch")
+  for label in ["Hint, 3 left", "Take back"] { tab.click(label) }
+  if each(false, true) { tab.reload() }
+  expect word_shown(tab) == "" and tab.is_enabled("Hint, 2 left")
+  play_word(tab, "torch")
+  type_letters(tab, "par")
+  expect status_shown(tab) == "5 points (1 × 5 eggs). Iris would lose water."
+  tab.click("Hint, 2 left")
+  expect tab.is_enabled("Hint, 1 left")
+}
+
+test "a finished game is final, and sets a record though a word was taken back" {
+  set_time_limit(10m)
+  tab = open_part_of(all_dry_out, 17)
+  tab.click("Take back")
+  expect status_shown(tab) == "AID was taken back."
+  click_each(tab, Save { ..all_dry_out, traces: all_dry_out.traces[..16] }.replayed(), [1, 2, 0])
+  play_word(tab, "")
+  type_letters(tab, "maw")
+  expect tab.is_enabled("Take back")
+  tab.press("enter")
+  expect tab.is_disabled("Take back")
+  wait(5s)
+  expect card(tab) == "57 0 57 New record!" and not tab.is_visible("Take back")
+
+  tab.click("Try this nest again")
+  expect tab.is_disabled("Take back")
+  play_word(tab, "roe")
+  expect chase(tab) == ["Record 57", "Level with your record"]
+  tab.click("Take back")
+  expect chase(tab) == ["Record 57"]
+}
