@@ -1,4 +1,5 @@
 // The dialog that explains the game.
+import icons { Icon }
 import widgets/dialog
 
 pub view HelpDialog(on.close) {
@@ -55,6 +56,15 @@ pub view HelpDialog(on.close) {
       " clears, and "
       <kbd>"→"</kbd>
       " finds the same letters elsewhere."
+    </p>
+    <p class="muted">
+      "Until the game is over, the Take back button "
+      <Icon name={icons.undo_2}/>
+      " undoes your last word. So does "
+      <kbd>"Ctrl+Z"</kbd>
+      " or "
+      <kbd>"Cmd+Z"</kbd>
+      ". Hints stay used."
     </p>
     <footer><button class="primary" on.click={on.close()}>"Got it"</button></footer>
   </dialog.Dialog>

@@ -1,4 +1,5 @@
 // Turns the pointer's and the keyboard's events into changes to the word.
+import widgets/shortcuts
 import ./camera { Camera }
 import ./foam { egg_count }
 import ./selection { Selection, bubble_at }
@@ -75,6 +76,13 @@ pub fn ask_for_hint() {
 }
 
 pub fn press_key(event: KeyEvent) {
+  if shortcuts.keys_of(event) == "mod+z" and session.is_mid_game {
+    // There's no redo, so keys that are held down mustn't run back through the whole game.
+    if not event.repeat { take_back() }
+    focus_nest()
+    return event.prevent_default()
+  }
+
   if event.ctrl or event.meta or event.alt or session.current.is_over() { return }
   (word, cells) = (session.chosen, session.current.board)
   match event.key.lower_ascii().bytes {

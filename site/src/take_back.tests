@@ -3,11 +3,11 @@ import json
 import test_tabs { BrowserTab, css, wait }
 import ./game { Game }
 import ./hands {
-  canvas, click_each, drag_through, open_first_nest, open_with_save, play_word, status_shown,
-  type_letters, wait_for_foam, word_shown,
+  canvas, click_each, drag_through, open_first_nest, open_with_save, play_word, point_at,
+  status_shown, type_letters, wait_for_foam, word_shown,
 }
-import ./players { about_to_repeat, all_dry_out, fern_dries_out }
-import ./record_book { card, chase }
+import ./players { about_to_repeat, after_words, all_dry_out, fern_dries_out }
+import ./record_book { card, chase, records_text }
 import ./save { Save }
 
 with test_tabs
@@ -45,6 +45,8 @@ test "a drag that was let go too early is taken back, and the longer word is pla
   set_time_limit(120s)
   tab = open_first_nest()
   expect tab.is_disabled("Take back") and tab.attribute("Take back", "data-tip") == "Take back"
+  tab.press("ctrl+z")
+  expect status_shown(tab).ends_with("Can you find TOADS?")
   drag_word(tab, "toad")
   expect standing(tab) == "Turn 2 of 20, Score 12, TOAD"
   tab.click("Take back")
@@ -155,7 +157,9 @@ test "a finished game is final, and sets a record though a word was taken back" 
   expect tab.is_enabled("Take back")
   tab.press("enter")
   expect tab.is_disabled("Take back")
+  tab.press("ctrl+z")
   wait(5s)
+  tab.press("ctrl+z")
   expect card(tab) == "57 0 57 New record!" and not tab.is_visible("Take back")
 
   tab.click("Try this nest again")
@@ -164,4 +168,89 @@ test "a finished game is final, and sets a record though a word was taken back" 
   expect chase(tab) == ["Record 57", "Level with your record"]
   tab.click("Take back")
   expect chase(tab) == ["Record 57"]
+}
+
+test "Ctrl+Z clears the word that's being traced, and other tabs and a reload follow it" {
+  set_time_limit(5m)
+  (tab, other) = (open_first_nest(), open_first_nest())
+  for word in ["torch", "par", "bolero"] { play_word(tab, word) }
+  type_letters(tab, "e")
+  expect word_shown(tab) == "E"
+  tab.press("ctrl+z")
+  expect word_shown(tab) == "" and status_shown(tab) == "BOLERO was taken back."
+  expect standing(tab) == "Turn 3 of 20, Score 29, TORCH, PAR" and figures(other) == figures(tab)
+  tab.reload()
+  expect figures(tab) == figures(other) and status_shown(tab).starts_with("Each letter")
+  for _ in 0..2 { tab.click("Take back") }
+  for either in [tab, other] {
+    expect standing(either) == "Turn 1 of 20, Score 0" and either.is_disabled("Take back")
+  }
+}
+
+test "Cmd+Z takes a word back too, but not other keys with Z, nor any at turn 1" {
+  set_time_limit(120s)
+  tab = open_first_nest()
+  play_word(tab, "torch")
+  for keys in ["ctrl+shift+z", "meta+shift+z", "ctrl+alt+z", "ctrl+y", "z"] { tab.press(keys) }
+  expect standing(tab) == "Turn 2 of 20, Score 24, TORCH"
+  tab.press("meta+z")
+  expect standing(tab) == "Turn 1 of 20, Score 0"
+  type_letters(tab, "toad")
+  tab.press("ctrl+z")
+  expect word_shown(tab) == "TOAD"
+}
+
+test "holding Ctrl+Z down takes back one word" {
+  set_time_limit(120s)
+  tab = open_first_nest()
+  for word in ["torch", "par"] { play_word(tab, word) }
+  for key in ["control", "z"] { tab.key_down(key) }
+  tab.key_repeat("z")
+  for key in ["z", "control"] { tab.key_up(key) }
+  expect word_shown(tab) == ""
+  expect standing(tab) == "Turn 2 of 20, Score 24, TORCH"
+}
+
+test "Ctrl+Z abandons a drag, so that letting go plays nothing" {
+  set_time_limit(120s)
+  tab = open_first_nest()
+  play_word(tab, "torch")
+  drag_through(tab, after_words(1, ["torch"]), [11, 33])
+  tab.press("ctrl+z")
+  for cell in Game(1).board.chains_for("toad")[0] { point_at(tab, Game(1), cell) }
+  tab.pointer_up()
+  expect word_shown(tab) == "" and status_shown(tab) == "TORCH was taken back."
+}
+
+test "Ctrl+Z takes nothing back while a dialog is open" {
+  set_time_limit(120s)
+  tab = open_first_nest()
+  tab.store(:local, "foam-nest-records", records_text([(2, 900)]))
+  play_word(tab, "torch")
+  tab.click("New nest")
+  tab.type(css("dialog input"), "42")
+  tab.press("ctrl+z")
+  tab.click("Cancel")
+  for target in ["How to play", css("dialog li:first-child")] {
+    tab.click(target)
+    tab.press("ctrl+z")
+  }
+
+  tab.click("Got it")
+  for label in ["Records", "Play nest 2", "Cancel"] {
+    tab.click(label)
+    tab.press("ctrl+z")
+  }
+
+  tab.click("Close")
+  expect standing(tab) == "Turn 2 of 20, Score 24, TORCH"
+  tab.press("ctrl+z")
+  expect standing(tab) == "Turn 1 of 20, Score 0"
+}
+
+test "How to play mentions the button and its keys" {
+  set_time_limit(120s)
+  tab = open_first_nest()
+  tab.click("How to play")
+  for mention in ["Take back", "Ctrl+Z", "Cmd+Z"] { expect tab.has_text(css("dialog"), mention) }
 }
