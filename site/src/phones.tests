@@ -1,6 +1,9 @@
 // The page on small screens, where a finger is the only way to get about.
-import test_tabs { BrowserTab, css, wait }
-import ./hands { open_first_nest }
+import json
+import test_tabs { BrowserTab, css, open_blank_tab, wait }
+import ./hands { open_first_nest, type_letters, word_shown }
+import ./players { fern_dries_out }
+import ./save { Save }
 
 with test_tabs
 
@@ -42,4 +45,37 @@ test "on a phone, the buttons come before all of the panel's lists" {
   tab.resize(360, 640)
   buttons = tab.bounding_box(css("aside footer"))
   for list in tab.bounding_boxes(css("aside section")) { expect buttons.y < list.y }
+}
+
+fn expect_whole_bar(tab: BrowserTab, width: Int) {
+  expect not tab.overflows_horizontally(css("html"))
+  expect not tab.overflows_horizontally(css(".word-bar p"))
+  parts = tab.bounding_boxes(css(".word-bar > *"))
+  expect parts.size == 5
+  for i, part in parts {
+    expect 0.0 <= part.x and part.x + part.width <= F64(width) and part.width >= 32.0
+    expect not parts[..i].any(other => other.overlaps(part))
+  }
+}
+
+// A touch screen has larger buttons, and no listed word is wider than WOODWORM.
+test "the bar has room for its buttons and for any eight-letter word, on a phone of any size" {
+  set_time_limit(5m)
+  tab = open_blank_tab()
+  if each(false, true) { tab.add_touch_screen() }
+  tab.set_frame_rate(4)
+  kept = Save { ..fern_dries_out, traces: fern_dries_out.traces[..3] }
+  tab.store(:local, "foam-nest", json.encode(kept))
+  tab.visit("/")
+  for word in ["", "grandams", "woodworm"] {
+    tab.press("escape")
+    type_letters(tab, word)
+    expect word_shown(tab) == word.upper_ascii()
+    for (width, height) in [
+      (320, 568), (360, 640), (412, 915), (490, 800), (480, 320), (667, 375),
+    ] {
+      tab.resize(width, height)
+      expect_whole_bar(tab, width)
+    }
+  }
 }
