@@ -55,16 +55,13 @@ pub view HelpDialog(on.close) {
       <kbd>"Esc"</kbd>
       " clears, and "
       <kbd>"→"</kbd>
-      " finds the same letters elsewhere."
-    </p>
-    <p class="muted">
-      "Until the game is over, the Take back button "
+      " finds the same letters elsewhere. The Take back button "
       <Icon name={icons.undo_2}/>
-      " undoes your last word. So does "
+      ", "
       <kbd>"Ctrl+Z"</kbd>
       " or "
       <kbd>"Cmd+Z"</kbd>
-      ". Hints stay used."
+      " undoes your last word."
     </p>
     <footer><button class="primary" on.click={on.close()}>"Got it"</button></footer>
   </dialog.Dialog>
