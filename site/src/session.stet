@@ -1,4 +1,5 @@
 // The game that's being played, and the word that's being traced in it.
+import json
 import storage
 import ./egg { Egg }
 import ./game { Game, Refusal, Turn }
@@ -15,8 +16,15 @@ import ./wording { capitals, explain, report }
 // This many seconds after a turn, all of its animations are over.
 const long_ago = 60.0
 
-live saved = storage.slot("foam-nest", Save {}, on.outside_change: follow_other_tab())
+const storage_key = "foam-nest"
+
+live saved = storage.slot(storage_key, Save {}, on.outside_change: follow_other_tab())
 live best = storage.slot("foam-nest-best", 0)
+
+// What the browser held when this tab last read or wrote the game. The slot can't tell us, since
+// after a save has failed it keeps its own value, and takes in no other tab's.
+var last_stored = stored_now()
+live other_tabs = storage.watch(storage_key, on.outside_change: if @saved.has_failed { _ = catch_up() })
 
 pub live most_tadpoles = @best.value
 
@@ -96,6 +104,20 @@ task follow_unreadable_save {
 fn follow_other_tab() {
   resume(if @saved.is_unreadable { Save {} } else { @saved.value })
   @loss = loss_from_save()
+  @last_stored = stored_now()
+}
+
+fn stored_now() -> Save {
+  json.try_decode<Save>(Storage.get(:local, storage_key) else "") else Save {}
+}
+
+// Follows a save that this tab has missed, and returns whether there was one. Going on with the
+// old game would write over it, and could bring back a word that was taken back.
+fn catch_up() -> Bool {
+  if stored_now() == @last_stored { return false }
+  if @saved.has_failed { @saved.set(stored_now()) } else { @saved.read_again() }
+  follow_other_tab()
+  true
 }
 
 fn loss_from_save() -> Loss? {
@@ -125,6 +147,7 @@ fn keep() {
   }
 
   @saved.set(kept)
+  @last_stored = stored_now()
 }
 
 pub fn pass_time(seconds: F64) { @since_turn = min(@since_turn + seconds, long_ago) }
@@ -141,14 +164,14 @@ pub fn choose(take word: Selection) {
 }
 
 pub fn show_hint() {
-  if not @can_hint { return }
+  if catch_up() or not @can_hint { return }
   choose(Selection { trace: suggest(@current) else return })
   if not @hinted_turns.has(@current.turn()) { @hinted_turns.push(@current.turn()) }
   keep()
 }
 
 pub fn submit() {
-  if @chosen.is_empty() { return }
+  if @chosen.is_empty() or catch_up() { return }
   if @forecast is some(turn) { adopt(turn) } else { refuse() }
 }
 
@@ -164,6 +187,7 @@ fn adopt(take turn: Turn) {
 }
 
 pub fn take_back() {
+  if catch_up() { return }
   earlier = @current.taken_back() else return
   word = capitals(@current.moves[earlier.turn()].word)
   go_to(earlier, Save.of(@current, @hinted_turns))

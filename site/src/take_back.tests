@@ -254,3 +254,46 @@ test "How to play mentions the button and its keys" {
   tab.click("How to play")
   for mention in ["Take back", "Ctrl+Z", "Cmd+Z"] { expect tab.has_text(css("dialog"), mention) }
 }
+
+// TORCH, PAR and BOLERO.
+const three_words = Save { traces: [[9, 19, 12, 27, 30], [11, 33, 22], [33, 34, 35, 37, 39, 41]] }
+
+type Request = play | hint | take_back
+
+test "a tab that missed a word being taken back catches up, and doesn't save that word again" {
+  set_time_limit(5m)
+  (tab, request) = (open_part_of(three_words, 2), each(Request.all))
+  theirs = json.encode(Save {})
+  tab.store(:local, "foam-nest", theirs, is_heard: false)
+  match request {
+    :play => play_word(tab, "bolero")
+    :hint => tab.click("Hint, 3 left")
+    :take_back => tab.click("Take back")
+  }
+
+  expect standing(tab) == "Turn 1 of 20, Score 0" and tab.stored(:local, "foam-nest") == theirs
+  play_word(tab, "toads")
+  tab.reload()
+  expect standing(tab) == "Turn 2 of 20, Score 24, TOADS" and tab.is_enabled("Hint, 3 left")
+}
+
+test "a tab that missed the last word of a game can't take anything back" {
+  set_time_limit(5m)
+  tab = open_part_of(all_dry_out, 17)
+  tab.store(:local, "foam-nest", json.encode(all_dry_out), is_heard: false)
+  tab.press("ctrl+z")
+  expect card(tab) == "57 0 57" and tab.stored(:local, "foam-nest") == json.encode(all_dry_out)
+}
+
+test "a tab that had no room to save a word doesn't bring back one that another took back" {
+  set_time_limit(5m)
+  tab = open_part_of(three_words, 1)
+  tab.set_storage_full(true)
+  play_word(tab, "par")
+  tab.set_storage_full(false)
+  theirs = json.encode(Save {})
+  is_heard = each(false, true)
+  tab.store(:local, "foam-nest", theirs, is_heard: is_heard)
+  if not is_heard { play_word(tab, "bolero") }
+  expect standing(tab) == "Turn 1 of 20, Score 0" and tab.stored(:local, "foam-nest") == theirs
+}
