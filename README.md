@@ -45,6 +45,7 @@ It's written in Stet, whose pages are experimental. It has only been tried in Ch
 - A finished game is final, from the moment that its last word is played. A game in which words were taken back sets a record like any other.
 - A word that's taken back and played again through the same bubbles gives the same foam, letters and eggs as the first time.
 - A word that's been taken back stays gone, after a reload and in other tabs. So a tab that has missed a save, as a frozen one can, doesn't act on its old game. When it's asked to play a word, take one back or give a hint, it catches up instead.
+- For the same reason, if the browser has saved a word and then refuses the save that leaves it out, the word stays played, and the page says why.
 - No hint comes back. As with a save that's cut short, a hint on the turn that the game goes back to still halves it, and can be seen again for free. One from a later turn stays used, halves nothing, and isn't given again when that turn comes.
 
 ### Records

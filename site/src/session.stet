@@ -189,10 +189,17 @@ fn adopt(take turn: Turn) {
 pub fn take_back() {
   if catch_up() { return }
   earlier = @current.taken_back() else return
-  word = capitals(@current.moves[earlier.turn()].word)
-  go_to(earlier, Save.of(@current, @hinted_turns))
-  @news = "{word} was taken back."
+  (whole, last) = (Save.of(@current, @hinted_turns), @current.moves[earlier.turn()])
+  go_to(earlier, whole)
+  @news = "{capitals(last.word)} was taken back."
   keep()
+
+  // If the browser wouldn't let go of the word, a reload would bring it back. So it stays played.
+  if @last_stored.traces.get(@current.turn()) == last.trace {
+    resume(whole)
+    @news = "{capitals(last.word)} couldn't be taken back, since the game couldn't be saved."
+    keep()
+  }
 }
 
 fn finish() {

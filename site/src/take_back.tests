@@ -297,3 +297,23 @@ test "a tab that had no room to save a word doesn't bring back one that another 
   if not is_heard { play_word(tab, "bolero") }
   expect standing(tab) == "Turn 1 of 20, Score 0" and tab.stored(:local, "foam-nest") == theirs
 }
+
+test "on a full disk, a word is only taken back if a reload wouldn't bring it back" {
+  set_time_limit(5m)
+  tab = open_part_of(three_words, 2)
+  tab.set_storage_full(true)
+  play_word(tab, "bolero")
+  for said in [
+    "BOLERO was taken back.",
+    "PAR couldn't be taken back, since the game couldn't be saved.",
+  ] {
+    tab.click("Take back")
+    expect status_shown(tab) == said and standing(tab) == "Turn 3 of 20, Score 29, TORCH, PAR"
+  }
+
+  tab.set_storage_full(false)
+  tab.click("Take back")
+  expect status_shown(tab) == "PAR was taken back."
+  tab.reload()
+  expect standing(tab) == "Turn 2 of 20, Score 24, TORCH"
+}
