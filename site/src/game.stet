@@ -64,6 +64,7 @@ pub fn Game.new(nest_number: Int) -> Game {
   claim never panics
   claim terminates
   claim result.nest_number == nest_number and result.moves.is_empty()
+  claim result.taken_back() is none
   claim result.eggs.size == 6 and (every egg in result.eggs { egg.drops == 5 })
 
   var rng = random.new(nest_number)
@@ -214,6 +215,11 @@ pub fn Game.play(self, trace: [Int]) -> Turn {
         == result.after.eggs.count(egg => egg.drops > 0 and egg.safety() >= safety_needed(@turn()))
   }
 
+  // Unless it ends the game, the word can be taken back, which leaves no sign of it.
+  claim if succeeds and not result.after.is_over() {
+    result.after.taken_back() is some(earlier) and identical(earlier, self)
+  }
+
   if @refusal(trace) is some(reason) { fail reason }
 
   var rng = @rng
@@ -247,6 +253,9 @@ pub fn Game.play(self, trace: [Int]) -> Turn {
 
 // The game without its last word, unless it has none or is finished.
 pub fn Game.taken_back(self) -> Game? {
+  claim never panics
+  claim if @is_over() { result is none }
+
   if @is_over() { return none }
   (try @previous).value
 }

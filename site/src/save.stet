@@ -114,6 +114,41 @@ pub proof fn comes_back(nest_number: NestNumber, traces: List<List<Int>>, hinted
   }
 }
 
+// In any game that's under way, taking back gives the very game that the other words lead to, and
+// playing the last again gives the very game that was left.
+pub proof fn takes_back_one_word(nest_number: NestNumber, traces: List<List<Int>>) {
+  claim if Game(nest_number) returns first and played(first, traces) is some(position) {
+    match position.taken_back() {
+      none => traces.is_empty() or position.is_over()
+      some(earlier) => traces.last() is some(last)
+        and played(first, traces[..traces.size - 1]) is some(before)
+        and identical(earlier, before)
+        and followed(earlier, last) is some(again)
+        and identical(again, position)
+    }
+  }
+}
+
+// The save has every word but the one that was taken back, and its text comes back without it.
+pub proof fn stays_gone(nest_number: NestNumber, traces: List<List<Int>>, hinted_turns: List<Int>) {
+  claim if Game(nest_number) returns first
+      and played(first, traces) is some(position)
+      and position.taken_back() is some(earlier)
+      and Save.of(earlier, hinted_turns) returns kept {
+    kept.traces == traces[..traces.size - 1]
+      and (if json.encode(kept) returns text and json.try_decode<Save>(text) returns found {
+        found is some(loaded)
+          and (if loaded.replayed() returns resumed { identical(resumed, earlier) })
+      })
+  }
+
+  takes_back_one_word(nest_number, traces)
+  if not traces.is_empty() and Game(nest_number) returns first {
+    comes_back(nest_number, traces[..traces.size - 1], hinted_turns)
+    remembers_its_moves(first, traces[..traces.size - 1])
+  }
+}
+
 proof fn remembers_its_moves(first: Game, traces: [List<Int>]) {
   require first.moves.is_empty()
   claim if played(first, traces) is some(position) {

@@ -103,6 +103,18 @@ pub proof fn hint_takes_nothing_back(
   }
 }
 
+// Taking a word back leaves the score that there was before it, whichever turns had hints.
+pub proof fn score_goes_back(before: Game, trace: List<Int>, hinted_turns: List<Int>) {
+  claim if before.play(trace) returns turn
+      and turn.after.taken_back() is some(earlier)
+      and Save.of(turn.after, hinted_turns) returns whole
+      and whole.hints_used(earlier) returns hints
+      and Score.of(before, hinted_turns) returns score
+      and Score.of(earlier, hints) returns restored {
+    restored == score
+  }
+}
+
 // Any game that has been played has the same score when it comes back from its save's text.
 pub proof fn score_comes_back(
   nest_number: NestNumber,

@@ -24,7 +24,9 @@ live best = storage.slot("foam-nest-best", 0)
 // What the browser held when this tab last read or wrote the game. The slot can't tell us, since
 // after a save has failed it keeps its own value, and takes in no other tab's.
 var last_stored = stored_now()
-live other_tabs = storage.watch(storage_key, on.outside_change: if @saved.has_failed { _ = catch_up() })
+
+live other_tabs =
+  storage.watch(storage_key, on.outside_change: if @saved.has_failed { _ = catch_up() })
 
 pub live most_tadpoles = @best.value
 
@@ -49,7 +51,9 @@ tested claim (@saved.is_unreadable and Save.of(@current, @hinted_turns) == Save 
 
 // Nor does one leave a word that was taken back in the save, where a reload would play it again.
 tested claim @saved.is_unreadable
-  or (if @saved.value.traces.get(@current.turn()) is some(next) { @current.refusal(next) is not none })
+  or (if @saved.value.traces.get(@current.turn()) is some(next) {
+    @current.refusal(next) is not none
+  })
 
 // The latest turn, and the seconds since it was played.
 pub var latest: Playback? = none
