@@ -72,6 +72,7 @@ It's written in Stet, whose pages are experimental. It has only been tried in Ch
 - **Choosing a word.** Pressing, dragging, typing, rubbing out and moving the word all keep a chain. Typing drops no letter that it's given, and the search for a word finds every chain that spells it. The page gives it just the first nine, which is already too many to play.
 - **Saving.** Any game that's played comes back from its save's JSON exactly as it was, with its hints and the letters that have yet to be dealt. A save with an illegal move is followed up to that move. The words that are counted as dropped are that one and those after it, and a save with no illegal move has none. The count of hints used stays the same. This holds within one version of the code, and stops short of the browser's storage. Telling the player, and noticing a save that can't be read, are only tested.
 - **Points.** Each word's points and the tadpoles' points follow the rules above, by the eggs that the turn really left sheltered. A word adds just the points that its forecast worked out, and neither a later word nor a hint changes an earlier word's. A game has the same score when it comes back from its save's JSON. Noting that a hint was taken, and putting the points on the page, are only tested.
+- **Taking back.** A word can be taken back exactly when one has been played and the game isn't over. That gives the very game that there was before it, down to the letters that have yet to be dealt, and the score that it had. Playing the word again through the same bubbles gives the very game that it did the first time. A save of the game that's left has every word but that one, and its JSON comes back without it. The button, the keys, and getting that save into the browser and to other tabs are only tested.
 - **Records.** A game that's offered becomes its nest's record exactly if it's the first or scores more. No record is lowered or lost by that, and no other nest's changes. The list is the ten highest, or all if there are fewer, in the order above. The lead over a record is by the rule above. Which games are offered, and keeping the records in the browser, are only tested.
 
 ## What's only tested
@@ -79,7 +80,8 @@ It's written in Stet, whose pages are experimental. It has only been tried in Ch
 - The geometry: that the outlines are right, that cells which share no wall don't look as if they do, that each letter has room, and that the foam holds together. Tests measure the walls through whole games. In about one game in 170, some cell is squeezed below the area that they ask for. The smallest that was found could still be read.
 - Which cells touch the air. A slow model, in eye.tests, paints the foam and floods the sky in. Whole games and generated foams have to agree with it, except at a hairline or a pinhole, where the limit is tested on shapes made by hand.
 - The weather, the word list, the dealing of letters, the hints, and two saves from earlier versions. The player, the hints and the frog all go by the list, and words.tests checks it for the slurs that were taken out, with any ending.
-- The page: its gestures, keys, figures, sentences and reloads, and scrolling it on a phone. The forecast's words and drops are in this group, though the turn behind them is proved. Two tested claims in session.stet check after each event that no move or hint is left unsaved, and that the chosen word is a chain in the present foam.
+- The page: its gestures, keys, figures, sentences and reloads, and scrolling it on a phone. The forecast's words and drops are in this group, though the turn behind them is proved. Three tested claims in session.stet check after each event that no move or hint is left unsaved, that the save has no playable word after the game's last, and that the chosen word is a chain in the present foam.
+- Taking back on the page: while the foam settles, during a drag, in each dialog, with hints, through reloads and other tabs, in a tab that has missed a save, and on a full disk. If one tab took a word back within a few milliseconds of another's saving, the later save would win. The bar is measured from 320 wide up, with and without a touch screen.
 - Records on the page: through reloads, other tabs, a tab that has missed a save, a full disk, spoiled text, and with all 9999. A browser has no lock on its storage, so if two tabs finished games within a few milliseconds, one record could be lost.
 - That the liquid fills closed holes and leaves inlets open, which eye.tests checks too, and that the frog and the eggs' rings stay in bounds through whole games.
 - The canvas: a sample of its pixels, which takes in the amber bubbles, a closed hole, an inlet, the frog's head, squeezed rings, the letters beside the eggs' badges, the tadpoles in the pond, and the figures on the badges and on the drops that float up, which badges.tests reads by their shapes.
@@ -104,8 +106,10 @@ It's all in site/src.
 
 A saved game is its nest's number and its moves. So a change to how the foam settles, which bubbles burst or how letters are dealt can cut old saves short, at their first illegal move, and change the nests that the page tests use. Taking out a word cuts short only the saves that played it. If it was the last word left in a saved foam, the frog reletters.
 
+Each game holds on to the one before it, which a reload's replay rebuilds, so taking back replays nothing. At turn 20, in Chromium on a desktop, it took about 10 ms, where working out a word's turn took about 45.
+
 The records are saved apart from the game, each with its words' points, so they don't depend on a replay. All 9999 take about 1 MB. In Chromium on a desktop, that took under 0.1 s to read, and 0.25 s at worst to add to.
 
-The page uses Stet's look, dialogs, tooltips and icons, and extra/data_table for the records. It leaves that table for the six eggs, which are a fixed legend with nothing to sort or filter; shortcuts, since every letter key spells; and toasts, since a turn's report should stay until the next word.
+The page uses Stet's look, dialogs, tooltips and icons, and extra/data_table for the records. It reads Ctrl+Z with shortcuts. It leaves that table for the six eggs, which are a fixed legend with nothing to sort or filter; shortcuts for the other keys, since every letter spells; and toasts, since a turn's report should stay until the next word.
 
 words.txt has about 44,000 words from Vim's English spelling dictionary. Names and slurs have been taken out, and so have many abbreviations. To take out another slur, add its stem to words.tests too.
