@@ -41,7 +41,7 @@ It's written in Stet, whose pages are experimental. It has only been tried in Ch
 
 - Take back undoes the last word. It's that word's turn again, with the foam, letters, eggs and score as they were just before it. The word leaves the list, so playing it again isn't a repeat of itself, and any word that was being traced is cleared. It goes as far back as turn 1, and there's no redo.
 - It works while the foam is settling and after a reload, and is as quick as playing a word. The page says "TOAD was taken back." where a turn's report goes, and a screen reader is told.
-- Ctrl+Z or Cmd+Z does the same, except while a dialog is open. Holding the keys down takes back just one word, and with Shift or Alt they do nothing.
+- Ctrl+Z or Cmd+Z does the same, except while a dialog is open. With Shift or Alt they do nothing. Holding them down, or Enter on the button, takes back just one word.
 - A finished game is final, from the moment that its last word is played. A game in which words were taken back sets a record like any other.
 - A word that's taken back and played again through the same bubbles gives the same foam, letters and eggs as the first time.
 - A word that's been taken back stays gone, after a reload and in other tabs. So a tab that has missed a save, as a frozen one can, doesn't act on its old game. When it's asked to play a word, take one back or give a hint, it catches up instead.

@@ -1,4 +1,4 @@
-import test_tabs { css, wait }
+import test_tabs { css, role, wait }
 import ./hands { open_first_nest, play_word }
 
 with test_tabs
@@ -20,9 +20,17 @@ test "wherever the focus is, pressing one key over and over keeps the game" {
   for stop in 0..tab.count(css("button:enabled, [tabindex='0']")) {
     tab.reload()
     for _ in 0..=stop { tab.press("tab") }
+    is_on_take_back = tab.is_focused(role(:button, "Take back"))
+    (words, kept) = (tab.count(css(".words li")), tab.stored(:local, "foam-nest"))
     for _ in 0..3 {
       tab.press(key)
       wait(1s)
+    }
+
+    // That button is there to undo a word for each press, and no more.
+    if is_on_take_back {
+      expect tab.count(css(".words li")) == max(words - 3, 0)
+      tab.store(:local, "foam-nest", kept)
     }
 
     expect tab.texts(css(".words .spelling")).first() == "TORCH"

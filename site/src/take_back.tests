@@ -200,13 +200,15 @@ test "Cmd+Z takes a word back too, but not other keys with Z, nor any at turn 1"
   expect word_shown(tab) == "TOAD"
 }
 
-test "holding Ctrl+Z down takes back one word" {
+test "holding down Ctrl+Z, or Enter on the button, takes back one word" {
   set_time_limit(120s)
   tab = open_first_nest()
   for word in ["torch", "par"] { play_word(tab, word) }
-  for key in ["control", "z"] { tab.key_down(key) }
-  tab.key_repeat("z")
-  for key in ["z", "control"] { tab.key_up(key) }
+  keys: List<Text> = if each(false, true) { ["enter"] } else { ["control", "z"] }
+  tab.focus("Take back")
+  for key in keys { tab.key_down(key) }
+  tab.key_repeat(keys[keys.size - 1])
+  for key in keys { tab.key_up(key) }
   expect word_shown(tab) == ""
   expect standing(tab) == "Turn 2 of 20, Score 24, TORCH"
 }
