@@ -49,6 +49,7 @@ pub fn Board.chains_for(self, word: [u8]) -> List<List<Int>> {
   for done, letter in word {
     // These chains all spell the word so far.
     invariant every trace in chains { @traces(trace, word[..done]) }
+
     // No other does.
     invariant every trace: List<Int> {
       if @traces(trace, word[..done]) { chains.has(trace) }
