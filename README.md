@@ -59,21 +59,30 @@ It's written in Stet, whose pages are experimental. It has only been tried in Ch
 
 ## What's proved
 
-- **A turn always finishes.** Starting a nest, playing a trace and replaying a save never panic and always end, wherever the cells lie. That leaves out running out of memory, and how long they take. The rest of this list is about calls that return.
-- **Legal words.** A trace is accepted exactly when the game isn't over and it's a chain of three to eight distinct bubbles, joined by shared walls, that spells a listed word. A shared wall is an edge of at least 12 units in both cells' outlines, and no outline marks a wall with any other cell. Looking a word up is only tested.
+The proofs are about the rules, within one version of the code. Four things that several of them rest on are only tested:
+
+- **The page:** its buttons, keys and gestures, and all that it draws and shows.
+- **The foam's shape:** where each cell's outline lies, and which cells touch the air.
+- **The browser's storage:** keeping the game and the records there, and passing them to other tabs.
+- **Replaying:** a reload plays the saved words again. That it accepts every word that was legal when it was played is only tested, so what's said below about a save holds for the words that it accepts.
+
+With those gaps, this much is proved:
+
+- **A turn always finishes.** Starting a nest, playing a word and replaying a save never crash and always end, wherever the cells lie. That leaves out running out of memory, and how long they take. The other proofs say that an answer is right, and not that there always is one.
+- **Legal words.** A word is accepted exactly when the game isn't over, the word is listed, and it runs through three to eight different bubbles that each share a wall with the last. A shared wall is at least 12 units long in both cells' outlines, and no outline has a wall that doesn't count. Looking a word up in the list is only tested.
 - **Splitting.** Each traced bubble is replaced by two new ones, which start on either side of where it was. No other splits.
-- **Which bubbles go.** They're the oldest, and exactly as many as the turn's number and the floor of 24 call for. A bubble is gone after a turn exactly if it was traced, or if the picture of that whole word marked it as doomed. Painting that mark amber is only tested.
+- **Which bubbles go.** They're the oldest, and exactly as many as the turn's number and the floor of 24 call for. Apart from the word's own bubbles, they're just the ones that were marked to go once the whole word was traced.
 - **Bursting and merging.** An old bubble that touches the air bursts. Any other merges into its oldest staying neighbor that has room, counting the turn's earlier merges, and bursts only if there's none. That neighbor gets all of its air. This goes by the foam as it lies once the word has split.
-- **Safety.** If an egg has a way in through shared walls, its safety is that of a real one, and none crosses fewer bubbles. If it has none, it loses no water. A way in starts at a cell that touches the air, and finding those cells is only tested.
+- **Safety.** If the air has a way to an egg through shared walls, the egg's safety is the fewest bubbles on any such way. If there's no way, the egg loses no water.
 - **Eggs.** There are always six, which start with five drops. Each loses and gains water by the rule above, being deeper never harms one, and a lost one never comes back. The safety that each turn calls for is only tested.
 - **Turns.** A word takes one turn, and the game is over exactly when the rules above say.
-- **The ending.** An egg has a time to hatch exactly if the game is over and it's alive. The card's sentences say that the foam fell apart exactly when it did, and have a verdict unless that was before the twentieth word. A nest is only called perfect after twenty words, with all six eggs alive. Drawing the tadpoles and the card is only tested.
-- **Relettering.** There's a listed word to trace whenever three bubbles make a chain. The frog changes nothing while any word can be traced. Then she changes only letters, and only in the bubbles that she points out, which spell a word. That every listed word is of a length that can be played is tested, on the whole list.
-- **Choosing a word.** Pressing, dragging, typing, rubbing out and moving the word all keep a chain. Typing drops no letter that it's given, and the search for a word finds every chain that spells it. The page gives it just the first nine, which is already too many to play.
-- **Saving.** Any game that's played comes back from its save's JSON exactly as it was, with its hints and the letters that have yet to be dealt. A save with an illegal move is followed up to that move. The words that are counted as dropped are that one and those after it, and a save with no illegal move has none. The count of hints used stays the same. This holds within one version of the code, and stops short of the browser's storage. Telling the player, and noticing a save that can't be read, are only tested.
-- **Points.** Each word's points and the tadpoles' points follow the rules above, by the eggs that the turn really left sheltered. A word adds just the points that its forecast worked out, and neither a later word nor a hint changes an earlier word's. A game has the same score when it comes back from its save's JSON. Noting that a hint was taken, and putting the points on the page, are only tested.
-- **Taking back.** A word can be taken back exactly when one has been played and the game isn't over. That gives the very game that there was before it, down to the letters that have yet to be dealt, and the score that it had. Playing the word again through the same bubbles gives the very game that it did the first time. A save of the game that's left has every word but that one, and its JSON comes back without it. The button, the keys, and getting that save into the browser and to other tabs are only tested.
-- **Records.** A game that's offered becomes its nest's record exactly if it's the first or scores more. No record is lowered or lost by that, and no other nest's changes. The list is the ten highest, or all if there are fewer, in the order above. The lead over a record is by the rule above. Which games are offered, and keeping the records in the browser, are only tested.
+- **The ending.** An egg hatches exactly if the game is over and it's alive. The card says that the foam fell apart exactly when it did, and has a verdict unless that was before the twentieth word. A nest is only called perfect after twenty words, with all six eggs alive.
+- **Relettering.** There's a listed word to trace whenever three bubbles make a chain. The frog changes nothing while any word can be traced. When none can, she changes only letters, and only in the bubbles that she points out, which spell a word. That every listed word is of a length that can be played is tested, on the whole list.
+- **Choosing a word.** However a word is tapped, dragged, typed, rubbed out or moved, its bubbles make a chain. That a tap or a drag picks the bubbles under the pointer is only tested. Typing loses no letter, and finds a chain that spells the word if there is one. The page ignores letters after the ninth, which is already one too many.
+- **Saving.** A game comes back from its save exactly as it was, with its hints and the letters that have yet to be dealt. If the replay refuses a word, the game stops just before it, and that word and all later ones are counted as dropped. Otherwise none is. The count of hints used stays the same. Noticing a save that can't be read is only tested.
+- **Points.** Each word's points and the tadpoles' points follow the rules above, by the eggs that the turn really left sheltered. A word adds just the points that its forecast worked out, and neither a later word nor a hint changes an earlier word's. A game has the same score when it comes back from its save. Noting that a hint was taken is only tested.
+- **Taking back.** A word can be taken back exactly when one has been played and the game isn't over. That restores the foam, letters, eggs and score from just before it. Playing it again through the same bubbles gives the same foam, letters and eggs as the first time. The new save has every word but that one, and comes back without it. That another tab doesn't save the word again isn't proved, and REVIEWS.md has a case where one does.
+- **Records.** A score that's entered for a nest becomes its record exactly if it's the first or is higher. That lowers and loses no record, and changes no other nest's. The list is the ten highest, or all if there are fewer, in the order above. How far a game is ahead of its record follows the rule above. That every finished game is entered, and no other, is only tested.
 
 ## What's only tested
 
@@ -81,7 +90,7 @@ It's written in Stet, whose pages are experimental. It has only been tried in Ch
 - Which cells touch the air. A slow model, in eye.tests, paints the foam and floods the sky in. Whole games and generated foams have to agree with it, except at a hairline or a pinhole, where the limit is tested on shapes made by hand.
 - The weather, the word list, the dealing of letters, the hints, and two saves from earlier versions. The player, the hints and the frog all go by the list, and words.tests checks it for the slurs that were taken out, with any ending.
 - The page: its gestures, keys, figures, sentences and reloads, and scrolling it on a phone. The forecast's words and drops are in this group, though the turn behind them is proved. Three tested claims in session.stet check after each event that no move or hint is left unsaved, that the save has no playable word after the game's last, and that the chosen word is a chain in the present foam.
-- Taking back on the page: while the foam settles, during a drag, in each dialog, with hints, through reloads and other tabs, in a tab that has missed a save, and on a full disk. If one tab took a word back within a few milliseconds of another's saving, the later save would win. The bar is measured from 320 wide up, with and without a touch screen.
+- Taking back on the page: while the foam settles, during a drag, in each dialog, with hints, through reloads and other tabs, in a tab that has missed a save, and on a full disk. A tab that's used while it's still following another's last move, which can take over a second, may save over a newer one (see REVIEWS.md). The bar is measured from 320 wide up, with and without a touch screen.
 - Records on the page: through reloads, other tabs, a tab that has missed a save, a full disk, spoiled text, and with all 9999. A browser has no lock on its storage, so if two tabs finished games within a few milliseconds, one record could be lost.
 - That the liquid fills closed holes and leaves inlets open, which eye.tests checks too, and that the frog and the eggs' rings stay in bounds through whole games.
 - The canvas: a sample of its pixels, which takes in the amber bubbles, a closed hole, an inlet, the frog's head, squeezed rings, the letters beside the eggs' badges, the tadpoles in the pond, and the figures on the badges and on the drops that float up, which badges.tests reads by their shapes.
