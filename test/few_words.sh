@@ -9,7 +9,7 @@ trap 'rm -rf "$copy"' EXIT
 mkdir -p "$copy/site/src"
 cp package.stet "$copy"
 cp -R site/index.html site/style.css site/public "$copy/site"
-cp site/src/*.stet site/src/*.css site/src/hands.tests "$copy/site/src"
+cp site/src/*.stet site/src/*.css site/src/*.txt site/src/hands.tests "$copy/site/src"
 cp test/few_words/app.tests.in "$copy/site/src/app.tests"
 : > "$copy/site/src/words.txt"
 

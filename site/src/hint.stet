@@ -1,6 +1,6 @@
 // The word that the frog suggests. It's a good one, but not always the best.
 import ./game { Game }
-import ./words { word_list }
+import ./words { is_fit_to_suggest, word_list }
 
 pub const hints_per_game = 3
 
@@ -8,6 +8,15 @@ pub const hints_per_game = 3
 const words_tried = 6
 
 pub fn suggest(position: Game) -> List<Int>? {
+  claim if result is some(trace) {
+    position.board.is_chain(trace) and is_fit_to_suggest(position.board.spell(trace))
+  }
+
+  // She only gives up if no word that's fit to suggest can be traced.
+  claim if result is none and not position.is_over() {
+    every word in word_list() { not (position.board.can_trace(word) and is_fit_to_suggest(word)) }
+  }
+
   if position.is_over() { return none }
   var traces = word_list().flat_map(word => position.board.chains_for(word))
   traces.sort_by(trace => -promise(position, trace))

@@ -18,3 +18,11 @@ pub const pond_words: List<Text> = [
 pub fn is_word(letters: [u8]) -> Bool {
   word_list().any(word => word.bytes == letters) or pond_words.any(word => word.bytes == letters)
 }
+
+// These are sexual, obscene or insulting. They can be played, but the frog never suggests one.
+const unfit_file: Str = embed "unfit_words.txt"
+const unfit_words: List<Text> = unfit_file.lines().map(word => "{word}")
+
+pub fn is_fit_to_suggest(letters: [u8]) -> Bool {
+  not unfit_words.any(word => word.bytes == letters)
+}
