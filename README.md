@@ -29,6 +29,12 @@ It's written in Stet, whose pages are experimental. It has only been tried in Ch
 - A save is followed as far as its last legal move, and the page says how many words were dropped, counting any that come after the game is over. Hints that were used stay used, and one from a dropped turn isn't given again when that turn comes. A save that can't be read gives nest 1, and the page says that too.
 - That sentence goes where a turn's report does, or on the result card, and is an alert for a screen reader. It stays until the player starts on a word or a nest, or takes a word back, and it also shows if the save comes from another tab. Opening the page saves nothing, so a reload says it again until a word is played or taken back, a hint is taken or a nest is started.
 
+### Hints
+
+- The frog never suggests a word whose usual meaning is sexual or obscene, with any ending. Nor these insults: cretin, cripple, greaser, halfwit, imbecile, mammy, moron, niggard, nutter, poof, queer and sissy. They can all still be played. Doubtful words are left out of hints too, but she may still miss one.
+- If nothing else can be traced, Hint says so and clears the word that's being traced. That costs nothing and halves nothing.
+- A hint needn't be the best word. It may even lose an egg that another word would save, and its forecast then warns of that.
+
 ### Points
 
 - Words of three to eight letters are worth 1, 2, 4, 6, 9 and 12, times the sheltered eggs. Those are the living ones that have at least the safety that the turn calls for, once the foam has settled.
@@ -121,4 +127,4 @@ The records are saved apart from the game, each with its words' points, so they 
 
 The page uses Stet's look, dialogs, tooltips and icons, and extra/data_table for the records. It reads Ctrl+Z with shortcuts. It leaves that table for the six eggs, which are a fixed legend with nothing to sort or filter; shortcuts for the other keys, since every letter spells; and toasts, since a turn's report should stay until the next word.
 
-words.txt has about 44,000 words from Vim's English spelling dictionary. Names and slurs have been taken out, and so have many abbreviations. To take out another slur, add its stem to words.tests too.
+words.txt has about 44,000 words from Vim's English spelling dictionary. Names and slurs have been taken out, and so have many abbreviations. To take out another slur, add its stem to words.tests too. unfit_words.txt has the words that are kept out of hints, and words.tests has their stems as well.

@@ -1,6 +1,6 @@
 #!/bin/sh
 # With the real word list, the frog hardly ever has to reletter. So this tests a copy of the page
-# whose words.txt is empty, which leaves only the words that she writes herself.
+# whose words.txt has just one word, which she won't suggest. The rest are those that she writes.
 set -eu
 
 copy=$(mktemp -d)
@@ -11,7 +11,7 @@ cp package.stet "$copy"
 cp -R site/index.html site/style.css site/public "$copy/site"
 cp site/src/*.stet site/src/*.css site/src/*.txt site/src/hands.tests "$copy/site/src"
 cp test/few_words/app.tests.in "$copy/site/src/app.tests"
-: > "$copy/site/src/words.txt"
+echo incest > "$copy/site/src/words.txt"
 
 cd "$copy"
 stet test site/src/app.tests

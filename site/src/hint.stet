@@ -1,4 +1,5 @@
 // The word that the frog suggests. It's a good one, but not always the best.
+import ./board { Board }
 import ./game { Game }
 import ./words { is_fit_to_suggest, word_list }
 
@@ -14,16 +15,37 @@ pub fn suggest(position: Game) -> List<Int>? {
 
   // She only gives up if no word that's fit to suggest can be traced.
   claim if result is none and not position.is_over() {
-    every word in word_list() { not (position.board.can_trace(word) and is_fit_to_suggest(word)) }
+    every word in word_list() {
+      not (position.board.can_trace(word) and is_fit_to_suggest(word))
+    }
   }
 
   if position.is_over() { return none }
-  var traces = word_list().flat_map(word => position.board.chains_for(word))
+  var traces = fit_traces(position.board)
   traces.sort_by(trace => -promise(position, trace))
   traces.truncate(words_tried)
   traces.max_by(trace => health(position.play(trace).after) catch _ {
     panic("a word that was found was refused")
   })
+}
+
+fn fit_traces(cells: Board) -> List<List<Int>> {
+  claim every trace in result {
+    cells.is_chain(trace) and is_fit_to_suggest(cells.spell(trace))
+  }
+
+  claim if result.is_empty() {
+    every word in word_list() { not (cells.can_trace(word) and is_fit_to_suggest(word)) }
+  }
+
+  var traces = List<List<Int>>()
+  for word in word_list() {
+    chains = cells.chains_for(word)
+    prove every trace in chains { cells.spell(trace) == word.bytes }
+    if not chains.is_empty() and is_fit_to_suggest(word) { traces.append(chains) }
+  }
+
+  traces
 }
 
 // A word is promising if it's long, and lies across the air's way to the shallowest eggs.

@@ -207,3 +207,10 @@ test "a hint that was used on a turn that's been dropped isn't given again when 
   play_word(tab, "par")
   expect tab.is_disabled("Hint, 0 left")
 }
+
+test "a save that played a word that the frog won't suggest comes back whole" {
+  set_time_limit(120s)
+  tab = open_with_save(`{"nest_number":8902,"traces":[[38,0,32,7,40,15]],"hinted_turns":[]}`)
+  expect whereabouts(tab) == "Turn 2 of 20. This is nest 8902." and told(tab).is_empty()
+  expect tab.texts(css(".score, .words .spelling")) == ["Score 36", "INCEST"]
+}

@@ -169,9 +169,16 @@ pub fn choose(take word: Selection) {
 
 pub fn show_hint() {
   if catch_up() or not @can_hint { return }
-  choose(Selection { trace: suggest(@current) else return })
+  choose(Selection { trace: suggest(@current) else return say_no_hint() })
   if not @hinted_turns.has(@current.turn()) { @hinted_turns.push(@current.turn()) }
   keep()
+}
+
+fn say_no_hint() {
+  skip_settling()
+  @chosen = Selection {}
+  @news = "The frog has no word to suggest here, so no hint was used."
+  @loss = none
 }
 
 pub fn submit() {

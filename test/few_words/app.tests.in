@@ -1,7 +1,10 @@
-// test/few_words.sh runs these, on a copy of the page that only knows the frog's own words.
+// test/few_words.sh runs these, on a copy of the page that only knows the frog's own words,
+// and one that she won't suggest.
 import test_tabs { BrowserTab, css, wait }
 import ./game { Game, Turn }
-import ./hands { open_first_nest, open_nest, pixel_of, play_word, status_shown, type_letters }
+import ./hands {
+  open_first_nest, open_nest, pixel_of, play_word, status_shown, type_letters, word_shown,
+}
 import ./words { pond_words }
 
 with test_tabs
@@ -85,4 +88,16 @@ test "a nest that's dealt with no word gets one before its first turn" {
   expect tab.texts(css(".turn h2")) == ["Turn 1 of 20"]
   play_word(tab, word)
   expect tab.texts(css(".words .spelling")) == [word.upper_ascii()]
+}
+
+test "with no word that's fit to suggest, Hint says so, costs nothing and halves nothing" {
+  set_time_limit(120s)
+  tab = open_nest(8902)
+  type_letters(tab, each("", "incest"))
+  tab.click("Hint, 3 left")
+  expect status_shown(tab) == "The frog has no word to suggest here, so no hint was used."
+  expect word_shown(tab) == "" and tab.is_enabled("Hint, 3 left")
+  play_word(tab, "incest")
+  tab.reload()
+  expect tab.texts(css(".words li")) == ["INCEST 36 points"] and tab.is_enabled("Hint, 3 left")
 }
