@@ -1,10 +1,13 @@
+import json
 import random
 import test_tabs { BrowserTab, css, wait }
 import ./game { Game }
 import ./hands {
-  canvas, click_each, drag_through, open_first_nest, pixel_of, point_at, status_shown, type_letters,
-  wait_for_foam, word_shown,
+  canvas, click_each, drag_through, open_first_nest, open_with_save, pixel_of, point_at,
+  status_shown, type_letters, wait_for_foam, word_shown,
 }
+import ./players { fern_dries_out }
+import ./save { Save }
 
 with test_tabs
 
@@ -155,6 +158,25 @@ test "Enter on a button presses that button, and doesn't play the word" {
   type_letters(tab, "torch")
   tab.press_in("Turn sound off", "enter")
   expect tab.is_visible("Turn sound on") and word_shown(tab) == "TORCH"
+}
+
+fn hold_enter(tab: BrowserTab, repeats: Int) {
+  tab.key_down("enter")
+  for _ in 0..repeats { tab.key_repeat("enter") }
+  tab.key_up("enter")
+}
+
+test "holding Enter on Hint only shows the word, and a fresh press plays it" {
+  set_time_limit(10m)
+  tab = open_with_save(json.encode(Save { ..fern_dries_out, traces: fern_dries_out.traces[..19] }))
+  tab.set_reduced_motion(true)
+  tab.focus("Hint, 3 left")
+  hold_enter(tab, 4)
+  expect word_shown(tab) == "PANELIST" and status_shown(tab).starts_with("30 points")
+  expect tab.texts(css(".turn h2, .score")) == ["Turn 20 of 20", "Score 966"]
+  expect tab.is_enabled("Hint, 2 left")
+  tab.press("enter")
+  expect tab.texts(css(".ending .total dd")) == ["1466"]
 }
 
 // The handlers and the drawing aren't proved to be free of panics. Any panic fails this test, and
