@@ -160,23 +160,52 @@ test "Enter on a button presses that button, and doesn't play the word" {
   expect tab.is_visible("Turn sound on") and word_shown(tab) == "TORCH"
 }
 
-fn hold_enter(tab: BrowserTab, repeats: Int) {
-  tab.key_down("enter")
-  for _ in 0..repeats { tab.key_repeat("enter") }
-  tab.key_up("enter")
-}
-
 test "holding Enter on Hint only shows the word, and a fresh press plays it" {
   set_time_limit(10m)
   tab = open_with_save(json.encode(Save { ..fern_dries_out, traces: fern_dries_out.traces[..19] }))
   tab.set_reduced_motion(true)
   tab.focus("Hint, 3 left")
-  hold_enter(tab, 4)
+  tab.key_down("enter")
+  for _ in 0..4 { tab.key_repeat("enter") }
+  tab.key_up("enter")
   expect word_shown(tab) == "PANELIST" and status_shown(tab).starts_with("30 points")
   expect tab.texts(css(".turn h2, .score")) == ["Turn 20 of 20", "Score 966"]
   expect tab.is_enabled("Hint, 2 left")
   tab.press("enter")
   expect tab.texts(css(".ending .total dd")) == ["1466"]
+}
+
+test "wherever the focus is, holding Enter does nothing more than its press did" {
+  set_time_limit(10m)
+  tab = open_first_nest()
+  tab.set_reduced_motion(true)
+  for stop in 0..tab.count(css("button, [tabindex='0']")) {
+    tab.store(:local, "foam-nest", json.encode(Save { traces: [torch()] }))
+    tab.press("escape")
+    type_letters(tab, "par")
+    for _ in 0..stop { tab.press("tab") }
+    tab.key_down("enter")
+    pressed = (tab.screen(), tab.stored(:local, "foam-nest"))
+    for _ in 0..2 {
+      tab.key_repeat("enter")
+      expect (tab.screen(), tab.stored(:local, "foam-nest")) == pressed
+    }
+
+    tab.key_up("enter")
+  }
+}
+
+test "an Enter that was down before the word was traced doesn't play it" {
+  set_time_limit(120s)
+  tab = open_first_nest()
+  tab.key_down("enter")
+  click_each(tab, Game(1), torch())
+  tab.click(css("h1"))
+  for _ in 0..2 {
+    tab.key_repeat("enter")
+    expect word_shown(tab) == "TORCH"
+    tab.focus(canvas)
+  }
 }
 
 // The handlers and the drawing aren't proved to be free of panics. Any panic fails this test, and
