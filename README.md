@@ -19,6 +19,7 @@ It's written in Stet, whose pages are experimental. It has only been tried in Ch
 
 - A word is three to eight letters from the built-in list. Each bubble must share a wall with the last, and none is used twice. Cells that meet along too short a wall to see are drawn apart, and don't count.
 - The list leaves out any word whose usual meaning is a slur on a race, nation, religion, sexuality or disability, with its plurals and other endings. A word whose usual meaning is harmless stays. The list may still miss one. A word that's been taken out is refused like any other that isn't listed, so a save that played it is cut short there.
+- Holding Enter does just what one press does, so only a fresh press plays a word.
 - Each bubble in the word splits into two new ones, with new letters.
 - Then the oldest bubbles go: three at first, four from turn 9 and five from turn 17, but never so many that fewer than 24 are left. One that touches the air bursts. Any other merges into its oldest neighbor that's staying and has room, or else bursts. A new bubble holds 4 to 6 measures of air, and has room for 11. The foam settles.
 - An egg's safety is the fewest bubbles between it and the air. Another egg isn't a bubble. An egg that's adrift in a closed hole, with no chain of walls to the outside, has safety 4, which is enough for any weather. That's so even if the hole's rim is one bubble thick.

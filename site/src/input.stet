@@ -62,6 +62,11 @@ pub fn submit() {
   session.submit()
 }
 
+// A key that's held down may have been pressed for something else, such as a hint.
+pub fn press_enter(event: KeyEvent) {
+  if not event.repeat { submit() }
+}
+
 pub fn take_back() {
   @drag = none
   session.take_back()
@@ -87,7 +92,7 @@ pub fn press_key(event: KeyEvent) {
   (word, cells) = (session.chosen, session.current.board)
   match event.key.lower_ascii().bytes {
     // Nothing has the focus. The nest and the buttons hear Enter for themselves.
-    "enter" if event.target_is_self => submit()
+    "enter" if event.target_is_self => press_enter(event)
     "escape" => clear()
     "backspace" => session.choose(word.shortened())
     "arrowright" => session.choose(word.moved(cells, 1))

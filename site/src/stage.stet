@@ -17,7 +17,7 @@ pub view Nest() {
     on.pointermove={input.move(event)}
     on.pointerup={input.release(event)}
     on.pointercancel={input.cancel(event)}
-    on.keydown.enter.prevent={input.submit()}
+    on.keydown.enter.prevent={input.press_enter(event)}
     on.mount={await animate(element)}
   ></canvas>
   <ol class="bubbles sr-only" aria-label="Bubbles, oldest first">
