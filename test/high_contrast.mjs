@@ -30,8 +30,12 @@ const lookAlike = (first, second) =>
 const shows = (picture, color) =>
   picture.filter(pixel => Buffer.from(pixel).toString("hex") === color).length >= 30
 
+// The colors that the page gives as keys to the canvas, which keeps its own.
+const keys = [[".name i", eggColors], [".due", ["ffc261"]], ["dialog .traced, dialog .doomed", ["a5ec62", "ffc261"]]]
+
 await withChromium(async open => {
   const page = await open()
+  const failures = []
   for (const scheme of ["light", "dark"]) {
     await page.send("Emulation.setEmulatedMedia", {
       features: [
@@ -57,12 +61,23 @@ await withChromium(async open => {
       marks.full ??= drops[0]
       marks[mark] = drops[irisLastDrop]
       const notFull = [...drops.keys()].filter(i => !lookAlike(drops[i], marks.full))
-      assert.deepEqual(notFull, [irisLastDrop], `the drops that aren't full, with one ${mark}, in ${scheme}`)
+      if (notFull.join() !== `${irisLastDrop}`) failures.push(`${scheme}: the ${mark} drop doesn't stand out`)
     }
 
-    const swatches = await pictures(page, ".name i")
-    for (const [egg, color] of eggColors.entries()) {
-      assert(shows(swatches[egg], color), `egg ${egg + 1} has no color in ${scheme}`)
+    for (const first in marks) {
+      for (const second in marks) {
+        if (first < second && lookAlike(marks[first], marks[second])) {
+          failures.push(`${scheme}: ${first} and ${second} drops look alike`)
+        }
+      }
+    }
+
+    for (const [selector, colors] of keys) {
+      if (selector.startsWith("dialog")) await page.clickAt(await page.middleOf(".buttons button"))
+      const swatches = await pictures(page, selector)
+      if (!colors.every((color, i) => shows(swatches[i], color))) failures.push(`${scheme}: ${selector} lost a color`)
     }
   }
+
+  assert.deepEqual(failures, [])
 })
