@@ -49,4 +49,5 @@
   background: #ffc261;
   outline: 1.5px dashed #a4570e;
   outline-offset: -4px;
+  forced-color-adjust: none;
 }

@@ -15,6 +15,7 @@ i {
   font-size: 1.15rem;
   font-style: normal;
   font-weight: 700;
+  forced-color-adjust: none;
 }
 
 .traced { background: #a5ec62 }

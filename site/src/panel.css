@@ -33,3 +33,18 @@ footer { display: grid; gap: 10px; margin-top: auto }
   aside { gap: 14px; padding-block: 16px }
   .eggs li { height: 27px }
 }
+
+/* High contrast takes away backgrounds. A drop is then told by its fill and its sign, not its hue. */
+@media (forced-colors: active) {
+  .name i { forced-color-adjust: none; border: 1px solid CanvasText }
+
+  .drops { gap: 4px }
+  .drops i { forced-color-adjust: none; position: relative; width: 16px; height: 16px }
+  .drops :is(i, .full, .losing, .gaining) { border-color: CanvasText; background: Canvas }
+  .drops .full { background: CanvasText }
+
+  .losing::before, .gaining::before, .gaining::after { content: ""; position: absolute; inset: 5.5px 1.5px; rotate: -45deg }
+  .losing::before { background: Canvas }
+  .gaining::before, .gaining::after { background: CanvasText }
+  .gaining::after { rotate: 45deg }
+}
