@@ -1,0 +1,78 @@
+// What a hint costs, on the page, as words are taken back and played again.
+import test_tabs { BrowserTab, css }
+import ./hands { open_first_nest, open_with_save, status_shown, type_letters, word_shown }
+
+with test_tabs
+
+// With reduced motion, there's no waiting for the foam.
+fn still(tab: BrowserTab) -> BrowserTab {
+  tab.set_reduced_motion(true)
+  tab
+}
+
+fn play(tab: BrowserTab, words: [Str]) {
+  for word in words {
+    type_letters(tab, word)
+    tab.press("enter")
+  }
+}
+
+fn take_back(tab: BrowserTab, words: Int) {
+  for _ in 0..words { tab.click("Take back") }
+}
+
+fn totals(tab: BrowserTab) -> Text {
+  "{tab.texts(css(".score")).join("")}. {tab.name_of(css(".hint"))}"
+}
+
+test "a hint still halves its foam's word when that foam is taken back and comes again" {
+  set_time_limit(5m)
+  tab = still(open_first_nest())
+  play(tab, ["torch"])
+  for label in ["Hint, 3 left", "Take back"] { tab.click(label) }
+  tab.reload()
+  play(tab, ["torch"])
+  tab.click("Hint, 2 left")
+  expect word_shown(tab) == "ARDOURS" and status_shown(tab).starts_with("18 points")
+  tab.press("enter")
+  expect totals(tab) == "Score 42. Hint, 2 left"
+  tab.reload()
+  for either in [tab, open_first_nest()] { expect totals(either) == "Score 42. Hint, 2 left" }
+}
+
+test "another foam on a hint's turn isn't halved and costs a hint, and a new game starts afresh" {
+  set_time_limit(5m)
+  tab = still(open_first_nest())
+  play(tab, ["torch", "par"])
+  tab.click("Hint, 3 left")
+  take_back(tab, 2)
+  play(tab, ["toads", "carol"])
+  expect totals(tab) == "Score 48. Hint, 2 left"
+  tab.click("Hint, 2 left")
+  take_back(tab, 2)
+  play(tab, ["torch", "par", "bolero"])
+  expect tab.texts(css(".words li")) == ["TORCH 24 points", "PAR 5 points", "BOLERO 18 points"]
+  expect totals(tab) == "Score 47. Hint, 1 left"
+
+  tab.click("New nest")
+  tab.type(css("dialog input"), "1")
+  tab.click("Start")
+  play(tab, ["torch", "par", "bolero"])
+  expect totals(tab) == "Score 65. Hint, 3 left"
+}
+
+test "an older save's hint stays with its foam, and one that it had dropped halves nothing" {
+  set_time_limit(5m)
+  (turn, said) = each(("-1", "Score 60. Hint, 2 left"), ("1", "Score 42. Hint, 2 left"))
+  tab = still(
+    open_with_save(
+      `{"nest_number":1,"traces":[[9,19,12,27,30],[33,22,37,7,0,19,38]],"hinted_turns":[`
+        + turn
+        + `]}`
+    )
+  )
+  expect totals(tab) == said
+  take_back(tab, 2)
+  play(tab, ["torch", "ardours"])
+  expect totals(tab) == said
+}
