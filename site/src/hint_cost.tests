@@ -1,4 +1,5 @@
 // What a hint costs, on the page, as words are taken back and played again.
+import random
 import test_tabs { BrowserTab, css }
 import ./hands { open_first_nest, open_with_save, status_shown, type_letters, word_shown }
 
@@ -75,4 +76,39 @@ test "an older save's hint stays with its foam, and one that it had dropped halv
   take_back(tab, 2)
   play(tab, ["torch", "ardours"])
   expect totals(tab) == said
+}
+
+// Words that can follow these in nest 1, each with its points when it isn't halved.
+table words_after(words: Str) -> List<(Text, Int)> {
+  ""          => [("torch", 24), ("toads", 24)]
+  "torch"     => [("par", 5), ("ardours", 36)]
+  "toads"     => [("carol", 24)]
+  "torch par" => [("bolero", 36)]
+  else        => []
+}
+
+test "however a game wanders, just the foams that had a hint are halved, and at most three have one" {
+  set_time_limit(10m)
+  var rng = random.new(each(0..2)), words = List<Text>(), points = List<Int>(), hinted = Set<Text>()
+  tab = still(open_first_nest())
+  for _ in 0..40 {
+    foam = words.join(" ")
+    can_hint = hinted.has(foam) or hinted.size < 3
+    expect tab.is_enabled(css(".hint")) == can_hint
+    match rng.below(10) {
+      0..=3 => if rng.choice(words_after(foam)) is some((word, full)) {
+        play(tab, [word])
+        words.push(word)
+        points.push(if hinted.has(foam) { full / 2 } else { full })
+      }
+      4..=6 => if words.pop() is not none and points.pop() is not none { take_back(tab, 1) }
+      7..=8 => if can_hint {
+        for target in [css(".hint"), "Clear"] { tab.click(target) }
+        _ = hinted.add(foam)
+      }
+      else => tab.reload()
+    }
+
+    expect totals(tab) == "Score {points.sum()}. Hint, {3 - hinted.size} left"
+  }
 }
