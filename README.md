@@ -11,10 +11,6 @@ Drag through a word and let go to play it. Or tap its bubbles or type it, see wh
 
 It's written in Stet, whose pages are experimental. It has only been tried in Chromium.
 
-## An open question
-
-- Should a hint still halve its turn if the player takes back the word before it, and then plays that word again? It doesn't for now, just as for a turn that's dropped from a save. The hint stays used, but its foam comes back, so a player who remembers the hinted word gets full points for it. To stop that, a save would have to hold the foam that each hint was for.
-
 ## The rules
 
 - A word is three to eight letters from the built-in list. Each bubble must share a wall with the last, and none is used twice. Cells that meet along too short a wall to see are drawn apart, and don't count.
@@ -28,11 +24,13 @@ It's written in Stet, whose pages are experimental. It has only been tried in Ch
 - With forced colors, the panel draws a full drop solid and an empty one in outline. One that a word would cost has a minus, and one that it would gain has a plus. The colors beside the names, and the other keys to the canvas, stay as they are.
 - If no word can be traced, the frog writes one into the foam. That takes no turn.
 - The game ends after twenty turns, or when no egg is left, or if the foam ever falls apart so that no three bubbles make a chain. Each living egg hatches. If the foam falls apart with fewer than twenty words played, the result card gives the count, says why the game ended, and has no verdict.
-- A save is followed as far as its last legal move, and the page says how many words were dropped, counting any that come after the game is over. Hints that were used stay used, and one from a dropped turn isn't given again when that turn comes. A save that can't be read gives nest 1, and the page says that too.
+- A save is followed as far as its last legal move, and the page says how many words were dropped, counting any that come after the game is over. Hints that were used stay used. A save that can't be read gives nest 1, and the page says that too.
 - That sentence goes where a turn's report does, or on the result card, and is an alert for a screen reader. It stays until the player starts on a word or a nest, or takes a word back, and it also shows if the save comes from another tab. Opening the page saves nothing, so a reload says it again until a word is played or taken back, a hint is taken or a nest is started.
 
 ### Hints
 
+- A game has hints for at most three foams, and a hint belongs to the foam that it was given for. Whenever the same words through the same bubbles bring that foam back, its turn is halved, and Hint shows it again for free. That holds however far back the game went, or was cut short, after a reload and in other tabs. Any other foam on that turn isn't halved, and a hint there costs one. A new game starts afresh.
+- An older save only has its hints' turns, so each goes to the foam that the save's words had reached by then. One that was already dropped stays used, and halves nothing.
 - The frog never suggests a word whose usual meaning is sexual or obscene, with any ending. Nor these insults: cretin, cripple, greaser, halfwit, imbecile, mammy, moron, niggard, nutter, poof, queer and sissy. They can all still be played. Doubtful words are left out of hints too, but she may still miss one.
 - If nothing else can be traced, Hint says so and clears the word that's being traced. That costs nothing and halves nothing.
 - A hint needn't be the best word. It may even lose an egg that another word would save, and its forecast then warns of that.
@@ -40,8 +38,7 @@ It's written in Stet, whose pages are experimental. It has only been tried in Ch
 ### Points
 
 - Words of three to eight letters are worth 1, 2, 4, 6, 9 and 12, times the sheltered eggs. Those are the living ones that have at least the safety that the turn calls for, once the foam has settled.
-- A word that has already been played in this game scores 0, through whichever bubbles. On a turn with a hint, any word scores half, rounded down. A hint from a dropped turn halves nothing.
-- A hint does halve the turn at which a damaged save is cut short. That turn's word is dropped, but the game is back at the very foam that the hint was for, and shows it again for free. Only the turns after it count as dropped.
+- A word that has already been played in this game scores 0, through whichever bubbles. On a foam that has had a hint, any word scores half, rounded down.
 - However the game ends, each tadpole adds 50, and 10 for each of its drops.
 - The forecast's points are the points that the word gets. A score is worked out from the saved moves and hints, so a reload never changes it and older saves have one too. Scoring changes no letter, move or drop.
 
@@ -54,7 +51,7 @@ It's written in Stet, whose pages are experimental. It has only been tried in Ch
 - A word that's taken back and played again through the same bubbles gives the same foam, letters and eggs as the first time.
 - A word that's been taken back stays gone, after a reload and in other tabs. So a tab that has missed a save, as a frozen one can, doesn't act on its old game. When it's asked to play a word, take one back or give a hint, it catches up instead.
 - For the same reason, if the browser has saved a word and then refuses the save that leaves it out, the word stays played, and the page says why.
-- No hint comes back. As with a save that's cut short, a hint on the turn that the game goes back to still halves it, and can be seen again for free. One from a later turn stays used, halves nothing, and isn't given again when that turn comes.
+- No hint comes back. Each stays with its foam.
 
 ### Records
 

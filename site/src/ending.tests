@@ -5,6 +5,7 @@ import ./hands { open_first_nest, play_last_word }
 import ./names { EggName }
 import ./players { all_moves, fern_dries_out, play_through }
 import ./save { Save }
+import ./used_hints { UsedHints }
 
 with test_tabs
 
@@ -60,7 +61,7 @@ test "after the twentieth turn the tadpoles are counted, and the best count is k
 test "the game ends early if every egg dries out, and the nest can be tried again" {
   set_time_limit(10m)
   history = play_through(94, :shortest)
-  tab = finish(Save.of(history[history.size - 1], []))
+  tab = finish(Save.of(history[history.size - 1], UsedHints {}))
   wait(4s)
   expect tab.texts(css(".ending h2")) == ["No tadpoles"] and tab.count(css(".words li")) == 18
   expect tab.texts(css(".ending p"))

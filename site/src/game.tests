@@ -4,6 +4,7 @@ import ./grids { block }
 import ./players { Style, after_words, all_dry_out, all_moves, fern_dries_out, play_through }
 import ./reletter { is_stuck }
 import ./shape { Shape, share_wall }
+import ./used_hints { UsedHints }
 import ./vector { Vector }
 import ./wording { report }
 import ./words { pond_words, word_list }
@@ -208,7 +209,8 @@ test "when a turn leaves no word, the frog writes one for free, and it can be pl
   turn = position.play(all_moves(position)[0])
   expect turn.relettered.size == word_size and turn.after.turn() == 1
   expect pond_words.has(turn.after.board.spell(turn.relettered).utf8_lossy())
-  expect report(position, turn, []).ends_with("the frog relettered {word_size} bubbles for free.")
+  expect report(position, turn, UsedHints {})
+    .ends_with("the frog relettered {word_size} bubbles for free.")
 
   dealt = turn.whipped.board().letters[turn.fates.size..]
   unhelped = Board { ..turn.after.board, letters: dealt }

@@ -4,6 +4,7 @@ import test_tabs { BrowserTab, css, open_blank_tab, wait }
 import ./camera { Camera }
 import ./game { Game }
 import ./save { Save }
+import ./used_hints { UsedHints }
 import ./vector { Vector }
 
 pub const canvas = css("canvas")
@@ -25,7 +26,7 @@ pub fn open_nest(nest_number: Int) -> BrowserTab {
 
 pub fn open_saved(position: Game) -> BrowserTab {
   tab = open_first_nest()
-  tab.store(:local, "foam-nest", json.encode(Save.of(position, [])))
+  tab.store(:local, "foam-nest", json.encode(Save.of(position, UsedHints {})))
   tab
 }
 

@@ -3,8 +3,6 @@ import ./board { Board }
 import ./game { Game }
 import ./words { is_fit_to_suggest, word_list }
 
-pub const hints_per_game = 3
-
 // Trying a word means settling the foam twice, so only the most promising are tried.
 const words_tried = 6
 

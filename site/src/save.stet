@@ -1,6 +1,7 @@
 // What the browser keeps of a game. The foam isn't kept, since playing the moves again rebuilds it.
 import json { Json }
 import ./game { Game, Refusal }
+import ./used_hints { UsedHints }
 
 pub const nest_count = 9999
 
@@ -12,7 +13,10 @@ pub type NestNumber = Int where 1 <= it <= nest_count, "Choose a number from 1 t
 pub data Save {
   nest_number: NestNumber = 1,
   traces: List<List<Int>> = [],
+
+  // Earlier versions only know the hints by their turns, and leave out the foams when they save.
   hinted_turns: List<Int> = [],
+  hinted_foams: List<List<List<Int>>?> = [],
 }
 
 pub Save is Json
@@ -20,9 +24,24 @@ pub Save is Json
 // How much of a saved game didn't come back.
 pub type Loss = everything | last_words(Int)
 
-pub fn Save.of(position: Game, hinted_turns: [Int]) -> Save {
+pub fn Save.of(position: Game, hints: UsedHints) -> Save {
+  claim result.hints() == hints
+
   traces = position.moves.map(move => move.trace)
-  Save { nest_number: position.nest_number, traces, hinted_turns }
+  hinted_turns = hints.foams.map(foam => {
+    if foam is some(way) and traces.starts_with(way) { way.size } else { dropped_turn }
+  })
+
+  Save { nest_number: position.nest_number, traces, hinted_turns, hinted_foams: hints.foams }
+}
+
+pub fn Save.hints(self) -> UsedHints {
+  if not @hinted_foams.is_empty() { return UsedHints { foams: @hinted_foams } }
+  UsedHints { foams: @hinted_turns.map(turn => @way_to(turn)) }
+}
+
+fn Save.way_to(self, turn: Int) -> List<List<Int>>? {
+  if 0 <= turn <= @traces.size { @traces[..turn] } else { none }
 }
 
 fn followed(position: Game, trace: [Int]) -> Game? {
@@ -66,16 +85,21 @@ pub fn Save.loss(self, resumed: Game) -> Loss? {
   if dropped == 0 { none } else { :last_words(dropped) }
 }
 
-// A hint on a turn that was dropped stays used, but mustn't pay for that turn when it comes again.
-pub fn Save.hints_used(self, resumed: Game) -> List<Int> {
-  claim result.size == @hinted_turns.size
-  claim every turn in result { turn <= resumed.turn() }
-  claim every turn in 0..=resumed.turn() { result.has(turn) == @hinted_turns.has(turn) }
-  claim every i, turn in @hinted_turns {
-    if turn <= resumed.turn() { result[i] == turn } else { result[i] < 0 }
+// A save from an earlier version has used as many hints as it had, on the same turns.
+pub proof fn older_hints_are_kept(kept: Save) {
+  require kept.hinted_foams.is_empty()
+  claim if Game(kept.nest_number) returns _
+      and kept.replayed() returns resumed
+      and kept.hints() returns hints {
+    hints.foams.size == kept.hinted_turns.size
+      and (every turn in 0..=resumed.turn() {
+        hints.covers(resumed.moves[..turn]) == kept.hinted_turns.has(turn)
+      })
   }
 
-  @hinted_turns.map(turn => if turn <= resumed.turn() { turn } else { dropped_turn })
+  if Game(kept.nest_number) returns first and kept.replayed() returns resumed {
+    remembers_its_moves(first, kept.traces[..resumed.turn()])
+  }
 }
 
 // There's a loss exactly when the save can't be played to its end, and it counts the moves from
@@ -97,14 +121,14 @@ pub proof fn loss_is_counted(kept: Save) {
 
 // Any game that has been played comes back from its save's text exactly as it was, down to the
 // letters that have yet to be dealt. So do the hints that were used.
-pub proof fn comes_back(nest_number: NestNumber, traces: List<List<Int>>, hinted_turns: List<Int>) {
+pub proof fn comes_back(nest_number: NestNumber, traces: List<List<Int>>, hints: UsedHints) {
   claim if Game(nest_number) returns first
       and played(first, traces) is some(position)
-      and Save.of(position, hinted_turns) returns kept
+      and Save.of(position, hints) returns kept
       and json.encode(kept) returns text
       and json.try_decode<Save>(text) returns found {
     found is some(loaded)
-      and loaded.hinted_turns == hinted_turns
+      and loaded.hints() == hints
       and (if loaded.replayed() returns resumed { identical(resumed, position) })
   }
 
@@ -130,11 +154,11 @@ pub proof fn takes_back_one_word(nest_number: NestNumber, traces: List<List<Int>
 }
 
 // The save has every word but the one that was taken back, and its text comes back without it.
-pub proof fn stays_gone(nest_number: NestNumber, traces: List<List<Int>>, hinted_turns: List<Int>) {
+pub proof fn stays_gone(nest_number: NestNumber, traces: List<List<Int>>, hints: UsedHints) {
   claim if Game(nest_number) returns first
       and played(first, traces) is some(position)
       and position.taken_back() is some(earlier)
-      and Save.of(earlier, hinted_turns) returns kept {
+      and Save.of(earlier, hints) returns kept {
     kept.traces == traces[..traces.size - 1]
       and (if json.encode(kept) returns text and json.try_decode<Save>(text) returns found {
         found is some(loaded)
@@ -144,7 +168,7 @@ pub proof fn stays_gone(nest_number: NestNumber, traces: List<List<Int>>, hinted
 
   takes_back_one_word(nest_number, traces)
   if not traces.is_empty() and Game(nest_number) returns first {
-    comes_back(nest_number, traces[..traces.size - 1], hinted_turns)
+    comes_back(nest_number, traces[..traces.size - 1], hints)
     remembers_its_moves(first, traces[..traces.size - 1])
   }
 }

@@ -16,10 +16,17 @@ test "a game that an earlier version saved is followed to its end" {
 test "a game comes back from its save's text at its start, in its middle and at its end" {
   set_time_limit(120s)
   history = play_through(9999, :careless)
-  for position in [history[0], history[9], history[history.size - 1]] {
-    kept = json.decode<Save>(json.encode(Save.of(position, [0, 7])))
+  hints = UsedHints {}.including(history[0].moves).including(history[7].moves)
+  for (position, hinted_turns) in [
+    (history[0], [0, -1]),
+    (history[9], [0, 7]),
+    (history[history.size - 1], [0, 7]),
+  ] {
+    kept = json.decode<Save>(json.encode(Save.of(position, hints)))
     resumed = kept.replayed()
     expect resumed.foam == position.foam and resumed.eggs == position.eggs
-    expect resumed.moves == position.moves and kept.hinted_turns == [0, 7]
+    expect resumed.moves == position.moves
+      and kept.hints() == hints
+      and kept.hinted_turns == hinted_turns
   }
 }

@@ -2,6 +2,7 @@
 import json
 import ./game { Game, Move }
 import ./save { NestNumber, Save, comes_back, played }
+import ./used_hints { UsedHints }
 
 pub const points_per_tadpole = 50
 pub const points_per_drop = 10
@@ -20,19 +21,19 @@ pub table worth_of(letters: Int) -> Int {
 // How one word's points are reached.
 pub data Tally { worth: Int, sheltered: Int, is_repeat: Bool, is_halved: Bool }
 
-pub fn Tally.of(moves: [Move], hinted_turns: [Int], turn: Int) -> Tally {
+pub fn Tally.of(moves: [Move], hints: UsedHints, turn: Int) -> Tally {
   move = moves[turn]
   Tally {
     worth: worth_of(move.trace.size),
     sheltered: move.sheltered,
     is_repeat: moves[..turn].any(earlier => earlier.word == move.word),
-    is_halved: hinted_turns.has(turn),
+    is_halved: hints.covers(moves[..turn]),
   }
 }
 
 // This is for the word that has just been played, or for the one that a forecast tries.
-pub fn Tally.of_last_word(position: Game, hinted_turns: [Int]) -> Tally {
-  Tally.of(position.moves, hinted_turns, position.turn() - 1)
+pub fn Tally.of_last_word(position: Game, hints: UsedHints) -> Tally {
+  Tally.of(position.moves, hints, position.turn() - 1)
 }
 
 pub fn Tally.points(self) -> Int {
@@ -42,14 +43,14 @@ pub fn Tally.points(self) -> Int {
 
 pub data Score { word_points: List<Int>, for_tadpoles: Int }
 
-pub fn Score.of(position: Game, hinted_turns: [Int]) -> Score {
+pub fn Score.of(position: Game, hints: UsedHints) -> Score {
   claim result.word_points.size == position.turn()
   claim every turn, move in position.moves {
     if 3 <= move.trace.size <= 8 {
       full = [1, 2, 4, 6, 9, 12][move.trace.size - 3] * move.sheltered
       is_repeat = any earlier in 0..turn { position.moves[earlier].word == move.word }
-      result.word_points[turn]
-        == if is_repeat { 0 } else if hinted_turns.has(turn) { full / 2 } else { full }
+      had_hint = hints.covers(position.moves[..turn])
+      result.word_points[turn] == if is_repeat { 0 } else if had_hint { full / 2 } else { full }
     }
   }
 
@@ -64,7 +65,7 @@ pub fn Score.of(position: Game, hinted_turns: [Int]) -> Score {
   claim every points in result.word_points { 0 <= points <= 72 }
 
   word_points =
-    List.filled_by(position.turn(), turn => Tally.of(position.moves, hinted_turns, turn).points())
+    List.filled_by(position.turn(), turn => Tally.of(position.moves, hints, turn).points())
   tadpoles = position.eggs.filter(egg => position.is_over() and egg.is_alive())
   Score {
     word_points,
@@ -81,58 +82,62 @@ pub fn Score.total(self) -> Int {
 }
 
 // A word adds the points that its forecast gave, and changes no earlier word's.
-pub proof fn forecast_is_kept(before: Game, trace: List<Int>, hinted_turns: List<Int>) {
+pub proof fn forecast_is_kept(before: Game, trace: List<Int>, hints: UsedHints) {
   claim if before.play(trace) returns turn
-      and Tally.of_last_word(turn.after, hinted_turns) returns forecast
-      and Score.of(before, hinted_turns) returns earlier
-      and Score.of(turn.after, hinted_turns) returns later {
+      and Tally.of_last_word(turn.after, hints) returns forecast
+      and Score.of(before, hints) returns earlier
+      and Score.of(turn.after, hints) returns later {
     later.word_points == earlier.word_points + [forecast.points()]
   }
 }
 
 // Taking a hint costs nothing that has already been scored.
-pub proof fn hint_takes_nothing_back(
-  position: Game,
-  hinted_turns: List<Int>,
-  with_hint: List<Int>,
-) {
-  require with_hint == hinted_turns + [position.turn()]
-  claim if Score.of(position, hinted_turns) returns earlier
+pub proof fn hint_takes_nothing_back(position: Game, hints: UsedHints) {
+  require hints.allows(position.moves)
+  claim if hints.including(position.moves) returns with_hint
+      and Score.of(position, hints) returns earlier
       and Score.of(position, with_hint) returns later {
     later == earlier
   }
 }
 
-// Taking a word back leaves the score that there was before it, whichever turns had hints.
-pub proof fn score_goes_back(before: Game, trace: List<Int>, hinted_turns: List<Int>) {
+// Once a foam has had a hint, any word that's played on it scores half, in whichever game comes
+// to it by the same traces.
+pub proof fn hint_is_never_dodged(hinted: Game, hints: UsedHints, later: Game) {
+  require later.turn() > hinted.turn()
+  require later.moves[..hinted.turn()].map(move => move.trace)
+    == hinted.moves.map(move => move.trace)
+  claim if hints.covers(hinted.moves)
+      and Score.of(later, hints) returns score
+      and Score.of(later, UsedHints {}) returns unhinted {
+    score.word_points[hinted.turn()] == unhinted.word_points[hinted.turn()] / 2
+  }
+}
+
+// Taking a word back leaves the score that there was before it, whichever foams had hints.
+pub proof fn score_goes_back(before: Game, trace: List<Int>, hints: UsedHints) {
   claim if before.play(trace) returns turn
       and turn.after.taken_back() is some(earlier)
-      and Save.of(turn.after, hinted_turns) returns whole
-      and whole.hints_used(earlier) returns hints
-      and Score.of(before, hinted_turns) returns score
+      and Score.of(before, hints) returns score
       and Score.of(earlier, hints) returns restored {
     restored == score
   }
 }
 
 // Any game that has been played has the same score when it comes back from its save's text.
-pub proof fn score_comes_back(
-  nest_number: NestNumber,
-  traces: List<List<Int>>,
-  hinted_turns: List<Int>,
-) {
+pub proof fn score_comes_back(nest_number: NestNumber, traces: List<List<Int>>, hints: UsedHints) {
   claim if Game(nest_number) returns first
       and played(first, traces) is some(position)
-      and Score.of(position, hinted_turns) returns score
-      and Save.of(position, hinted_turns) returns kept
+      and Score.of(position, hints) returns score
+      and Save.of(position, hints) returns kept
       and json.encode(kept) returns text
       and json.try_decode<Save>(text) returns found
       and found is some(loaded)
       and loaded.replayed() returns resumed
-      and loaded.hints_used(resumed) returns hints
-      and Score.of(resumed, hints) returns reloaded {
+      and loaded.hints() returns loaded_hints
+      and Score.of(resumed, loaded_hints) returns reloaded {
     reloaded == score
   }
 
-  comes_back(nest_number, traces, hinted_turns)
+  comes_back(nest_number, traces, hints)
 }

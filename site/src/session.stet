@@ -3,7 +3,7 @@ import json
 import storage
 import ./egg { Egg }
 import ./game { Game, Refusal, Turn }
-import ./hint { hints_per_game, suggest }
+import ./hint { suggest }
 import ./playback { Playback, counted_at, settled_at }
 import ./record_book
 import ./records { Record }
@@ -37,16 +37,16 @@ pub live is_mid_game = @current.turn() > 0 and not @current.is_over()
 // However the foam changes, the word that's being traced is a chain in the foam that's there now.
 tested claim @current.board.is_chain(@chosen.trace)
 
-// A hint that has been paid for can be seen again until its turn is over.
-pub var hinted_turns = @saved.value.hints_used(@current)
-pub live hints_left = max(hints_per_game - @hinted_turns.size, 0)
-pub live can_hint = @hints_left > 0 or @hinted_turns.has(@current.turn())
+// A hint that has been paid for can be seen again whenever the game is at its foam.
+pub var hints = @saved.value.hints()
+pub live hints_left = @hints.left()
+pub live can_hint = @hints.allows(@current.moves)
 
 // No event leaves a move or a hint unsaved. (A damaged save may go on past the game's last move,
 // and one that can't be read stays until there's something to save.)
-tested claim (@saved.is_unreadable and Save.of(@current, @hinted_turns) == Save {})
+tested claim (@saved.is_unreadable and Save.of(@current, @hints) == Save {})
   or (@saved.value.nest_number == @current.nest_number
-    and @saved.value.hints_used(@current) == @hinted_turns
+    and @saved.value.hints() == @hints
     and (every turn, move in @current.moves { @saved.value.traces.get(turn) == move.trace }))
 
 // Nor does one leave a word that was taken back in the save, where a reload would play it again.
@@ -63,7 +63,7 @@ pub live is_counted = @current.is_over() and @since_turn >= counted_at(@current)
 
 // The figures on the page wait for the foam to settle.
 pub live shown = if @is_settling and @latest is some(played) { played.before } else { @current }
-pub live shown_score = Score.of(@shown, @hinted_turns)
+pub live shown_score = Score.of(@shown, @hints)
 
 // This nest's record, and whether the word that was just played here set it.
 pub live record = record_book.record_of(@current.nest_number)
@@ -128,13 +128,14 @@ fn loss_from_save() -> Loss? {
   if @saved.is_unreadable { :everything } else { @saved.value.loss(@current) }
 }
 
-fn resume(kept: Save) { go_to(kept.replayed(), kept) }
+fn resume(kept: Save) {
+  go_to(kept.replayed())
+  @hints = kept.hints()
+}
 
-// `position` is one that the save's moves pass through.
-fn go_to(take position: Game, kept: Save) {
+fn go_to(take position: Game) {
   @chosen = Selection {}
   @current = position
-  @hinted_turns = kept.hints_used(@current)
   @latest = none
   @has_set_record = false
   @since_turn = long_ago
@@ -143,7 +144,7 @@ fn go_to(take position: Game, kept: Save) {
 }
 
 fn keep() {
-  kept = Save.of(@current, @hinted_turns)
+  kept = Save.of(@current, @hints)
 
   // The slot won't write the value that it already holds, even over text that can't be read.
   if @saved.is_unreadable and kept == @saved.value {
@@ -170,7 +171,7 @@ pub fn choose(take word: Selection) {
 pub fn show_hint() {
   if catch_up() or not @can_hint { return }
   choose(Selection { trace: suggest(@current) else return say_no_hint() })
-  if not @hinted_turns.has(@current.turn()) { @hinted_turns.push(@current.turn()) }
+  @hints = @hints.including(@current.moves)
   keep()
 }
 
@@ -188,7 +189,7 @@ pub fn submit() {
 
 fn adopt(take turn: Turn) {
   sound.play_turn(turn, @chosen.trace.size)
-  @news = report(@current, turn, @hinted_turns)
+  @news = report(@current, turn, @hints)
   @chosen = Selection {}
   @latest = Playback { before: @current, turn }
   @since_turn = if wants_stillness() { long_ago } else { 0.0 }
@@ -200,8 +201,8 @@ fn adopt(take turn: Turn) {
 pub fn take_back() {
   if catch_up() { return }
   earlier = @current.taken_back() else return
-  (whole, last) = (Save.of(@current, @hinted_turns), @current.moves[earlier.turn()])
-  go_to(earlier, whole)
+  (whole, last) = (Save.of(@current, @hints), @current.moves[earlier.turn()])
+  go_to(earlier)
   @news = "{capitals(last.word)} was taken back."
   keep()
 
@@ -216,7 +217,7 @@ pub fn take_back() {
 fn finish() {
   tadpoles = @current.living_eggs()
   @best.set(max(@best.value, tadpoles))
-  finished = Record.of(Score.of(@current, @hinted_turns), tadpoles)
+  finished = Record.of(Score.of(@current, @hints), tadpoles)
   @earlier_record = @record
   @has_set_record = record_book.offer(@current.nest_number, finished)
 }

@@ -132,7 +132,7 @@ test "a hint still halves the turn that the game goes back to, and is shown agai
   expect standing(tab) == "Turn 2 of 20, Score 12, TOADS" and tab.is_enabled("Hint, 2 left")
 }
 
-test "a hint from a turn that's been undone stays used, halves nothing and isn't given again" {
+test "a hint from a turn that's been undone stays used, and comes back with its foam" {
   set_time_limit(120s)
   tab = open_first_nest()
   play_word(tab, "torch")
@@ -141,9 +141,9 @@ test "a hint from a turn that's been undone stays used, halves nothing and isn't
   expect word_shown(tab) == "" and tab.is_enabled("Hint, 2 left")
   play_word(tab, "torch")
   type_letters(tab, "par")
-  expect status_shown(tab) == "5 points (1 × 5 eggs). Iris would lose water."
+  expect status_shown(tab) == "2 points (1 × 5 eggs, halved for the hint). Iris would lose water."
   tab.click("Hint, 2 left")
-  expect tab.is_enabled("Hint, 1 left")
+  expect word_shown(tab) == "ARDOURS" and tab.is_enabled("Hint, 2 left")
 }
 
 test "a finished game is final, and sets a record though a word was taken back" {

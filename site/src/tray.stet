@@ -10,7 +10,7 @@ live stray = capitals(session.chosen.stray)
 
 fn status() -> Text {
   if session.is_settling { return "The frog whips up the foam…" }
-  if session.forecast is some(turn) { return predict(session.current, turn, session.hinted_turns) }
+  if session.forecast is some(turn) { return predict(session.current, turn, session.hints) }
   if not session.news.is_empty() { return session.news }
   if not @stray.is_empty() { return explain(:not_a_chain, @traced + @stray) }
   if @traced.size > longest_word { return explain(:too_long, @traced) }

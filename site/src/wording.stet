@@ -5,6 +5,7 @@ import ./names { EggName }
 import ./save { Loss }
 import ./score { Tally }
 import ./shape { share_wall }
+import ./used_hints { UsedHints }
 
 pub fn capitals(letters: [u8]) -> Text { letters.utf8_lossy().upper_ascii() }
 
@@ -20,10 +21,10 @@ pub fn explain(reason: Refusal, word: Str) -> Text {
 
 pub fn in_points(count: Int) -> Text { count.with_noun("point", "points") }
 
-pub fn predict(before: Game, turn: Turn, hinted_turns: [Int]) -> Text {
+pub fn predict(before: Game, turn: Turn, hints: UsedHints) -> Text {
   (drier, lost) = harm_done(before, turn.after)
   sentences([
-    explain_points(Tally.of_last_word(turn.after, hinted_turns)),
+    explain_points(Tally.of_last_word(turn.after, hints)),
     if drier.is_empty() and lost.is_empty() { "No egg would lose water." } else { "" },
     about(lost, "would dry out"),
     about(drier, "would lose water"),
@@ -41,9 +42,9 @@ fn explain_points(tally: Tally) -> Text {
   }
 }
 
-pub fn report(before: Game, turn: Turn, hinted_turns: [Int]) -> Text {
+pub fn report(before: Game, turn: Turn, hints: UsedHints) -> Text {
   word = turn.after.moves[before.turn()].word
-  points = in_points(Tally.of_last_word(turn.after, hinted_turns).points())
+  points = in_points(Tally.of_last_word(turn.after, hints).points())
   bursts = turn.fates.count(fate => fate == :burst)
   (drier, lost) = harm_done(before, turn.after)
   sentences([

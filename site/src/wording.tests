@@ -12,8 +12,8 @@ test "a single point or egg isn't plural" {
 
 test "the player is told when the frog reletters" {
   turn = Game(1).play(Game(1).board.chains_for("torch")[0])
-  expect not report(Game(1), turn, []).contains("relettered")
-  said = report(Game(1), Turn { ..turn, relettered: [4, 9, 2, 30] }, [])
+  expect not report(Game(1), turn, UsedHints {}).contains("relettered")
+  said = report(Game(1), Turn { ..turn, relettered: [4, 9, 2, 30] }, UsedHints {})
   expect said.ends_with("No word was left, so the frog relettered 4 bubbles for free.")
 }
 
