@@ -8,6 +8,14 @@ import { setTimeout as sleep } from "node:timers/promises"
 
 const types = { ".html": "text/html", ".js": "text/javascript", ".css": "text/css" }
 
+export async function until(condition) {
+  const deadline = Date.now() + 120_000
+  while (!await condition()) {
+    if (Date.now() > deadline) throw new Error(`this never came true: ${condition}`)
+    await sleep(10)
+  }
+}
+
 // Calls `steps` with a function that opens a window on the site. The windows share their storage.
 export async function withChromium(steps) {
   const server = createServer((request, response) => {
@@ -83,7 +91,7 @@ async function openWindow(sendToBrowser, url) {
     await run(() => { window.isOld = true })
     await send("Page.navigate", { url })
     const isDrawn = () => !window.isOld && document.querySelector("canvas")?.width > 300
-    while (!await run(isDrawn).catch(() => false)) await sleep(50)
+    await until(() => run(isDrawn).catch(() => false))
     await rest()
   }
 
