@@ -21,13 +21,23 @@ const nineteenWords = {
   hinted_turns: [],
 }
 
-const standing = async page =>
-  (await page.texts(".turn h2, .score, .words li:last-child .spelling")).join(", ")
+const torchAndPar = { nest_number: 1, traces: [[9, 19, 12, 27, 30], [11, 33, 22]] }
+
+const standing = async (page, more = "") =>
+  (await page.texts(".turn h2, .score, .words li:last-child .spelling" + more)).join(", ")
 
 async function takeBack(page) {
   const before = await standing(page)
   await page.press("z", control)
   await until(async () => await standing(page) !== before)
+}
+
+// A busy page can't say where its buttons are, so they're found beforehand.
+async function asker(page, request) {
+  if (request === "Enter") return () => page.press("Enter")
+  if (request === "Ctrl+Z") return () => page.press("z", control)
+  const button = await page.middleOf(request)
+  return () => page.clickAt(button)
 }
 
 await withChromium(async open => {
@@ -41,11 +51,11 @@ await withChromium(async open => {
   }
 
   // Both windows come to rest like this, and so does a reload.
-  async function expectInBoth(scene, expected) {
+  async function expectInBoth(scene, expected, more) {
     for (const page of [second, first, second]) await page.rest()
-    const found = [await standing(first), await standing(second)]
+    const found = [await standing(first, more), await standing(second, more)]
     await first.load()
-    found.push(await standing(first))
+    found.push(await standing(first, more))
     if (found.some(it => it !== expected)) failures.push(`${scene}: ${found.join(" | ")}`)
   }
 
@@ -59,6 +69,44 @@ await withChromium(async open => {
     await second.clickAt(hint)
     await expectInBoth(`Hint after ${delay} ms`, "Turn 18 of 20, Score 900, SATIRIC")
   }
+
+  // The second window is busy for as long as the first is used, and is asked for something before or after.
+  for (const request of ["Enter", "Ctrl+Z", ".hint", "[aria-label='Take back']", ".word-bar .primary"]) {
+    for (const isAskedFirst of [true, false]) {
+      await openInBoth(torchAndPar)
+      await second.type("bolero")
+      await second.rest()
+      const ask = await asker(second, request)
+      const release = await second.hold()
+      let asked = isAskedFirst && ask()
+
+      // Other saves are ahead of the game's, in what the second window has yet to hear.
+      for (let i = 0; i < 4; i++) await first.run(text => localStorage.setItem("foam-nest-best", text), `${i}`)
+      await takeBack(first)
+      await takeBack(first)
+      asked ||= ask()
+      await sleep(100)
+      release()
+      await asked
+
+      // A hint costs nothing unless it's shown, which it may be if the window has caught up first.
+      await second.rest()
+      const hintsLeft = (await second.texts(".word")).length === 0 ? 3 : 2
+      await expectInBoth(`${request}, asked ${isAskedFirst ? "first" : "last"}`, `Turn 1 of 20, Score 0, ${hintsLeft}`, ", .hint")
+    }
+  }
+
+  // Nor does a busy window lose a hint that the other has shown.
+  await openInBoth(torchAndPar)
+  await second.type("bolero")
+  await second.rest()
+  const release = await second.hold()
+  const asked = second.press("Enter")
+  await first.clickAt(await first.middleOf(".hint"))
+  await until(async () => (await first.texts(".word")).length > 0)
+  release()
+  await asked
+  await expectInBoth("a word after a hint", "Turn 3 of 20, Score 29, 2, PAR", ", .hint")
 
   assert.deepEqual(failures, [])
 })

@@ -1,5 +1,6 @@
 // Drives the built site in a real Chromium, for what a page test can't bring about.
 import { spawn } from "node:child_process"
+import { once } from "node:events"
 import { mkdtempSync, readFileSync, rmSync } from "node:fs"
 import { createServer } from "node:http"
 import { tmpdir } from "node:os"
@@ -19,6 +20,7 @@ export async function until(condition) {
 // Calls `steps` with a function that opens a window on the site. The windows share their storage.
 export async function withChromium(steps) {
   const server = createServer((request, response) => {
+    if (request.url === "/hold") return server.emit("held", () => response.end())
     const file = join(process.env.SITE, request.url === "/" ? "index.html" : request.url)
     try {
       const body = readFileSync(file)
@@ -37,9 +39,9 @@ export async function withChromium(steps) {
   )
   const send = connect(chromium)
   try {
-    await steps(() => openWindow(send, `http://127.0.0.1:${server.address().port}/`))
+    await steps(() => openWindow(send, server))
   } finally {
-    const closed = new Promise(done => chromium.on("close", done))
+    const closed = once(chromium, "close")
     send("Browser.close")
     await closed
     server.close()
@@ -64,7 +66,8 @@ function connect(chromium) {
   })
 }
 
-async function openWindow(sendToBrowser, url) {
+async function openWindow(sendToBrowser, server) {
+  const url = `http://127.0.0.1:${server.address().port}/`
   const { targetId } = await sendToBrowser(
     "Target.createTarget", { url: "about:blank", newWindow: true, width: 1000, height: 800 })
   const { sessionId } = await sendToBrowser("Target.attachToTarget", { targetId, flatten: true })
@@ -95,6 +98,17 @@ async function openWindow(sendToBrowser, url) {
     await rest()
   }
 
+  // Keeps the page busy, as a long replay would, until the function that this returns is called.
+  async function hold() {
+    run(() => {
+      const request = new XMLHttpRequest()
+      request.open("GET", "/hold", false)
+      request.send()
+    })
+    const [release] = await once(server, "held")
+    return release
+  }
+
   // The events are all sent at once, so they queue up if the page is busy, as a person's would.
   const press = (key, modifiers = 0) => Promise.all(
     ["keyDown", "keyUp"].map(type => send("Input.dispatchKeyEvent", { type, key, modifiers })))
@@ -104,7 +118,7 @@ async function openWindow(sendToBrowser, url) {
   await send("Emulation.setFocusEmulationEnabled", { enabled: true })
   await load()
   return {
-    send, run, rest, load, press, clickAt,
+    send, run, rest, load, hold, press, clickAt,
     type: letters => Promise.all([...letters].map(letter => press(letter))),
     texts: selector => run(it => [...document.querySelectorAll(it)].map(found => found.textContent), selector),
     middleOf: selector => run(it => {
