@@ -49,8 +49,9 @@ It's written in Stet, whose pages are experimental. It has only been tried in Ch
 - Ctrl+Z or Cmd+Z does the same, except while a dialog is open. With Shift or Alt they do nothing. Holding them down, or Enter on the button, takes back just one word.
 - A finished game is final, from the moment that its last word is played. A game in which words were taken back sets a record like any other.
 - A word that's taken back and played again through the same bubbles gives the same foam, letters and eggs as the first time.
-- A word that's been taken back stays gone, after a reload and in other tabs. So a tab that has missed a save, as a frozen one can, doesn't act on its old game. When it's asked to play a word, take one back or give a hint, it catches up instead.
-- For the same reason, if the browser has saved a word and then refuses the save that leaves it out, the word stays played, and the page says why.
+- A word that's been taken back stays gone, after a reload and in other tabs, however long they take to catch up. So before a tab plays a word, takes one back or gives a hint, it lets in the saves that it has missed. If they've changed the foam, the request is ignored at no cost. So is a word, if they've added a hint.
+- A browser has no lock on its storage, so if two windows save at almost the same instant, one save is lost, which may be a take-back or a hint. In 150 tries at that in Chromium, the saves had to be within 4 ms of each other. With one window slowed four times it was 16 ms, and with it slowed ten times, 57.
+- If the browser has saved a word and then refuses the save that leaves it out, the word stays played, and the page says why.
 - No hint comes back. Each stays with its foam.
 
 ### Records

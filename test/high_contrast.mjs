@@ -34,7 +34,7 @@ const shows = (picture, color) =>
 const keys = [[".name i", eggColors], [".due", ["ffc261"]], ["dialog .traced, dialog .doomed", ["a5ec62", "ffc261"]]]
 
 await withChromium(async open => {
-  const page = await open()
+  const page = await open(1000)
   const failures = []
   for (const scheme of ["light", "dark"]) {
     await page.send("Emulation.setEmulatedMedia", {

@@ -32,6 +32,19 @@ async function takeBack(page) {
   await until(async () => await standing(page) !== before)
 }
 
+async function showHint(page) {
+  await page.clickAt(await page.middleOf(".hint"))
+  await until(async () => (await page.texts(".word")).length > 0)
+}
+
+async function whileHeld(page, steps) {
+  const release = await page.hold()
+  await steps()
+  await sleep(100)
+  release()
+  await page.rest()
+}
+
 // A busy page can't say where its buttons are, so they're found beforehand.
 async function asker(page, request) {
   if (request === "Enter") return () => page.press("Enter")
@@ -41,7 +54,7 @@ async function asker(page, request) {
 }
 
 await withChromium(async open => {
-  const windows = [await open(), await open()]
+  const windows = [await open(500), await open(500)]
   const [first, second] = windows
   const failures = []
 
@@ -77,20 +90,17 @@ await withChromium(async open => {
       await second.type("bolero")
       await second.rest()
       const ask = await asker(second, request)
-      const release = await second.hold()
-      let asked = isAskedFirst && ask()
+      await whileHeld(second, async () => {
+        if (isAskedFirst) ask()
 
-      // Other saves are ahead of the game's, in what the second window has yet to hear.
-      for (let i = 0; i < 4; i++) await first.run(text => localStorage.setItem("foam-nest-best", text), `${i}`)
-      await takeBack(first)
-      await takeBack(first)
-      asked ||= ask()
-      await sleep(100)
-      release()
-      await asked
+        // Other saves are ahead of the game's, in what the second window has yet to hear.
+        await first.run(() => { for (let i = 0; i < 200; i++) localStorage.setItem("other", i) })
+        await takeBack(first)
+        await takeBack(first)
+        if (!isAskedFirst) ask()
+      })
 
       // A hint costs nothing unless it's shown, which it may be if the window has caught up first.
-      await second.rest()
       const hintsLeft = (await second.texts(".word")).length === 0 ? 3 : 2
       await expectInBoth(`${request}, asked ${isAskedFirst ? "first" : "last"}`, `Turn 1 of 20, Score 0, ${hintsLeft}`, ", .hint")
     }
@@ -100,13 +110,29 @@ await withChromium(async open => {
   await openInBoth(torchAndPar)
   await second.type("bolero")
   await second.rest()
-  const release = await second.hold()
-  const asked = second.press("Enter")
-  await first.clickAt(await first.middleOf(".hint"))
-  await until(async () => (await first.texts(".word")).length > 0)
-  release()
-  await asked
+  await whileHeld(second, async () => {
+    second.press("Enter")
+    await showHint(first)
+  })
   await expectInBoth("a word after a hint", "Turn 3 of 20, Score 29, 2, PAR", ", .hint")
+
+  // A hint that a busy window hasn't heard of doesn't stop it taking a word back.
+  await openInBoth(torchAndPar)
+  await whileHeld(second, async () => {
+    second.press("z", control)
+    await showHint(first)
+  })
+  await expectInBoth("taking back after a hint", "Turn 2 of 20, Score 24, 2, TORCH", ", .hint")
+
+  // Keys that pile up are taken in order, though some have to wait before they save.
+  await openInBoth({ nest_number: 1 })
+  await whileHeld(second, () => {
+    for (const key of [..."toads", "Enter"]) second.press(key)
+    second.press("z", control)
+    for (const key of [..."torch", "Enter", ..."par", "Enter"]) second.press(key)
+  })
+  await until(async () => (await second.texts(".spelling")).includes("PAR"))
+  await expectInBoth("keys that piled up", "Turn 3 of 20, Score 29, PAR")
 
   assert.deepEqual(failures, [])
 })

@@ -10,13 +10,19 @@ import ./words { longest_word }
 // `is_on_last` is whether the press was on the word's last bubble, which a tap takes off again.
 type Drag { pointer: Int, point: Vector, is_on_last: Bool, has_traced: Bool = false }
 
+type Request = submit | hint | take_back | clear | rub_out | move(Int) | spell(u8)
+
 var drag: Drag? = none
 
 // The egg that the pointer is on, or that was last picked by a tap or by its number.
 pub var inspected_egg: Int? = none
 
+// Whether a request is waiting to hear from other tabs, which takes a few milliseconds.
+pub live is_waiting = carry_out.running
+
 pub fn press(event: PointerEvent) {
   if event.button != 0 or (@drag is some(held) and held.pointer != event.id) { return }
+  if @is_waiting { return }
 
   // The bubble under the pointer is still moving, so this press only hurries it along.
   if session.is_settling { return session.skip_settling() }
@@ -42,7 +48,7 @@ pub fn release(event: PointerEvent) {
   held = drag_of(event) else return
   @drag = none
   if held.has_traced {
-    if session.chosen.trace.size > 1 and is_on_nest(point_of(event)) { session.submit() }
+    if session.chosen.trace.size > 1 and is_on_nest(point_of(event)) { carry_out(:submit) }
   } else if held.is_on_last {
     session.choose(session.chosen.shortened())
   }
@@ -54,12 +60,12 @@ pub fn cancel(event: PointerEvent) {
 
 pub fn clear() {
   @drag = none
-  session.choose(Selection {})
+  carry_out(:clear)
 }
 
 pub fn submit() {
   @drag = none
-  session.submit()
+  carry_out(:submit)
 }
 
 // A key that's held down may have been pressed for something else, such as a hint.
@@ -69,19 +75,16 @@ pub fn press_enter(event: KeyEvent) {
 
 pub fn take_back() {
   @drag = none
-  session.take_back()
-
-  // The button keeps the focus for as long as it can be pressed again.
-  if not session.is_mid_game { focus_nest() }
+  carry_out(:take_back)
 }
 
 pub fn ask_for_hint() {
-  session.show_hint()
+  carry_out(:hint)
   focus_nest()
 }
 
 pub fn press_key(event: KeyEvent) {
-  if shortcuts.keys_of(event) == "mod+z" and session.is_mid_game {
+  if shortcuts.keys_of(event) == "mod+z" and (session.is_mid_game or @is_waiting) {
     // There's no redo, so keys that are held down mustn't run back through the whole game.
     if not event.repeat { take_back() }
     focus_nest()
@@ -89,28 +92,47 @@ pub fn press_key(event: KeyEvent) {
   }
 
   if event.ctrl or event.meta or event.alt or session.current.is_over() { return }
-  (word, cells) = (session.chosen, session.current.board)
   match event.key.lower_ascii().bytes {
     // Nothing has the focus. The nest and the buttons hear Enter for themselves.
     "enter" if event.target_is_self => press_enter(event)
     "escape" => clear()
-    "backspace" => session.choose(word.shortened())
-    "arrowright" => session.choose(word.moved(cells, 1))
-    "arrowleft" => session.choose(word.moved(cells, -1))
+    "backspace" => carry_out(:rub_out)
+    "arrowright" => carry_out(:move(1))
+    "arrowleft" => carry_out(:move(-1))
     [digit] if digit.to_digit(10) is some(number) and 1 <= number <= egg_count => {
       @inspected_egg = if @inspected_egg == number - 1 { none } else { number - 1 }
     }
-    [letter] if letter is 'a'..='z' => {
-      // One letter too many is let in, so that a longer word is refused and not cut short.
-      if word.trace.size + word.stray.size <= longest_word {
-        session.choose(word.typed(cells, letter))
-      }
-    }
+    [letter] if letter is 'a'..='z' => carry_out(:spell(letter))
     else => return
   }
 
   focus_nest()
   event.prevent_default()
+}
+
+// A request that saves first waits to hear from other tabs, and later keys mustn't overtake it.
+action carry_out(request: Request) {
+  queue if running
+
+  (word, cells) = (session.chosen, session.current.board)
+  match request {
+    :submit => await session.submit()
+    :hint => await session.show_hint()
+    :take_back => {
+      await session.take_back()
+
+      // The button keeps the focus for as long as it can be pressed again.
+      if not session.is_mid_game { focus_nest() }
+    }
+    :clear => session.choose(Selection {})
+    :rub_out => session.choose(word.shortened())
+    :move(step) => session.choose(word.moved(cells, step))
+
+    // One letter too many is let in, so that a longer word is refused and not cut short.
+    :spell(letter) => if word.trace.size + word.stray.size <= longest_word {
+      session.choose(word.typed(cells, letter))
+    }
+  }
 }
 
 // After this, Enter plays the word, and doesn't press whichever button was used last.

@@ -25,8 +25,11 @@ live best = storage.slot("foam-nest-best", 0)
 // after a save has failed it keeps its own value, and takes in no other tab's.
 var last_stored = stored_now()
 
-live other_tabs =
-  storage.watch(storage_key, on.outside_change: if @saved.has_failed { _ = catch_up() })
+// A save takes more than one pause to come in, and following it leaves time for another.
+const pauses_needed = 3
+var quiet_pauses = 0
+
+live other_tabs = storage.watch(storage_key, on.outside_change: if @saved.has_failed { catch_up() })
 
 pub live most_tadpoles = @best.value
 
@@ -109,19 +112,34 @@ fn follow_other_tab() {
   resume(if @saved.is_unreadable { Save {} } else { @saved.value })
   @loss = loss_from_save()
   @last_stored = stored_now()
+  @quiet_pauses = 0
 }
 
 fn stored_now() -> Save {
   json.try_decode<Save>(Storage.get(:local, storage_key) else "") else Save {}
 }
 
-// Follows a save that this tab has missed, and returns whether there was one. Going on with the
-// old game would write over it, and could bring back a word that was taken back.
-fn catch_up() -> Bool {
-  if stored_now() == @last_stored { return false }
+// Follows a save that this tab has missed. Going on with the old game would write over it, and
+// could bring back a word that was taken back.
+fn catch_up() {
+  if stored_now() == @last_stored { return }
   if @saved.has_failed { @saved.set(stored_now()) } else { @saved.read_again() }
   follow_other_tab()
-  true
+}
+
+// A busy tab is given its clicks and keys before it's told of other tabs' saves, and until then its
+// storage is out of date. So this lets in all that's waiting, and returns whether the game is still
+// at the same foam. The caller has to save before it does anything slow.
+fn is_still_here() -> Bool {
+  asked_at = (@current.nest_number, copy @current.moves)
+  @quiet_pauses = 0
+  while @quiet_pauses < pauses_needed {
+    await sleep(0s)
+    @quiet_pauses += 1
+    catch_up()
+  }
+
+  (@current.nest_number, @current.moves) == asked_at
 }
 
 fn loss_from_save() -> Loss? {
@@ -169,10 +187,13 @@ pub fn choose(take word: Selection) {
 }
 
 pub fn show_hint() {
-  if catch_up() or not @can_hint { return }
-  choose(Selection { trace: suggest(@current) else return say_no_hint() })
+  if not @can_hint { return }
+  suggested = suggest(@current)
+  if not await is_still_here() or not @can_hint { return }
+  trace = suggested else return say_no_hint()
   @hints = @hints.including(@current.moves)
   keep()
+  choose(Selection { trace })
 }
 
 fn say_no_hint() {
@@ -183,23 +204,28 @@ fn say_no_hint() {
 }
 
 pub fn submit() {
-  if @chosen.is_empty() or catch_up() { return }
-  if @forecast is some(turn) { adopt(turn) } else { refuse() }
+  if @chosen.is_empty() { return }
+  foreseen = copy @forecast
+
+  // Following another tab clears the word, whose points it may have changed.
+  if not await is_still_here() or @chosen.is_empty() { return }
+  if foreseen is some(turn) { adopt(turn) } else { refuse() }
 }
 
 fn adopt(take turn: Turn) {
-  sound.play_turn(turn, @chosen.trace.size)
-  @news = report(@current, turn, @hints)
+  before = copy @current
   @chosen = Selection {}
-  @latest = Playback { before: @current, turn }
-  @since_turn = if wants_stillness() { long_ago } else { 0.0 }
   @current = turn.after
   keep()
+  sound.play_turn(turn, @current.moves[before.turn()].trace.size)
+  @news = report(before, turn, @hints)
+  @latest = Playback { before, turn }
+  @since_turn = if wants_stillness() { long_ago } else { 0.0 }
   if @current.is_over() { finish() }
 }
 
 pub fn take_back() {
-  if catch_up() { return }
+  if not await is_still_here() { return }
   earlier = @current.taken_back() else return
   (whole, last) = (Save.of(@current, @hints), @current.moves[earlier.turn()])
   go_to(earlier)

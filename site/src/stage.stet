@@ -31,11 +31,12 @@ fn animate(canvas: HTMLCanvasElement) {
   pen = canvas.get_context("2d") else return
   var last_frame = await Window.next_frame()
   loop {
-    paint(
-      pen,
-      clear(canvas, pen),
-      if session.wants_stillness() { 0.0 } else { last_frame / 1000.0 },
-    )
+    // A frame can be slow, and would hold up a request that's listening for other tabs.
+    if not input.is_waiting {
+      seconds = if session.wants_stillness() { 0.0 } else { last_frame / 1000.0 }
+      paint(pen, clear(canvas, pen), seconds)
+    }
+
     now = await Window.next_frame()
     session.pass_time((now - last_frame) / 1000.0)
     last_frame = now

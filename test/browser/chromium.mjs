@@ -39,7 +39,7 @@ export async function withChromium(steps) {
   )
   const send = connect(chromium)
   try {
-    await steps(() => openWindow(send, server))
+    await steps(width => openWindow(send, server, width))
   } finally {
     const closed = once(chromium, "close")
     send("Browser.close")
@@ -66,10 +66,10 @@ function connect(chromium) {
   })
 }
 
-async function openWindow(sendToBrowser, server) {
+async function openWindow(sendToBrowser, server, width) {
   const url = `http://127.0.0.1:${server.address().port}/`
   const { targetId } = await sendToBrowser(
-    "Target.createTarget", { url: "about:blank", newWindow: true, width: 1000, height: 800 })
+    "Target.createTarget", { url: "about:blank", newWindow: true, width, height: 700 })
   const { sessionId } = await sendToBrowser("Target.attachToTarget", { targetId, flatten: true })
   const send = (method, params) => sendToBrowser(method, params, sessionId)
 
@@ -84,7 +84,7 @@ async function openWindow(sendToBrowser, server) {
 
   // Resolves once the page has had nothing to do but draw for some frames.
   const rest = () => run(async () => {
-    for (let frames = 0; frames < 6; frames++) {
+    for (let frames = 0; frames < 4; frames++) {
       await new Promise(requestAnimationFrame)
       await new Promise(woken => setTimeout(woken, 20))
     }
