@@ -112,3 +112,28 @@ test "however a game wanders, just the foams that had a hint are halved, and at 
     expect totals(tab) == "Score {points.sum()}. Hint, {3 - hinted.size} left"
   }
 }
+
+test "on a full disk, a hint isn't given if a reload would bring back its foam without it" {
+  set_time_limit(5m)
+  tab = still(open_first_nest())
+  play(tab, ["torch"])
+  tab.set_storage_full(true)
+  tab.click("Hint, 3 left")
+  expect status_shown(tab) == "No hint was given, since the game couldn't be saved."
+  expect word_shown(tab) == "" and totals(tab) == "Score 24. Hint, 3 left"
+  tab.set_storage_full(false)
+  tab.click("Hint, 3 left")
+  tab.set_storage_full(true)
+  for label in ["Clear", "Hint, 2 left"] { tab.click(label) }
+  expect word_shown(tab) == "ARDOURS"
+}
+
+test "a game that has never been saved still has its hints" {
+  set_time_limit(5m)
+  tab = still(open_first_nest())
+  tab.set_storage_full(true)
+  play(tab, ["torch"])
+  tab.click("Hint, 3 left")
+  tab.press("enter")
+  expect totals(tab) == "Score 42. Hint, 2 left"
+}
