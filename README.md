@@ -31,6 +31,7 @@ It's written in Stet, whose pages are experimental. It has only been tried in Ch
 
 - A game has hints for at most three foams, and a hint belongs to the foam that it was given for. Whenever the same words through the same bubbles bring that foam back, its turn is halved, and Hint shows it again for free. That holds however far back the game went, or was cut short, after a reload and in other tabs. Any other foam on that turn isn't halved, and a hint there costs one. A new game starts afresh.
 - An older save only has its hints' turns, so each goes to the foam that the save's words had reached by then. One that was already dropped stays used, and halves nothing.
+- If the browser has saved a game and then refuses the save with a new hint, that hint isn't given, since a reload would make it free. The page says why.
 - The frog never suggests a word whose usual meaning is sexual or obscene, with any ending. Nor these insults: cretin, cripple, greaser, halfwit, imbecile, mammy, moron, niggard, nutter, poof, queer and sissy. They can all still be played. Doubtful words are left out of hints too, but she may still miss one.
 - If nothing else can be traced, Hint says so and clears the word that's being traced. That costs nothing and halves nothing.
 - A hint needn't be the best word. It may even lose an egg that another word would save, and its forecast then warns of that.

@@ -190,16 +190,27 @@ pub fn show_hint() {
   if not @can_hint { return }
   suggested = suggest(@current)
   if not await is_still_here() or not @can_hint { return }
-  trace = suggested else return say_no_hint()
+  trace = suggested
+    else return give_no_hint("The frog has no word to suggest here, so no hint was used.")
+  earlier = copy @hints
   @hints = @hints.including(@current.moves)
   keep()
+
+  // If the browser holds this game but wouldn't add the hint, a reload would make it free.
+  is_stored = @last_stored != Save {} and @last_stored.nest_number == @current.nest_number
+  if is_stored and not @last_stored.hints().covers(@current.moves) {
+    @hints = earlier
+    keep()
+    return give_no_hint("No hint was given, since the game couldn't be saved.")
+  }
+
   choose(Selection { trace })
 }
 
-fn say_no_hint() {
+fn give_no_hint(reason: Str) {
   skip_settling()
   @chosen = Selection {}
-  @news = "The frog has no word to suggest here, so no hint was used."
+  @news = reason
   @loss = none
 }
 
