@@ -82,6 +82,7 @@ castrato
 chancre
 chancres
 chesty
+cleavage
 clit
 clitoral
 clitoris
@@ -117,6 +118,12 @@ cuckold
 cuckolds
 cybersex
 dammit
+damn
+damnable
+damnably
+damned
+damning
+damns
 debauch
 deflower
 dick
@@ -138,8 +145,10 @@ douche
 douched
 douches
 douching
+eff
 effed
 effing
+effs
 erectile
 erection
 erotic
@@ -162,6 +171,7 @@ fellatio
 fellator
 fetish
 fetishes
+fisting
 flasher
 flashers
 fleshpot
@@ -279,6 +289,7 @@ mammies
 mammy
 minx
 minxes
+mistress
 molest
 molested
 molester
@@ -288,6 +299,7 @@ moronic
 morons
 naked
 nakedly
+necking
 niggard
 niggards
 nipple
@@ -323,6 +335,7 @@ orgasmic
 orgasms
 orgies
 orgy
+panky
 pantie
 panties
 paramour
@@ -333,6 +346,8 @@ peepshow
 penile
 penis
 penises
+perinea
+perineum
 perv
 pervert
 perverts
@@ -403,6 +418,7 @@ rectum
 rectums
 ribald
 ribaldry
+rimming
 risque
 sadism
 sadisms
@@ -426,6 +442,7 @@ seduces
 seducing
 semen
 sensual
+seraglio
 sex
 sexed
 sexes
@@ -527,9 +544,17 @@ wantonly
 wantons
 wazoo
 wazoos
+weenie
+weenier
+weenies
+weeniest
 wench
 wenches
 whoreish
+wiener
+wieners
+wienie
+wienies
 willies
 willy
 womanise

@@ -53,21 +53,22 @@ test "the words that the frog won't suggest can still be played" {
 const unfit_stems = """
     adulter amator amorous anal anus areol arous arsing asexual bareback bastard bawd beefcake
     bestial bimbo bisex boink bollix bollock bondage boner bonk boob booty bordello bosom brothel
-    bugger bunghole busty buxom canoodl carnal castrat chancre chesty clit cock coit condom copulat
-    crap cretin crippl crotch cuckold cybersex dammit debauch deflower dick diddl dingus dong douch
-    effed effing erectile erection erotic eunuch fagg falsie fannie fanny fart fellat fetish flasher
-    fleshpot flooz fondl foreplay foreskin frig gay genital gigolo glans goddam gonad greaser grop
-    halfwit hardcore harem harlot herpes hetero hicke hooker hooter hornie horny hump hussi hussy
-    hymen imbecil impoten incest incubus jackass kinkie kinkil kinky knocker labia labium lech lesbi
-    lewd libid lingerie lube lust mammi mammy minx molest moron naked niggard nipple nonce nookie
-    nooky nubile nude nudi nutter nymphet nympho obscen oedip onan orgas orgi orgy pantie paramour
-    pecker pederas peepshow penil penis perv phall pimp pinup piss playboy playgirl ponce poncing
-    poncy poof prepuc priap prick prurien pube pubi pudend pussi putz queer quickie randi randy
-    rapine raunch ravish rectal rectum ribald risque sadis salac satyr schmuck scrot seduc semen
-    sensual sex shag siss slattern smegma smut snog sodd sodom sperm spunk stripper strumpet succub
-    swinger syphil tantra tartie tarty testes testicle testis topless tosser toyboy trollop tryst
-    turd twerk twink unchast vagin venere vibrator virgin voyeur vulv wanton wazoo wench whore
-    willies willy womanise womaniz
+    bugger bunghole busty buxom canoodl carnal castrat chancre chesty cleavage clit cock coit condom
+    copulat crap cretin crippl crotch cuckold cybersex dammit damn debauch deflower dick diddl
+    dingus dong douch effed effing erectile erection erotic eunuch fagg falsie fannie fanny fart
+    fellat fetish fisting flasher fleshpot flooz fondl foreplay foreskin frig gay genital gigolo
+    glans goddam gonad greaser grop halfwit hardcore harem harlot herpes hetero hicke hooker hooter
+    hornie horny hump hussi hussy hymen imbecil impoten incest incubus jackass kinkie kinkil kinky
+    knocker labia labium lech lesbi lewd libid lingerie lube lust mammi mammy minx mistress molest
+    moron naked necking niggard nipple nonce nookie nooky nubile nude nudi nutter nymphet nympho
+    obscen oedip onan orgas orgi orgy panky pantie paramour pecker pederas peepshow penil penis
+    perine perv phall pimp pinup piss playboy playgirl ponce poncing poncy poof prepuc priap prick
+    prurien pube pubi pudend pussi putz queer quickie randi randy rapine raunch ravish rectal rectum
+    ribald rimming risque sadis salac satyr schmuck scrot seduc semen sensual seraglio sex shag siss
+    slattern smegma smut snog sodd sodom sperm spunk stripper strumpet succub swinger syphil tantra
+    tartie tarty testes testicle testis topless tosser toyboy trollop tryst turd twerk twink unchast
+    vagin venere vibrator virgin voyeur vulv wanton wazoo weenie wench whore wiener wienie willies
+    willy womanise womaniz
     """
 
 const fit_lookalikes = """
@@ -88,6 +89,6 @@ test "she won't suggest a word with any ending, but will a harmless one that beg
   fit = (word_list().map(word => "{word}") + pond_words).filter(word => is_fit_to_suggest(word))
   alike = fit.filter(word => stems.any(stem => word.starts_with(stem)))
   expect alike.join(" ") == fit_lookalikes.words().list().join(" ")
-  for word in ["ass", "asses", "hos", "tit"] { expect not is_fit_to_suggest(word) }
+  for word in ["ass", "asses", "eff", "effs", "hos", "tit"] { expect not is_fit_to_suggest(word) }
   for word in ["assess", "hose", "title"] + pond_words { expect is_fit_to_suggest(word) }
 }
