@@ -86,18 +86,22 @@ With those gaps, this much is proved:
 - **The ending.** An egg hatches exactly if the game is over and it's alive. The card says that the foam fell apart exactly when it did, and has a verdict unless that was before the twentieth word. A nest is only called perfect after twenty words, with all six eggs alive.
 - **Relettering.** There's a listed word to trace whenever three bubbles make a chain. The frog changes nothing while any word can be traced. When none can, she changes only letters, and only in the bubbles that she points out, which spell a word. That every listed word is of a length that can be played is tested, on the whole list.
 - **Choosing a word.** However a word is tapped, dragged, typed, rubbed out or moved, its bubbles make a chain. That a tap or a drag picks the bubbles under the pointer is only tested. Typing loses no letter, and finds a chain that spells the word if there is one. The page ignores letters after the ninth, which is already one too many.
-- **Saving.** A game comes back from its save exactly as it was, with its hints and the letters that have yet to be dealt. If the replay refuses a word, the game stops just before it, and that word and all later ones are counted as dropped. Otherwise none is. The count of hints used stays the same. Noticing a save that can't be read is only tested.
-- **Points.** Each word's points and the tadpoles' points follow the rules above, by the eggs that the turn really left sheltered. A word adds just the points that its forecast worked out, and neither a later word nor a hint changes an earlier word's. A game has the same score when it comes back from its save. Noting that a hint was taken is only tested.
-- **Taking back.** A word can be taken back exactly when one has been played and the game isn't over. That restores the foam, letters, eggs and score from just before it. Playing it again through the same bubbles gives the same foam, letters and eggs as the first time. The new save has every word but that one, and comes back without it. That another tab doesn't save the word again isn't proved, and REVIEWS.md has a case where one does.
+- **Saving.** A game comes back from its save exactly as it was, with its hints and the letters that have yet to be dealt. If the replay refuses a word, the game stops just before it, and that word and all later ones are counted as dropped. Otherwise none is. A save from an earlier version has used as many hints as it had, and halves the same turns. Noticing a save that can't be read is only tested.
+- **Points.** Each word's points and the tadpoles' points follow the rules above, by the eggs that the turn really left sheltered. A word adds just the points that its forecast worked out, and neither a later word nor a hint changes an earlier word's. A game has the same score when it comes back from its save.
+- **A hint's cost.** A word scores half exactly if the traces before it lead to a foam that has had a hint, so taking back can't dodge that. A hint is allowed exactly if its foam has had one or fewer than three are used. It's paid for once, and changes no other foam's. That the page notes each hint that it shows, and keeps them through a take-back, is only tested.
+- **A hint's word.** It's a chain whose word isn't in unfit_words.txt, and while the game lasts there's one whenever any other listed word can be traced. Looking a word up in that file, and whether the file has all that it should, are only tested.
+- **Taking back.** A word can be taken back exactly when one has been played and the game isn't over. That restores the foam, letters, eggs and score from just before it. Playing it again through the same bubbles gives the same foam, letters and eggs as the first time. The new save has every word but that one, and comes back without it. That another tab doesn't save the word again is only tested.
 - **Records.** A score that's entered for a nest becomes its record exactly if it's the first or is higher. That lowers and loses no record, and changes no other nest's. The list is the ten highest, or all if there are fewer, in the order above. How far a game is ahead of its record follows the rule above. That every finished game is entered, and no other, is only tested.
 
 ## What's only tested
 
 - The geometry: that the outlines are right, that cells which share no wall don't look as if they do, that each letter has room, and that the foam holds together. Tests measure the walls through whole games. In about one game in 170, some cell is squeezed below the area that they ask for. The smallest that was found could still be read.
 - Which cells touch the air. A slow model, in eye.tests, paints the foam and floods the sky in. Whole games and generated foams have to agree with it, except at a hairline or a pinhole, where the limit is tested on shapes made by hand.
-- The weather, the word list, the dealing of letters, the hints, and two saves from earlier versions. The player, the hints and the frog all go by the list, and words.tests checks it for the slurs that were taken out, with any ending.
+- The weather, the word list, the dealing of letters, how good the hints are, and some saves from earlier versions. The player, the hints and the frog all go by the list, and words.tests checks it for the slurs that were taken out, with any ending. It checks the words that aren't suggested in the same way. No real foam is known that has only those, so test/few_words.sh makes one.
 - The page: its gestures, keys, figures, sentences and reloads, and scrolling it on a phone. The forecast's words and drops are in this group, though the turn behind them is proved. Three tested claims in session.stet check after each event that no move or hint is left unsaved, that the save has no playable word after the game's last, and that the chosen word is a chain in the present foam.
-- Taking back on the page: while the foam settles, during a drag, in each dialog, with hints, through reloads and other tabs, in a tab that has missed a save, and on a full disk. A tab that's used while it's still following another's last move, which can take over a second, may save over a newer one (see REVIEWS.md). The bar is measured from 320 wide up, with and without a touch screen.
+- Taking back on the page: while the foam settles, during a drag, in each dialog, with hints, through reloads and other tabs, in a tab that has missed a save, and on a full disk. test/two_windows.mjs uses two real windows, and keeps one busy while the other acts. The bar is measured from 320 wide up, with and without a touch screen.
+- Hints on the page, against a model, through random words, take-backs and reloads, and on a full disk. A held Enter is tried wherever Tab stops.
+- High contrast, light and dark. test/high_contrast.mjs reads the pixels of the drops and of the colors that are keys to the canvas.
 - Records on the page: through reloads, other tabs, a tab that has missed a save, a full disk, spoiled text, and with all 9999. A browser has no lock on its storage, so if two tabs finished games within a few milliseconds, one record could be lost.
 - That the liquid fills closed holes and leaves inlets open, which eye.tests checks too, and that the frog and the eggs' rings stay in bounds through whole games.
 - The canvas: a sample of its pixels, which takes in the amber bubbles, a closed hole, an inlet, the frog's head, squeezed rings, the letters beside the eggs' badges, the tadpoles in the pond, and the figures on the badges and on the drops that float up, which badges.tests reads by their shapes.
@@ -115,14 +119,16 @@ It's all in site/src.
 | Part | Files |
 |-|-|
 | Geometry | vector, shape, walls, air, settle |
-| Rules | words, letters, board, foam, aging, reletter, safety, egg, weather, game, hint, score, records |
+| Rules | words, letters, board, foam, aging, reletter, safety, egg, weather, game, hint, used_hints, score, records |
 | State and input | save, record_book, session, selection, input, sound |
 | The canvas | stage, scene, camera, picture, playback, backdrop, hatching, draw_*, pen, color |
 | The rest of the page | app, tray, panel, almanac, menu, help, new_nest, record_list, ending, wording, names |
 
-A saved game is its nest's number and its moves. So a change to how the foam settles, which bubbles burst or how letters are dealt can cut old saves short, at their first illegal move, and change the nests that the page tests use. Taking out a word cuts short only the saves that played it. If it was the last word left in a saved foam, the frog reletters.
+A saved game is its nest's number, its moves, and the moves that lead to each hint's foam. So a change to how the foam settles, which bubbles burst or how letters are dealt can cut old saves short, at their first illegal move, and change the nests that the page tests use. Taking out a word cuts short only the saves that played it. If it was the last word left in a saved foam, the frog reletters.
 
 Each game holds on to the one before it, which a reload's replay rebuilds, so taking back replays nothing. At turn 20, in Chromium on a desktop, it took about 10 ms, where working out a word's turn took about 45.
+
+A tab's copy of the browser's storage is only brought up to date between events, and Chromium handles clicks and keys first. So whatever saves a move or a hint has to await `is_still_here` in session.stet, just before it does. That took about 4 ms.
 
 The records are saved apart from the game, each with its words' points, so they don't depend on a replay. All 9999 take about 1 MB. In Chromium on a desktop, that took under 0.1 s to read, and 0.25 s at worst to add to.
 

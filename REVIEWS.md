@@ -1,5 +1,7 @@
 # Reviews
 
+The bug and the eight questions below have all been settled since. README.md has today's rules.
+
 ## 2027-01-08, at f3e3091
 
 ### Bug: a second window brings back a word that was taken back
