@@ -190,8 +190,8 @@ pub fn show_hint() {
   if not @can_hint { return }
   suggested = suggest(@current)
   if not await is_still_here() or not @can_hint { return }
-  trace = suggested
-    else return give_no_hint("The frog has no word to suggest here, so no hint was used.")
+  trace =
+    suggested else return give_no_hint("The frog has no word to suggest here, so no hint was used.")
   earlier = copy @hints
   @hints = @hints.including(@current.moves)
   keep()
