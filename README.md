@@ -99,7 +99,7 @@ With those gaps, this much is proved:
 - Which cells touch the air. A slow model, in eye.tests, paints the foam and floods the sky in. Whole games and generated foams have to agree with it, except at a hairline or a pinhole, where the limit is tested on shapes made by hand.
 - The weather, the word list, the dealing of letters, how good the hints are, and some saves from earlier versions. The player, the hints and the frog all go by the list, and words.tests checks it for the slurs that were taken out, with any ending. It checks the words that aren't suggested in the same way. No real foam is known that has only those, so test/few_words.sh makes one.
 - The page: its gestures, keys, figures, sentences and reloads, and scrolling it on a phone. The forecast's words and drops are in this group, though the turn behind them is proved. Three tested claims in session.stet check after each event that no move or hint is left unsaved, that the save has no playable word after the game's last, and that the chosen word is a chain in the present foam.
-- Taking back on the page: while the foam settles, during a drag, in each dialog, with hints, through reloads and other tabs, in a tab that has missed a save, and on a full disk. test/two_windows.mjs uses two real windows, and keeps one busy while the other acts. The bar is measured from 320 wide up, with and without a touch screen.
+- Taking back on the page: while the foam settles, during a drag, in each dialog, with hints, through reloads and other tabs, in a tab that has missed a save, and on a full disk. test/two_windows.mjs uses two real windows, and test/busy_window.mjs keeps one of them busy while the other acts. The bar is measured from 320 wide up, with and without a touch screen.
 - Hints on the page, against a model, through random words, take-backs and reloads, and on a full disk. A held Enter is tried wherever Tab stops.
 - High contrast, light and dark. test/high_contrast.mjs reads the pixels of the drops and of the colors that are keys to the canvas.
 - Records on the page: through reloads, other tabs, a tab that has missed a save, a full disk, spoiled text, and with all 9999. A browser has no lock on its storage, so if two tabs finished games within a few milliseconds, one record could be lost.
