@@ -58,6 +58,18 @@ test "after the twentieth turn the tadpoles are counted, and the best count is k
   expect not tab.has_text(css(".record"), "This is nest 2.")
 }
 
+test "a single tadpole isn't plural, and has the verdict of a dry week" {
+  set_time_limit(5m)
+  tab = hands.open_with_save(
+    `{"nest_number":7,"traces":[[36,6,12],[22,39,31],[29,12,15],[39,5,23],[1,43,42],[15,40,44],`
+      + `[12,8,19],[19,27,29],[27,33,31],[40,39,38],[33,42,18],[23,2,0],[24,22,5],[19,21,26],`
+      + `[20,19,38],[19,18,21],[13,34,12],[29,32,33],[11,10,9],[9,11,7]],"hinted_turns":[]}`
+  )
+  expect tab.texts(css(".ending :is(h2, p)"))
+    == ["1 tadpole!", "It was a dry week, but the pond won't be empty."]
+  expect tab.texts(css(".ending [role=alert] dl")) == ["Word points 69 Tadpole points 70 Total 139"]
+}
+
 test "the game ends early if every egg dries out, and the nest can be tried again" {
   set_time_limit(10m)
   history = play_through(94, :shortest)

@@ -128,6 +128,27 @@ test "on a full disk, a hint isn't given if a reload would bring back its foam w
   expect word_shown(tab) == "ARDOURS"
 }
 
+test "on a full disk, a hint is refused after an unsaved word too, but is given in an unsaved nest" {
+  set_time_limit(5m)
+  tab = still(open_first_nest())
+  play(tab, ["torch"])
+  tab.set_storage_full(true)
+  play(tab, ["par"])
+  tab.click("Hint, 3 left")
+  expect status_shown(tab) == "No hint was given, since the game couldn't be saved."
+  expect totals(tab) == "Score 29. Hint, 3 left"
+
+  tab.click("New nest")
+  tab.type(css("dialog input"), "2")
+  tab.click("Start")
+  tab.click("Hint, 3 left")
+  expect word_shown(tab) == "AERATE" and status_shown(tab).starts_with("18 points")
+  expect totals(tab) == "Score 0. Hint, 2 left"
+  tab.reload()
+  expect tab.texts(css(".turn h2, .record")) == ["Turn 2 of 20", "This is nest 1."]
+  expect totals(tab) == "Score 24. Hint, 3 left"
+}
+
 test "a game that has never been saved still has its hints" {
   set_time_limit(5m)
   tab = still(open_first_nest())

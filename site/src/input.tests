@@ -69,6 +69,37 @@ test "a typed word that can't be traced isn't played as the shorter one that can
   expect status_shown(tab) == "No chain of touching bubbles spells TORCHES."
 }
 
+test "the arrow keys move a typed word between its chains, and Enter plays the one that's shown" {
+  set_time_limit(120s)
+  tab = open_first_nest()
+  hands.play_word(tab, "torch")
+  type_letters(tab, "lot")
+  first = "1 point (1 × 1 egg). 5 eggs would lose water."
+  second = "4 points (1 × 4 eggs). Sunny and Fern would lose water."
+  expect status_shown(tab) == first
+  for (key, forecast) in [("right", second), ("right", first), ("left", second)] {
+    tab.press(key)
+    expect word_shown(tab) == "LOT" and status_shown(tab) == forecast
+  }
+
+  tab.press("enter")
+  wait_for_foam()
+  expect tab.texts(css(".score")) == ["Score 28"]
+}
+
+test "letters after the ninth are ignored, and a word that's too long isn't cut short" {
+  set_time_limit(120s)
+  tab = open_first_nest()
+  type_letters(tab, "fguaclipoon")
+  expect word_shown(tab) == "FGUACLIPO"
+  expect status_shown(tab) == "The frog only knows words of up to eight letters."
+  tab.press("backspace")
+  expect word_shown(tab) == "FGUACLIP" and status_shown(tab) == "That isn't a word yet."
+  tab.press("enter")
+  expect status_shown(tab) == "FGUACLIP isn't in the frog's word list."
+  expect tab.texts(css(".turn h2")) == ["Turn 1 of 20"]
+}
+
 test "a drag that spells no word is explained, and costs nothing" {
   set_time_limit(120s)
   tab = open_first_nest()

@@ -145,3 +145,14 @@ test "records that can't be read are started afresh by the next finished game, e
   play_last_word(tab, all_dry_out)
   expect card(tab) == "57 0 57 New record!" and stored_records(tab) == ["36 57 0"]
 }
+
+test "the best count of tadpoles outlasts a worse game, and records that can't be read" {
+  set_time_limit(10m)
+  tab = open_still_tab()
+  for whole in [fern_dries_out, all_dry_out] { play_last_word(tab, whole) }
+  best = "This is nest 36. Your best is 5 tadpoles."
+  expect tab.texts(css(".ending h2, .record")) == ["No tadpoles", best]
+  tab.store(:local, storage_key, "?")
+  tab.reload()
+  expect card(tab) == "57 0 57" and tab.texts(css(".record")) == [best]
+}

@@ -20,6 +20,40 @@ test "a reload carries on with the same foam" {
   expect tab.count(css(".drops .full")) == 29
 }
 
+test "the stored text gives a hint's foam, and its turn for as long as the game leads there" {
+  set_time_limit(120s)
+  tab = open_first_nest()
+  play_word(tab, "torch")
+  for label in ["Hint, 3 left", "Take back"] { tab.click(label) }
+  expect tab.stored(:local, "foam-nest")
+    == `{"nest_number":1,"traces":[],"hinted_turns":[-1],"hinted_foams":[[[9,19,12,27,30]]]}`
+  play_word(tab, "torch")
+  expect tab.stored(:local, "foam-nest")
+    == `{"nest_number":1,"traces":[[9,19,12,27,30]],"hinted_turns":[1],`
+      + `"hinted_foams":[[[9,19,12,27,30]]]}`
+}
+
+const torch_and_ardours = `{"nest_number":1,"traces":[[9,19,12,27,30],[33,22,37,7,0,19,38]],`
+
+test "a save's hints go by its foams, and by its turns only if it has no foams" {
+  set_time_limit(120s)
+  (ending, torch, ardours) = each(
+    (`"hinted_turns":[0],"hinted_foams":[[[9,19,12,27,30]]]}`, 24, 18),
+    (`"hinted_turns":[0]}`, 12, 36),
+  )
+  tab = hands.open_with_save(torch_and_ardours + ending)
+  expect tab.texts(css(".words li")) == ["TORCH {torch} points", "ARDOURS {ardours} points"]
+  expect tab.is_enabled("Hint, 2 left")
+}
+
+test "a hint that an older save had dropped is stored with no foam" {
+  set_time_limit(120s)
+  tab = hands.open_with_save(torch_and_ardours + `"hinted_turns":[-1]}`)
+  tab.click("Take back")
+  expect tab.stored(:local, "foam-nest")
+    == `{"nest_number":1,"traces":[[9,19,12,27,30]],"hinted_turns":[-1],"hinted_foams":[null]}`
+}
+
 test "two tabs share one game, and a half-traced word doesn't outlive its foam" {
   set_time_limit(120s)
   (first, second) = (open_first_nest(), open_first_nest())

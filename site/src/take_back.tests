@@ -279,6 +279,19 @@ test "a tab that missed a word being taken back catches up, and doesn't save tha
   expect standing(tab) == "Turn 2 of 20, Score 24, TOADS" and tab.is_enabled("Hint, 3 left")
 }
 
+test "a tab that missed a hint doesn't play the word whose points that changed" {
+  set_time_limit(120s)
+  tab = open_part_of(three_words, 1)
+  type_letters(tab, "par")
+  theirs = `{"nest_number":1,"traces":[[9,19,12,27,30]],"hinted_turns":[1]}`
+  tab.store(:local, "foam-nest", theirs, is_heard: false)
+  tab.press("enter")
+  expect standing(tab) == "Turn 2 of 20, Score 24, TORCH" and word_shown(tab) == ""
+  expect tab.is_enabled("Hint, 2 left") and tab.stored(:local, "foam-nest") == theirs
+  play_word(tab, "par")
+  expect tab.texts(css(".score, .words li")) == ["Score 26", "TORCH 24 points", "PAR 2 points"]
+}
+
 test "a tab that missed the last word of a game can't take anything back" {
   set_time_limit(5m)
   tab = open_part_of(all_dry_out, 17)
