@@ -4,6 +4,7 @@ import ./egg { Egg, most_drops }
 import ./game { Game }
 import ./menu { Menu }
 import ./names { EggName }
+import ./record_book
 import ./score { Score }
 import ./session
 import ./wording { capitals }
@@ -44,8 +45,8 @@ pub view Panel(position: Game, score: Score) {
     <footer>
       <p class="record">
         "This is nest {position.nest_number}."
-        if session.most_tadpoles > 0 {
-          " Your best is {session.most_tadpoles.with_noun("tadpole", "tadpoles")}."
+        if record_book.most_tadpoles > 0 {
+          " Your best is {record_book.most_tadpoles.with_noun("tadpole", "tadpoles")}."
         }
       </p>
       <Menu/>

@@ -8,6 +8,10 @@ const storage_key = "foam-nest-records"
 
 live kept = storage.slot(storage_key, Records())
 
+// The most tadpoles in any game. It has a slot of its own, so it outlasts records that are spoiled.
+live best = storage.slot("foam-nest-best", 0)
+pub live most_tadpoles = @best.value
+
 // The slot holds on to its value when another tab spoils the text, but that value no longer counts.
 pub live is_unreadable = @kept.is_unreadable
 
@@ -19,8 +23,9 @@ pub fn highest() -> List<Entry> {
   if @is_unreadable { [] } else { @kept.value.highest() }
 }
 
-// Returns whether this finished game is now its nest's record.
+// Enters a finished game, and returns whether it's now its nest's record.
 pub fn offer(nest_number: NestNumber, finished: Record) -> Bool {
+  @best.set(max(@best.value, finished.tadpoles))
   @kept.read_again()
   if @is_unreadable { @kept.set(Records()) } else if @kept.has_failed { save_again() }
   @kept.change(records => records.offer(nest_number, finished))

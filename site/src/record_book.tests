@@ -150,9 +150,9 @@ test "the best count of tadpoles outlasts a worse game, and records that can't b
   set_time_limit(10m)
   tab = open_still_tab()
   for whole in [fern_dries_out, all_dry_out] { play_last_word(tab, whole) }
-  best = "This is nest 36. Your best is 5 tadpoles."
-  expect tab.texts(css(".ending h2, .record")) == ["No tadpoles", best]
+  footer = "This is nest 36. Your best is 5 tadpoles."
+  expect tab.texts(css(".ending h2, .record")) == ["No tadpoles", footer]
   tab.store(:local, storage_key, "?")
   tab.reload()
-  expect card(tab) == "57 0 57" and tab.texts(css(".record")) == [best]
+  expect card(tab) == "57 0 57" and tab.texts(css(".record")) == [footer]
 }

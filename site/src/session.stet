@@ -19,7 +19,6 @@ const long_ago = 60.0
 const storage_key = "foam-nest"
 
 live saved = storage.slot(storage_key, Save {}, on.outside_change: follow_other_tab())
-live best = storage.slot("foam-nest-best", 0)
 
 // What the browser held when this tab last read or wrote the game. The slot can't tell us, since
 // after a save has failed it keeps its own value, and takes in no other tab's.
@@ -30,8 +29,6 @@ const pauses_needed = 3
 var quiet_pauses = 0
 
 live other_tabs = storage.watch(storage_key, on.outside_change: if @saved.has_failed { catch_up() })
-
-pub live most_tadpoles = @best.value
 
 pub var current = @saved.value.replayed()
 pub var chosen = Selection {}
@@ -252,9 +249,7 @@ pub fn take_back() {
 }
 
 fn finish() {
-  tadpoles = @current.living_eggs()
-  @best.set(max(@best.value, tadpoles))
-  finished = Record.of(Score.of(@current, @hints), tadpoles)
+  finished = Record.of(Score.of(@current, @hints), @current.living_eggs())
   @earlier_record = @record
   @has_set_record = record_book.offer(@current.nest_number, finished)
 }
