@@ -46,7 +46,7 @@ pub view Ending(position: Game, score: Score) {
         if tadpoles == 0 { "No tadpoles" } else { "{tadpoles.with_noun("tadpole", "tadpoles")}!" }
       </h2>
       for line in remarks(position) { <p>{line}</p> }
-      if session.loss is some(loss) { <p>{explain_loss(loss)}</p> }
+      if session.notice is :loss(loss) { <p>{explain_loss(loss)}</p> }
       <dl class="points">
         <div><dt>"Word points"</dt><dd>{score.for_words()}</dd></div>
         <div><dt>"Tadpole points"</dt><dd>{score.for_tadpoles}</dd></div>

@@ -73,11 +73,11 @@ pub var has_set_record = false
 var earlier_record: Record? = none
 pub live shown_record = if @is_settling and @has_set_record { @earlier_record } else { @record }
 
-// What came of the last thing that the player did. It's dropped when they start on another word.
-pub var news = ""
+// `news` is what came of the last thing that the player did, and `loss` is what didn't come back
+// from the save. The page says either until the player goes on.
+pub type Notice = nothing | news(Text) | loss(Loss)
 
-// What didn't come back from the save. The page says so until the player goes on with the game.
-pub var loss = loss_from_save()
+pub var notice = loss_notice()
 
 // What the chosen word would lead to, if it can be played. Playing it adopts this very turn.
 pub live forecast = foresee(@current, @chosen)
@@ -107,7 +107,7 @@ task follow_unreadable_save {
 
 fn follow_other_tab() {
   resume(if @saved.is_unreadable { Save {} } else { @saved.value })
-  @loss = loss_from_save()
+  @notice = loss_notice()
   @last_stored = stored_now()
   @quiet_pauses = 0
 }
@@ -143,6 +143,10 @@ fn loss_from_save() -> Loss? {
   if @saved.is_unreadable { :everything } else { @saved.value.loss(@current) }
 }
 
+fn loss_notice() -> Notice {
+  if loss_from_save() is some(loss) { :loss(loss) } else { :nothing }
+}
+
 fn resume(kept: Save) {
   go_to(kept.replayed())
   @hints = kept.hints()
@@ -154,8 +158,7 @@ fn go_to(take position: Game) {
   @latest = none
   @has_set_record = false
   @since_turn = long_ago
-  @news = ""
-  @loss = none
+  @notice = :nothing
 }
 
 fn keep() {
@@ -179,8 +182,7 @@ pub fn choose(take word: Selection) {
   skip_settling()
   if not word.trace.is_empty() and word.stray.is_empty() { sound.play_letter(word.trace.size) }
   @chosen = word
-  @news = ""
-  @loss = none
+  @notice = :nothing
 }
 
 pub fn show_hint() {
@@ -207,8 +209,7 @@ pub fn show_hint() {
 fn give_no_hint(reason: Str) {
   skip_settling()
   @chosen = Selection {}
-  @news = reason
-  @loss = none
+  @notice = :news(reason)
 }
 
 pub fn submit() {
@@ -226,7 +227,7 @@ fn adopt(take turn: Turn) {
   @current = turn.after
   keep()
   sound.play_turn(turn, @current.moves[before.turn()].trace.size)
-  @news = report(before, turn, @hints)
+  @notice = :news(report(before, turn, @hints))
   @latest = Playback { before, turn }
   @since_turn = if wants_stillness() { long_ago } else { 0.0 }
   if @current.is_over() { finish() }
@@ -237,13 +238,13 @@ pub fn take_back() {
   earlier = @current.taken_back() else return
   (whole, last) = (Save.of(@current, @hints), @current.moves[earlier.turn()])
   go_to(earlier)
-  @news = "{capitals(last.word)} was taken back."
+  @notice = :news("{capitals(last.word)} was taken back.")
   keep()
 
   // If the browser wouldn't let go of the word, a reload would bring it back. So it stays played.
   if @last_stored.traces.get(@current.turn()) == last.trace {
     resume(whole)
-    @news = "{capitals(last.word)} couldn't be taken back, since the game couldn't be saved."
+    @notice = :news("{capitals(last.word)} couldn't be taken back, since the game couldn't be saved.")
     keep()
   }
 }
@@ -256,7 +257,7 @@ fn finish() {
 
 fn refuse() {
   reason = if @chosen.stray.is_empty() { @current.refusal(@chosen.trace) } else { none }
-  @news =
-    explain(reason else :not_a_chain, capitals(@current.board.spell(@chosen.trace) + @chosen.stray))
+  word = capitals(@current.board.spell(@chosen.trace) + @chosen.stray)
+  @notice = :news(explain(reason else :not_a_chain, word))
   @chosen = Selection {}
 }

@@ -11,7 +11,7 @@ live stray = capitals(session.chosen.stray)
 fn status() -> Text {
   if session.is_settling { return "The frog whips up the foam…" }
   if session.forecast is some(turn) { return predict(session.current, turn, session.hints) }
-  if not session.news.is_empty() { return session.news }
+  if session.notice is :news(news) { return news }
   if not @stray.is_empty() { return explain(:not_a_chain, @traced + @stray) }
   if @traced.size > longest_word { return explain(:too_long, @traced) }
   if @traced.size >= shortest_word { return "That isn't a word yet." }
@@ -63,7 +63,7 @@ pub view Tray() {
     </div>
     <p role="status">
       // A screen reader doesn't speak a status that's there from the start, but does an alert.
-      if session.loss is some(loss) {
+      if session.notice is :loss(loss) {
         <span role="alert">{explain_loss(loss)}</span>
       } else {
         // Each turn has a new element, so that taking back the same word twice is spoken twice.
