@@ -11,6 +11,7 @@ import ./save { Loss, NestNumber, Save, nest_count }
 import ./score { Score }
 import ./selection { Selection }
 import ./sound
+import ./used_hints { UsedHints }
 import ./wording { capitals, explain, report }
 
 // This many seconds after a turn, all of its animations are over.
@@ -90,7 +91,7 @@ fn foresee(position: Game, word: Selection) -> Turn? {
 
 pub fn start(nest_number: NestNumber) {
   resume(Save { nest_number })
-  keep()
+  write(Save { nest_number })
 }
 
 // Any number but that of the present nest.
@@ -161,12 +162,39 @@ fn go_to(take position: Game) {
   @notice = :nothing
 }
 
-fn keep() {
-  kept = Save.of(@current, @hints)
+pub type Change = word | hint | take_back
 
-  // The slot won't write the value that it already holds, even over text that can't be read.
+// Saves the game and the hints that a change leads to, before it's made, and returns whether it may
+// be. If it may not, the save goes back to the game as it stands.
+fn keep(change: Change, position: Game, used: UsedHints) -> Bool {
+  write(Save.of(position, used))
+  if can_stand(change, position) { return true }
+  write(Save.of(@current, @hints))
+  false
+}
+
+// The browser may have refused the save, so this goes by what a reload would find there now.
+fn can_stand(change: Change, position: Game) -> Bool {
+  match change {
+    // A word that's left out is saved with the next.
+    :word => true
+
+    // If the browser holds this game but wouldn't add the hint, a reload would make it free.
+    :hint => {
+      holds_game = @last_stored != Save {} and @last_stored.nest_number == position.nest_number
+      not holds_game or @last_stored.hints().covers(position.moves)
+    }
+
+    // If it wouldn't let go of the word, a reload would bring that back.
+    :take_back => @last_stored.traces.get(position.turn()) != @current.moves[position.turn()].trace
+  }
+}
+
+fn write(kept: Save) {
+  // The slot won't write the value that it already holds, even over text that can't be read. So
+  // it's first given some other nest.
   if @saved.is_unreadable and kept == @saved.value {
-    @saved.set(Save { nest_number: another_nest_number() })
+    @saved.set(Save { nest_number: kept.nest_number % nest_count + 1 })
   }
 
   @saved.set(kept)
@@ -185,68 +213,47 @@ pub fn choose(take word: Selection) {
   @notice = :nothing
 }
 
-pub fn show_hint() {
-  if not @can_hint { return }
-  suggested = suggest(@current)
-  if not await is_still_here() or not @can_hint { return }
-  trace =
-    suggested else return give_no_hint("The frog has no word to suggest here, so no hint was used.")
-  earlier = copy @hints
-  @hints = @hints.including(@current.moves)
-  keep()
-
-  // If the browser holds this game but wouldn't add the hint, a reload would make it free.
-  is_stored = @last_stored != Save {} and @last_stored.nest_number == @current.nest_number
-  if is_stored and not @last_stored.hints().covers(@current.moves) {
-    @hints = earlier
-    keep()
-    return give_no_hint("No hint was given, since the game couldn't be saved.")
-  }
-
-  choose(Selection { trace })
-}
-
-fn give_no_hint(reason: Str) {
-  skip_settling()
-  @chosen = Selection {}
-  @notice = :news(reason)
-}
+// What the player has asked for. A word's turn and a hint are slow to work out, so they come ready.
+type Request = play(Turn?) | hint(List<Int>?) | take_back
 
 pub fn submit() {
-  if @chosen.is_empty() { return }
-  foreseen = copy @forecast
-
-  // Following another tab clears the word, whose points it may have changed.
-  if not await is_still_here() or @chosen.is_empty() { return }
-  if foreseen is some(turn) { adopt(turn) } else { refuse() }
+  if not @chosen.is_empty() { await answer(:play(@forecast)) }
 }
 
-fn adopt(take turn: Turn) {
+pub fn show_hint() {
+  if @can_hint { await answer(:hint(suggest(@current))) }
+}
+
+pub fn take_back() { await answer(:take_back) }
+
+// Another tab may have gone on with the game, and a request only counts in the foam it was made in.
+fn answer(take request: Request) {
+  if not await is_still_here() { return }
+  match take request {
+    // Following another tab clears the word, whose points it may have changed.
+    :play(_) if @chosen.is_empty() => {}
+    :play(some(turn)) => play(turn)
+    :play(none) => refuse_word()
+
+    // Another tab may have used the last hint.
+    :hint(_) if not @can_hint => {}
+    :hint(some(trace)) => give_hint(trace)
+    :hint(none) => give_no_hint("The frog has no word to suggest here, so no hint was used.")
+    :take_back => if @current.taken_back() is some(earlier) { go_back_to(earlier) }
+  }
+}
+
+fn play(take turn: Turn) {
+  // A word is played even if it can't be saved.
+  _ = keep(:word, turn.after, @hints)
   before = copy @current
   @chosen = Selection {}
   @current = turn.after
-  keep()
   sound.play_turn(turn, @current.moves[before.turn()].trace.size)
   @notice = :news(report(before, turn, @hints))
   @latest = Playback { before, turn }
   @since_turn = if wants_stillness() { long_ago } else { 0.0 }
   if @current.is_over() { finish() }
-}
-
-pub fn take_back() {
-  if not await is_still_here() { return }
-  earlier = @current.taken_back() else return
-  (whole, last) = (Save.of(@current, @hints), @current.moves[earlier.turn()])
-  go_to(earlier)
-  @notice = :news("{capitals(last.word)} was taken back.")
-  keep()
-
-  // If the browser wouldn't let go of the word, a reload would bring it back. So it stays played.
-  if @last_stored.traces.get(@current.turn()) == last.trace {
-    resume(whole)
-    @notice = :news("{capitals(last.word)} couldn't be taken back, since the game couldn't be saved.")
-    keep()
-  }
 }
 
 fn finish() {
@@ -255,9 +262,36 @@ fn finish() {
   @has_set_record = record_book.offer(@current.nest_number, finished)
 }
 
-fn refuse() {
+fn refuse_word() {
   reason = if @chosen.stray.is_empty() { @current.refusal(@chosen.trace) } else { none }
   word = capitals(@current.board.spell(@chosen.trace) + @chosen.stray)
   @notice = :news(explain(reason else :not_a_chain, word))
   @chosen = Selection {}
+}
+
+fn give_hint(take trace: List<Int>) {
+  with_hint = @hints.including(@current.moves)
+  if keep(:hint, @current, with_hint) {
+    @hints = with_hint
+    choose(Selection { trace })
+  } else {
+    give_no_hint("No hint was given, since the game couldn't be saved.")
+  }
+}
+
+fn give_no_hint(reason: Str) {
+  skip_settling()
+  @chosen = Selection {}
+  @notice = :news(reason)
+}
+
+fn go_back_to(take earlier: Game) {
+  word = capitals(@current.moves[earlier.turn()].word)
+  if keep(:take_back, earlier, @hints) {
+    go_to(earlier)
+    @notice = :news("{word} was taken back.")
+  } else {
+    go_to(@current)
+    @notice = :news("{word} couldn't be taken back, since the game couldn't be saved.")
+  }
 }
