@@ -4,9 +4,13 @@ import ./almanac { TurnHeading }
 import ./ending { Ending }
 import ./input
 import ./panel { Panel }
+import ./saved_game
 import ./session
 import ./stage { Nest }
 import ./tray { Tray }
+
+// No word, hint or take-back is saved without first waiting for the saves that this tab has missed.
+claim before saved_game.keep(_, _, _) { saved_game.is_still_here returned true }
 
 view Page() {
   <main class="game dark" on.keydown={input.press_key(event)}>

@@ -1,9 +1,11 @@
 import json
 import test_tabs { css }
+import ./game { Game }
 import ./hands {
   click_each, open_first_nest, open_saved, play_word, status_shown, type_letters, wait_for_foam,
   word_shown,
 }
+import ./save { Save }
 import ./words { word_list }
 
 with test_tabs
