@@ -18,6 +18,15 @@ pub type Refusal = game_over | not_a_chain | too_short | too_long | not_a_word
 // `sheltered` counts the living eggs that the word left deep enough for its turn's weather.
 pub data Move { trace: List<Int>, word: Text, sheltered: Int }
 
+// The traces that lead from a new nest to a foam. The same trail always leads to the same foam.
+pub type Trail = List<List<Int>>
+
+pub fn trail_of(moves: [Move]) -> Trail {
+  claim result.size == moves.size and (every turn, move in moves { result[turn] == move.trace })
+
+  moves.map(move => move.trace)
+}
+
 pub type Game {
   pub readonly nest_number: Int,
   pub readonly foam: Foam,
@@ -133,7 +142,7 @@ pub fn Game.play(self, trace: [Int]) -> Turn {
   claim if succeeds { result.after.turn() == @turn() + 1 }
   claim if succeeds {
     result.after.nest_number == @nest_number
-      and result.after.moves.map(move => move.trace) == @moves.map(move => move.trace) + [trace]
+      and trail_of(result.after.moves) == trail_of(@moves) + [trace]
   }
 
   // Each letter adds a bubble, and some bubbles always go.

@@ -1,22 +1,22 @@
 // What the browser keeps of a game. The foam isn't kept, since playing the moves again rebuilds it.
 import json { Json }
-import ./game { Game, Refusal }
+import ./game { Game, Refusal, Trail, trail_of }
+import ./hinted_turns { hints_on_turns, turns_of_hints }
 import ./used_hints { UsedHints }
 
 pub const nest_count = 9999
 
-// This stands for a turn that's no longer part of the game.
-const dropped_turn = -1
-
 pub type NestNumber = Int where 1 <= it <= nest_count, "Choose a number from 1 to 9999."
 
+// The fields' names and their order are those of the stored text.
 pub data Save {
   nest_number: NestNumber = 1,
-  traces: List<List<Int>> = [],
+  traces: Trail = [],
 
-  // Earlier versions only know the hints by their turns, and leave out the foams when they save.
+  // These are the same hints twice: in the older form that hinted_turns.stet explains, and as the
+  // trails to their foams. The trails count, if there are any.
   hinted_turns: List<Int> = [],
-  hinted_foams: List<List<List<Int>>?> = [],
+  hinted_foams: List<Trail?> = [],
 }
 
 pub Save is Json
@@ -27,21 +27,18 @@ pub type Loss = everything | last_words(Int)
 pub fn Save.of(position: Game, hints: UsedHints) -> Save {
   claim result.hints() == hints
 
-  traces = position.moves.map(move => move.trace)
-  hinted_turns = hints.foams.map(foam => {
-    if foam is some(way) and traces.starts_with(way) { way.size } else { dropped_turn }
-  })
-
-  Save { nest_number: position.nest_number, traces, hinted_turns, hinted_foams: hints.foams }
+  traces = trail_of(position.moves)
+  Save {
+    nest_number: position.nest_number,
+    traces,
+    hinted_turns: turns_of_hints(hints, traces),
+    hinted_foams: hints.trails,
+  }
 }
 
 pub fn Save.hints(self) -> UsedHints {
-  if not @hinted_foams.is_empty() { return UsedHints { foams: @hinted_foams } }
-  UsedHints { foams: @hinted_turns.map(turn => @way_to(turn)) }
-}
-
-fn Save.way_to(self, turn: Int) -> List<List<Int>>? {
-  if 0 <= turn <= @traces.size { @traces[..turn] } else { none }
+  if @hinted_foams.is_empty() { return hints_on_turns(@hinted_turns, @traces) }
+  UsedHints { trails: @hinted_foams }
 }
 
 fn followed(position: Game, trace: [Int]) -> Game? {
@@ -91,7 +88,7 @@ pub proof fn older_hints_are_kept(kept: Save) {
   claim if Game(kept.nest_number) returns _
       and kept.replayed() returns resumed
       and kept.hints() returns hints {
-    hints.foams.size == kept.hinted_turns.size
+    hints.trails.size == kept.hinted_turns.size
       and (every turn in 0..=resumed.turn() {
         hints.covers(resumed.moves[..turn]) == kept.hinted_turns.has(turn)
       })
@@ -176,7 +173,7 @@ pub proof fn stays_gone(nest_number: NestNumber, traces: List<List<Int>>, hints:
 proof fn remembers_its_moves(first: Game, traces: [List<Int>]) {
   require first.moves.is_empty()
   claim if played(first, traces) is some(position) {
-    position.nest_number == first.nest_number and position.moves.map(move => move.trace) == traces
+    position.nest_number == first.nest_number and trail_of(position.moves) == traces
   }
 
   if not traces.is_empty() { remembers_its_moves(first, traces[..traces.size - 1]) }

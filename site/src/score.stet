@@ -1,6 +1,6 @@
 // What a game is worth. Scores are worked out from its moves and hints, and have no effect on play.
 import json
-import ./game { Game, Move }
+import ./game { Game, Move, trail_of }
 import ./save { NestNumber, Save, comes_back, played }
 import ./used_hints { UsedHints }
 
@@ -102,11 +102,10 @@ pub proof fn hint_takes_nothing_back(position: Game, hints: UsedHints) {
 }
 
 // Once a foam has had a hint, any word that's played on it scores half, in whichever game comes
-// to it by the same traces.
+// to it by the same trail.
 pub proof fn hint_is_never_dodged(hinted: Game, hints: UsedHints, later: Game) {
   require later.turn() > hinted.turn()
-  require later.moves[..hinted.turn()].map(move => move.trace)
-    == hinted.moves.map(move => move.trace)
+  require trail_of(later.moves[..hinted.turn()]) == trail_of(hinted.moves)
   claim if hints.covers(hinted.moves)
       and Score.of(later, hints) returns score
       and Score.of(later, UsedHints {}) returns unhinted {

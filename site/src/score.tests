@@ -4,7 +4,7 @@ import ./players { about_to_repeat, after_words, all_dry_out, all_moves, fern_dr
 expect [3, 4, 5, 6, 7, 8].map(worth_of) == [1, 2, 4, 6, 9, 12]
 
 fn hints_on(position: Game, hinted_turns: [Int]) -> UsedHints {
-  Save { traces: position.moves.map(move => move.trace), hinted_turns }.hints()
+  Save { traces: trail_of(position.moves), hinted_turns }.hints()
 }
 
 test "a word's worth is multiplied by the sheltered eggs, and a hint halves it, rounded down" {

@@ -1,22 +1,22 @@
 // The hints that a game has used. Each belongs to the foam that it was given for.
-import ./game { Move }
+import ./game { Move, Trail, trail_of }
 
 const hints_per_game = 3
 
-// A foam is known by the traces that lead to it. An older save may have forgotten a hint's foam.
-pub data UsedHints { foams: List<List<List<Int>>?> = [] }
+// Each hint has the trail to its foam, unless an older save had forgotten that.
+pub data UsedHints { trails: List<Trail?> = [] }
 
-pub fn UsedHints.left(self) -> Int { max(hints_per_game - @foams.size, 0) }
+pub fn UsedHints.left(self) -> Int { max(hints_per_game - @trails.size, 0) }
 
 // Whether there was a hint for the foam that these moves lead to.
 pub fn UsedHints.covers(self, moves: [Move]) -> Bool {
-  claim result == (any foam in @foams { foam == some(moves.map(move => move.trace)) })
+  claim result == (any trail in @trails { trail == some(trail_of(moves)) })
 
-  @foams.has(some(moves.map(move => move.trace)))
+  @trails.has(some(trail_of(moves)))
 }
 
 pub fn UsedHints.allows(self, moves: [Move]) -> Bool {
-  claim result == (@covers(moves) or @foams.size < 3)
+  claim result == (@covers(moves) or @trails.size < 3)
 
   @covers(moves) or @left() > 0
 }
@@ -25,17 +25,15 @@ pub fn UsedHints.allows(self, moves: [Move]) -> Bool {
 pub fn UsedHints.including(self, moves: [Move]) -> UsedHints {
   require @allows(moves)
   claim result.covers(moves)
-  claim result.foams.size == if @covers(moves) { @foams.size } else { @foams.size + 1 }
-  claim result.foams.size <= max(@foams.size, 3)
+  claim result.trails.size == if @covers(moves) { @trails.size } else { @trails.size + 1 }
+  claim result.trails.size <= max(@trails.size, 3)
 
   // No other foam gains a hint or loses one.
   claim every other: List<Move> {
-    if other.map(move => move.trace) != moves.map(move => move.trace) {
-      result.covers(other) == @covers(other)
-    }
+    if trail_of(other) != trail_of(moves) { result.covers(other) == @covers(other) }
   }
 
   var hints = copy self
-  if not @covers(moves) { hints.foams.push(some(moves.map(move => move.trace))) }
+  if not @covers(moves) { hints.trails.push(some(trail_of(moves))) }
   hints
 }
