@@ -102,15 +102,19 @@ fn draw_pond(pen: Pen, size: Vector, light: Light, seconds: F64) {
     (-620.0, 90.0, 60.0), (610.0, 40.0, 44.0),
   ] {
     bob = (seconds * 0.9 + across).sin() * 1.5
-    draw_lily_pad(pen, Vector(size.x / 2.0 + across, shore + down + bob), width, light)
+
+    // Any angles would do, so long as the notches don't all face one way. The widths all differ.
+    notch_angle = width
+    draw_lily_pad(pen, Vector(size.x / 2.0 + across, shore + down + bob), width, notch_angle, light)
   }
 }
 
-fn draw_lily_pad(pen: Pen, center: Vector, width: F64, light: Light) {
+// The rim starts at `notch_angle`, and stops short of a full turn, which leaves the notch.
+fn draw_lily_pad(pen: Pen, center: Vector, width: F64, notch_angle: F64, light: Light) {
   fill_oval(pen, center + Vector(0.0, 4.0), Vector(width, width * 0.3), "#03181e50")
   pen.begin_path()
   pen.move_to(center.x, center.y)
-  pen.ellipse(center.x, center.y, width, width * 0.3, 0, width, width + tau - 0.45)
+  pen.ellipse(center.x, center.y, width, width * 0.3, 0, notch_angle, notch_angle + tau - 0.45)
   pen.fill_style = Color(0x58b060).toward(light.trees, 0.3 + 0.3 * light.darkness).css()
   pen.fill()
 }

@@ -22,6 +22,9 @@ const wall_clearance = 1.5
 const letter_clearance = 24.0
 const slide_steps = 20
 
+// A badge is a line with round ends. A canvas may skip a line of no length, so it's never shorter.
+const shortest_badge = 0.01
+
 pub fn draw_jelly(pen: Pen, picture: Picture) {
   for i, egg in picture.eggs {
     follow_outline(pen, picture.egg_shape(i))
@@ -121,7 +124,7 @@ fn badge_ends(picture: Picture, egg: Int, stretch: F64) -> List<Vector> {
     some(picture.shapes[other].middle() - outline.middle())
   })
 
-  var ends: List<Vector> = [Vector(14.0 - stretch, 15.0), Vector(14.01, 15.0)]
+  var ends: List<Vector> = [Vector(14.0 - stretch, 15.0), Vector(14.0 + shortest_badge, 15.0)]
   step = ends[0].toward(ends[1], 0.5) / F64(slide_steps)
   for _ in 0..slide_steps {
     if neighbors.all(middle => ends.all(end => end.distance_to(middle) >= letter_clearance)) {

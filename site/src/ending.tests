@@ -54,8 +54,8 @@ test "after the twentieth turn the tadpoles are counted, and the best count is k
   tab.click("Next nest")
   expect tab.texts(css(".turn h2")) == ["Turn 1 of 20"]
   tab.reload()
-  expect tab.has_text(css(".record"), "Your best is 5 tadpoles.")
-  expect not tab.has_text(css(".record"), "This is nest 2.")
+  expect tab.has_text(css(".about-nest"), "Your best is 5 tadpoles.")
+  expect not tab.has_text(css(".about-nest"), "This is nest 2.")
 }
 
 test "a single tadpole isn't plural, and has the verdict of a dry week" {
@@ -82,7 +82,8 @@ test "the game ends early if every egg dries out, and the nest can be tried agai
   // One Enter too many doesn't sweep the result away.
   tab.press("enter")
   tab.click("Try this nest again")
-  expect tab.texts(css(".record")) == ["This is nest 94."] and tab.count(css(".drops .full")) == 30
+  expect tab.texts(css(".about-nest")) == ["This is nest 94."]
+    and tab.count(css(".drops .full")) == 30
 }
 
 test "the card says that the foam fell apart, and gives a verdict only after twenty words" {

@@ -120,11 +120,12 @@ pub fn Game.refusal(self, trace: [Int]) -> Refusal? {
 // The bubbles that would merge or burst if this trace were played.
 pub fn Game.doomed(self, trace: [Int]) -> List<Int> {
   var untouched = @foam.untraced(trace)
-  untouched.truncate(@losses(max(trace.size, shortest_word)))
+  untouched.truncate(@doomed_count(max(trace.size, shortest_word)))
   untouched
 }
 
-fn Game.losses(self, word_size: Int) -> Int {
+// How many of the oldest bubbles go after a word of this size.
+fn Game.doomed_count(self, word_size: Int) -> Int {
   min(bubbles_due(@turn()), @foam.bubbles.size + word_size - fewest_bubbles)
 }
 
@@ -235,7 +236,7 @@ pub fn Game.play(self, trace: [Int]) -> Turn {
   just_split = @foam.split(trace, edit rng)
   whipped = just_split.settled()
   var nest = copy whipped
-  fates = age(edit nest, @losses(trace.size))
+  fates = age(edit nest, @doomed_count(trace.size))
   nest = nest.settled()
   spec aged = nest
   relettered = reletter_if_stuck(edit nest, edit rng)
@@ -277,11 +278,11 @@ fn Game.dried_eggs(self, routes: [Route?]) -> List<Egg> {
   })
 }
 
-fn routes_to_eggs(cells: Board) -> List<Route?> {
-  claim result.size == cells.shapes.size - cells.letters.size
+fn routes_to_eggs(board: Board) -> List<Route?> {
+  claim result.size == board.shapes.size - board.letters.size
   claim every i, route in result {
-    is_shortest(cells.shapes, cells.letters.size, route, cells.letters.size + i)
+    is_shortest(board.shapes, board.letters.size, route, board.letters.size + i)
   }
 
-  shortest_routes(cells.shapes, cells.letters.size)[cells.letters.size..]
+  shortest_routes(board.shapes, board.letters.size)[board.letters.size..]
 }

@@ -27,19 +27,19 @@ pub fn suggest(position: Game) -> List<Int>? {
   })
 }
 
-fn fit_traces(cells: Board) -> List<List<Int>> {
+fn fit_traces(board: Board) -> List<List<Int>> {
   claim every trace in result {
-    cells.is_chain(trace) and is_fit_to_suggest(cells.spell(trace))
+    board.is_chain(trace) and is_fit_to_suggest(board.spell(trace))
   }
 
   claim if result.is_empty() {
-    every word in word_list() { not (cells.can_trace(word) and is_fit_to_suggest(word)) }
+    every word in word_list() { not (board.can_trace(word) and is_fit_to_suggest(word)) }
   }
 
   var traces = List<List<Int>>()
   for word in word_list() {
-    chains = cells.chains_for(word)
-    prove every trace in chains { cells.spell(trace) == word.bytes }
+    chains = board.chains_for(word)
+    prove every trace in chains { board.spell(trace) == word.bytes }
     if not chains.is_empty() and is_fit_to_suggest(word) { traces.append(chains) }
   }
 

@@ -145,7 +145,7 @@ test "on a full disk, a hint is refused after an unsaved word too, but is given 
   expect word_shown(tab) == "AERATE" and status_shown(tab).starts_with("18 points")
   expect totals(tab) == "Score 0. Hint, 2 left"
   tab.reload()
-  expect tab.texts(css(".turn h2, .record")) == ["Turn 2 of 20", "This is nest 1."]
+  expect tab.texts(css(".turn h2, .about-nest")) == ["Turn 2 of 20", "This is nest 1."]
   expect totals(tab) == "Score 24. Hint, 3 left"
 }
 

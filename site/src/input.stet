@@ -114,7 +114,7 @@ pub fn press_key(event: KeyEvent) {
 action carry_out(request: Request) {
   queue if running
 
-  (word, cells) = (session.chosen, session.current.board)
+  (word, board) = (session.chosen, session.current.board)
   match request {
     :submit => await session.submit()
     :hint => await session.show_hint()
@@ -126,11 +126,11 @@ action carry_out(request: Request) {
     }
     :clear => session.choose(Selection {})
     :rub_out => session.choose(word.shortened())
-    :move(step) => session.choose(word.moved(cells, step))
+    :move(step) => session.choose(word.moved(board, step))
 
     // One letter too many is let in, so that a longer word is refused and not cut short.
     :spell(letter) => if word.trace.size + word.stray.size <= longest_word {
-      session.choose(word.typed(cells, letter))
+      session.choose(word.typed(board, letter))
     }
   }
 }
@@ -148,8 +148,8 @@ fn point_of(event: PointerEvent) -> Vector {
 }
 
 fn egg_at(point: Vector) -> Int? {
-  cells = session.current.board
-  cells.shapes[cells.letters.size..].find_where(outline => outline.contains(point))
+  board = session.current.board
+  board.shapes[board.letters.size..].find_where(outline => outline.contains(point))
 }
 
 fn is_on_nest(point: Vector) -> Bool {

@@ -19,7 +19,7 @@ const kraut_and_radish =
   `{"nest_number":159,"traces":[[43,11,45,21,35],[38,39,12,29,19,25]],` + `"hinted_turns":[]}`
 
 fn whereabouts(tab: BrowserTab) -> Text {
-  (tab.texts(css(".turn h2")) + tab.texts(css(".record"))).join(". ")
+  (tab.texts(css(".turn h2")) + tab.texts(css(".about-nest"))).join(". ")
 }
 
 test "a save that played a word that's no longer listed says what was dropped, until play goes on" {

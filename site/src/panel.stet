@@ -43,7 +43,7 @@ pub view Panel(position: Game, score: Score) {
       </ol>
     </section>
     <footer>
-      <p class="record">
+      <p class="about-nest">
         "This is nest {position.nest_number}."
         if record_book.most_tadpoles > 0 {
           " Your best is {record_book.most_tadpoles.with_noun("tadpole", "tadpoles")}."

@@ -116,7 +116,7 @@ test "a game is compared with its nest's record, which a damaged save doesn't to
 
   tab.store(:local, "foam-nest", `{"nest_nu`)
   tab.reload()
-  expect tab.has_text(css(".record"), "This is nest 1.") and chase(tab).is_empty()
+  expect tab.has_text(css(".about-nest"), "This is nest 1.") and chase(tab).is_empty()
   expect stored_records(tab) == ["2 1496 5"]
 }
 
@@ -151,8 +151,8 @@ test "the best count of tadpoles outlasts a worse game, and records that can't b
   tab = open_still_tab()
   for whole in [fern_dries_out, all_dry_out] { play_last_word(tab, whole) }
   footer = "This is nest 36. Your best is 5 tadpoles."
-  expect tab.texts(css(".ending h2, .record")) == ["No tadpoles", footer]
+  expect tab.texts(css(".ending h2, .about-nest")) == ["No tadpoles", footer]
   tab.store(:local, storage_key, "?")
   tab.reload()
-  expect card(tab) == "57 0 57" and tab.texts(css(".record")) == [footer]
+  expect card(tab) == "57 0 57" and tab.texts(css(".about-nest")) == [footer]
 }

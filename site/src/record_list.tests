@@ -38,7 +38,7 @@ test "every tab lists the finished nests, and Play asks first only if a game is 
   other.close()
 
   for label in ["Records", "Play nest 2"] { tab.click(label) }
-  expect tab.count(css("dialog")) == 0 and tab.has_text(css(".record"), "This is nest 2.")
+  expect tab.count(css("dialog")) == 0 and tab.has_text(css(".about-nest"), "This is nest 2.")
   play_word(tab, "dosages")
   for label in ["Records", "Play nest 36"] { tab.click(label) }
   expect tab.is_visible("This ends the game that you're playing.")
@@ -46,7 +46,7 @@ test "every tab lists the finished nests, and Play asks first only if a game is 
   expect tab.texts(css(".words .spelling")) == ["DOSAGES"]
 
   for label in ["Records", "Play nest 36", "Start"] { tab.click(label) }
-  expect tab.count(css("dialog")) == 0 and tab.has_text(css(".record"), "This is nest 36.")
+  expect tab.count(css("dialog")) == 0 and tab.has_text(css(".about-nest"), "This is nest 36.")
   expect tab.is_visible("Turn 1 of 20")
 }
 

@@ -107,7 +107,7 @@ test "a new nest can be chosen by its number, or called off" {
   tab.click("Start")
   expect tab.count(css(".words li")) == 0 and word_shown(tab) == ""
   tab.reload()
-  expect tab.texts(css(".record")) == ["This is nest 42."]
+  expect tab.texts(css(".about-nest")) == ["This is nest 42."]
 }
 
 test "there are three hints, one that's asked for twice counts once, and a reload gives none back" {

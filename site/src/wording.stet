@@ -73,20 +73,20 @@ pub table explain_loss(loss: Loss) -> Text {
 const cut_short = "Your saved game couldn't be followed to its end, so its last"
 
 // This is for someone who can't see the canvas.
-pub fn describe_bubble(cells: Board, bubble: Int) -> Text {
-  count = cells.letters.size
+pub fn describe_bubble(board: Board, bubble: Int) -> Text {
+  count = board.letters.size
   neighbors =
-    List.filled_by(cells.shapes.size, i => i).filter(cell => share_wall(cells.shapes, bubble, cell))
-  letters = neighbors.filter(cell => cell < count).map(cell => capitals([cells.letters[cell]]))
+    List.filled_by(board.shapes.size, i => i).filter(cell => share_wall(board.shapes, bubble, cell))
+  letters = neighbors.filter(cell => cell < count).map(cell => capitals([board.letters[cell]]))
   var things = List<Text>()
   if not letters.is_empty() { things.push(letters.sorted().join(" ")) }
   for cell in neighbors {
     if cell >= count { things.push(EggName.all[cell - count].label) }
   }
 
-  if cells.shapes[bubble].touches_air() { things.push("the air") }
+  if board.shapes[bubble].touches_air() { things.push("the air") }
   if things.is_empty() { things.push("nothing") }
-  "{capitals([cells.letters[bubble]])}, touching {things.join(", ")}"
+  "{capitals([board.letters[bubble]])}, touching {things.join(", ")}"
 }
 
 // The names of the eggs that lose water but live, and of those that dry out.

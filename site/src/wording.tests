@@ -35,17 +35,17 @@ test "a bubble's description lists just what's round it, whatever that is" {
     }
   }
 
-  cells = Board { letters: "xabcd".bytes[..bubbles.size], shapes: square_cells(bubbles + eggs) }
+  board = Board { letters: "xabcd".bytes[..bubbles.size], shapes: square_cells(bubbles + eggs) }
   parts = [
     ["", "A", "A B", "A B C", "A B C D"][bubbles.size - 1],
     ["", "Pearl", "Pearl, Coral", "Pearl, Coral, Sunny", "Pearl, Coral, Sunny, Fern"][eggs.size],
-    if cells.shapes.size < 5 { "the air" } else { "" },
+    if board.shapes.size < 5 { "the air" } else { "" },
   ]
-  expect describe_bubble(cells, 0) == "X, touching " + parts.filter(it => it != "").join(", ")
+  expect describe_bubble(board, 0) == "X, touching " + parts.filter(it => it != "").join(", ")
 }
 
 test "a bubble that's adrift in a closed hole touches nothing" {
   ring = block(5, 5).filter(((column, row)) => column % 4 == 0 or row % 4 == 0)
-  cells = Board { letters: List.filled(17, u8('x')), shapes: square_cells(ring + [(2, 2)]) }
-  expect describe_bubble(cells, 16) == "X, touching nothing"
+  board = Board { letters: List.filled(17, u8('x')), shapes: square_cells(ring + [(2, 2)]) }
+  expect describe_bubble(board, 16) == "X, touching nothing"
 }
