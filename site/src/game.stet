@@ -129,7 +129,10 @@ fn Game.doomed_count(self, word_size: Int) -> Int {
   min(bubbles_due(@turn()), @foam.bubbles.size + word_size - fewest_bubbles)
 }
 
+// The claims follow the six stages of a turn, in the order in which the code takes them.
 pub fn Game.play(self, trace: [Int]) -> Turn {
+  // 1. The word is checked.
+  //
   // A legal word always finishes its turn, and any other trace is refused.
   claim never panics
   claim terminates
@@ -139,37 +142,33 @@ pub fn Game.play(self, trace: [Int]) -> Turn {
       and 3 <= trace.size <= 8
       and is_word(@board.spell(trace)))
 
-  // A word takes one turn, whether or not the frog reletters.
-  claim if succeeds { result.after.turn() == @turn() + 1 }
-  claim if succeeds {
-    result.after.nest_number == @nest_number
-      and trail_of(result.after.moves) == trail_of(@moves) + [trace]
-  }
-
-  // Each letter adds a bubble, and some bubbles always go.
-  claim if succeeds {
-    3 <= result.fates.size <= 5
-      and result.after.foam.bubbles.size == @foam.bubbles.size + trace.size - result.fates.size
-  }
-
-  // Three go at first, four from the ninth turn and five from the seventeenth, but 24 always stay.
-  spec due = if @turn() + 1 >= 17 { 5 } else if @turn() + 1 >= 9 { 4 } else { 3 }
-  claim if succeeds {
-    result.fates.size == min(due, @foam.bubbles.size + trace.size - 24)
-  }
-
+  // 2. Its bubbles split.
+  //
   // The bubbles that split are the traced ones.
   claim if succeeds {
     result.just_split.is_split_of(@foam, trace)
       and identical(result.whipped, result.just_split.settled())
   }
 
-  // The others that go are those that were marked as doomed, so none goes without warning.
+  // 3. The oldest bubbles go.
+  //
+  // Three go at first, four from the ninth turn and five from the seventeenth, but 24 always stay.
+  spec due = if @turn() + 1 >= 17 { 5 } else if @turn() + 1 >= 9 { 4 } else { 3 }
+  claim if succeeds {
+    result.fates.size == min(due, @foam.bubbles.size + trace.size - 24)
+  }
+
+  // They're those that were marked as doomed, so none goes without warning.
   claim if succeeds { @doomed(trace).size == result.fates.size }
   claim if succeeds {
     every place, bubble in @foam.bubbles {
       result.after.foam.holds(bubble.id) == not (trace.has(place) or @doomed(trace).has(place))
     }
+  }
+
+  // So the foam gains a bubble for each letter, less those that go.
+  claim if succeeds {
+    result.after.foam.bubbles.size == @foam.bubbles.size + trace.size - result.fates.size
   }
 
   // Each bursts or merges by how the foam lies once the new bubbles have settled in.
@@ -185,12 +184,15 @@ pub fn Game.play(self, trace: [Int]) -> Turn {
     }
   }
 
+  // One that stays has the air of all that merged into it.
   claim if succeeds {
     every i, kept in result.after.foam.bubbles {
       kept.size == size_after(result.whipped.bubbles, result.fates, result.fates.size + i)
     }
   }
 
+  // 4. The frog reletters, if she has to.
+  //
   // No letter changes unless the frog points it out, and she never does that if a word was left.
   claim if succeeds {
     every i, letter in result.after.board.letters {
@@ -202,6 +204,8 @@ pub fn Game.play(self, trace: [Int]) -> Turn {
     any unhelped: Board { result.would_leave(unhelped) and not has_word(unhelped) }
   }
 
+  // 5. The eggs dry.
+  //
   // An egg dries by the safety that it has once the foam has settled.
   claim if succeeds {
     every i, egg in result.after.eggs {
@@ -217,7 +221,16 @@ pub fn Game.play(self, trace: [Int]) -> Turn {
     }
   }
 
-  // The move is noted with its word and the eggs that it sheltered, and the earlier ones stay.
+  // 6. The move is noted.
+  //
+  // A word takes one turn, whether or not the frog reletters.
+  claim if succeeds { result.after.turn() == @turn() + 1 }
+  claim if succeeds {
+    result.after.nest_number == @nest_number
+      and trail_of(result.after.moves) == trail_of(@moves) + [trace]
+  }
+
+  // The move has its word and the eggs that it sheltered, and the earlier ones stay.
   claim if succeeds {
     result.after.moves[..@turn()] == @moves
       and result.after.moves[@turn()].word == @board.spell(trace).utf8_lossy()
