@@ -3,14 +3,8 @@
 # every turn says that it has. (The foam that game.tests wrecks is too far flung to be drawn.)
 set -eu
 
-copy=$(mktemp -d)
-trap 'rm -rf "$copy"' EXIT
-
-mkdir -p "$copy/site/src"
-cp package.stet "$copy"
-cp -R site/index.html site/style.css site/public "$copy/site"
-cp site/src/*.stet site/src/*.css site/src/*.txt site/src/hands.tests "$copy/site/src"
-cp test/ruined_nest/app.tests.in "$copy/site/src/app.tests"
+. test/page_copy/make.sh
+copy_page test/ruined_nest/app.tests.in
 sed '/^pub fn Game.play/,$ s/has_fallen_apart: .*,/has_fallen_apart: true,/' site/src/game.stet \
   > "$copy/site/src/game.stet"
 
