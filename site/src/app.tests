@@ -1,13 +1,13 @@
-import test_tabs
 import test_tabs { css }
-import ./hands { open_first_nest, play_word, type_letters, word_shown }
+import ./hands { canvas, open_first_nest, play_word, type_letters }
+import ./readings { word_shown }
 
 with test_tabs
 
 test "the page opens on a nest, and names a word that is in it" {
   set_time_limit(120s)
   tab = open_first_nest()
-  expect tab.name_of(hands.canvas) == "A foam nest of 46 bubbles"
+  expect tab.name_of(canvas) == "A foam nest of 46 bubbles"
   expect tab.has_text(css(".tray"), "Can you find TOADS?")
   type_letters(tab, "toads")
   expect tab.is_enabled("Whip")

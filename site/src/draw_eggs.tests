@@ -2,8 +2,9 @@ import test_tabs { BrowserTab, wait }
 import ./badges { is_badge, read_badges }
 import ./board { Board }
 import ./game { Game }
-import ./hands { open_nest, open_saved, pixel_of, play_word, type_letters }
+import ./hands { open_saved, play_word, type_letters }
 import ./players { Style, after_words, play_through }
+import ./readings { color_near }
 import ./save { Save }
 import ./shape { share_wall }
 
@@ -51,8 +52,8 @@ fn expect_letters_uncovered(position: Game) {
 
       // This circle passes through the corners of a small letter.
       for step in 0..12 {
-        pixel = pixel_of(tab, position, bubble, offset: Vector.at_angle(F64(step) / 2.0) * 12.0)
-        expect not is_badge(tab.color_at(hands.canvas, pixel.x, pixel.y))
+        offset = Vector.at_angle(F64(step) / 2.0) * 12.0
+        expect not is_badge(color_near(tab, position, bubble, offset))
       }
     }
   }
@@ -106,8 +107,7 @@ test "a squeezed egg's ring is whole, and inside its cell" {
     for drop in 0..5 {
       ray = List.filled_by(16, i => Vector.at_angle(1.85 + 1.04 * F64(drop)) * F64(8 + i))
       water = ray.filter(offset => {
-        pixel = pixel_of(tab, position, cell, offset: offset)
-        seen = tab.color_at(hands.canvas, pixel.x, pixel.y)
+        seen = color_near(tab, position, cell, offset)
         (seen.r, seen.g, seen.b) == (0x6f, 0xd6, 0xff)
       })
 

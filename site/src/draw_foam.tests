@@ -1,13 +1,13 @@
 import test_tabs { BrowserTab, wait }
 import ./game { Game }
-import ./hands { open_saved, pixel_of, play_last_word }
+import ./hands { open_saved, play_last_word }
 import ./players { holed_nest, tall_nest }
+import ./readings { color_near }
 
 with test_tabs
 
 fn is_liquid_near(tab: BrowserTab, position: Game, egg: Int, offset: Vector) -> Bool {
-  pixel = pixel_of(tab, position, position.board.letters.size + egg, offset: offset)
-  seen = tab.color_at(hands.canvas, pixel.x, pixel.y)
+  seen = color_near(tab, position, position.board.letters.size + egg, offset)
   (seen.r, seen.g, seen.b) == (0x3f, 0x8f, 0x8b)
 }
 

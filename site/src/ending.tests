@@ -1,7 +1,7 @@
 import test_tabs { BrowserTab, css, wait }
 import ./camera { pond_depth }
 import ./game { about_to_fall_apart }
-import ./hands { open_first_nest, play_last_word }
+import ./hands { canvas, open_first_nest, open_with_save, play_last_word }
 import ./names { EggName }
 import ./players { all_moves, fern_dries_out, play_through }
 import ./save { Save }
@@ -17,11 +17,11 @@ fn finish(whole: Save) -> BrowserTab {
 
 // Whose tadpoles are in the pond, by their colors. Each is wider than a step.
 fn swimmers(tab: BrowserTab) -> List<Str> {
-  box = tab.bounding_box(hands.canvas)
+  box = tab.bounding_box(canvas)
   var colors = Set<Text>()
   for x in 0..box.width.to_int_clamped() by 12 {
     for depth in 1..pond_depth.to_int_clamped() by 12 {
-      seen = tab.color_at(hands.canvas, F64(x), box.height - F64(depth))
+      seen = tab.color_at(canvas, F64(x), box.height - F64(depth))
       colors.add("#{seen.r.hex(2)}{seen.g.hex(2)}{seen.b.hex(2)}")
     }
   }
@@ -60,7 +60,7 @@ test "after the twentieth turn the tadpoles are counted, and the best count is k
 
 test "a single tadpole isn't plural, and has the verdict of a dry week" {
   set_time_limit(5m)
-  tab = hands.open_with_save(
+  tab = open_with_save(
     `{"nest_number":7,"traces":[[36,6,12],[22,39,31],[29,12,15],[39,5,23],[1,43,42],[15,40,44],`
       + `[12,8,19],[19,27,29],[27,33,31],[40,39,38],[33,42,18],[23,2,0],[24,22,5],[19,21,26],`
       + `[20,19,38],[19,18,21],[13,34,12],[29,32,33],[11,10,9],[9,11,7]],"hinted_turns":[]}`

@@ -1,4 +1,5 @@
 // Square foams, whose walls are easy to work out by hand.
+import ./board { Board }
 import ./shape { Shape }
 import ./vector { Vector }
 import ./walls { Disc, shapes_of }
@@ -14,4 +15,11 @@ pub fn square_cells(places: [(Int, Int)]) -> List<Shape> {
 // The places in a block, row by row.
 pub fn block(columns: Int, rows: Int) -> List<(Int, Int)> {
   List.filled_by(columns * rows, i => (i % columns, i / columns))
+}
+
+// t o e
+// a d t
+// m o (an egg)
+pub fn sample_board() -> Board {
+  Board { letters: "toeadtmo".bytes, shapes: square_cells(block(3, 3)) }
 }

@@ -1,6 +1,6 @@
 // What a person does with the page, for the page tests to share.
-import json
 import test_tabs { BrowserTab, css, open_blank_tab, wait }
+import ./browser_storage { game_key, store_game }
 import ./camera { Camera }
 import ./game { Game }
 import ./save { Save }
@@ -26,7 +26,7 @@ pub fn open_nest(nest_number: Int) -> BrowserTab {
 
 pub fn open_saved(position: Game) -> BrowserTab {
   tab = open_first_nest()
-  tab.store(:local, "foam-nest", json.encode(Save.of(position, UsedHints {})))
+  store_game(tab, Save.of(position, UsedHints {}))
   tab
 }
 
@@ -34,7 +34,7 @@ pub fn open_saved(position: Game) -> BrowserTab {
 pub fn open_with_save(text: Str) -> BrowserTab {
   tab = open_blank_tab()
   tab.set_frame_rate(4)
-  tab.store(:local, "foam-nest", text)
+  tab.store(:local, game_key, text)
   tab.visit("/")
   tab
 }
@@ -82,7 +82,7 @@ pub fn play_word(tab: BrowserTab, word: Str) {
 pub fn play_last_word(tab: BrowserTab, whole: Save, takes_hint: Bool = false) {
   last = whole.traces.size - 1
   kept = Save { ..whole, traces: whole.traces[..last] }
-  tab.store(:local, "foam-nest", json.encode(kept))
+  store_game(tab, kept)
   if takes_hint {
     for label in ["Hint, 3 left", "Clear"] { tab.click(label) }
   }
@@ -91,5 +91,9 @@ pub fn play_last_word(tab: BrowserTab, whole: Save, takes_hint: Bool = false) {
   tab.click("Whip")
 }
 
-pub fn word_shown(tab: BrowserTab) -> Text { tab.texts(css(".word")).join("") }
-pub fn status_shown(tab: BrowserTab) -> Text { tab.texts(css(".tray [role=status]")).join("") }
+// With reduced motion, the result card is there at once.
+pub fn open_still_tab() -> BrowserTab {
+  tab = open_first_nest()
+  tab.set_reduced_motion(true)
+  tab
+}

@@ -1,7 +1,8 @@
 // What a hint costs, on the page, as words are taken back and played again.
 import random
 import test_tabs { BrowserTab, css }
-import ./hands { open_first_nest, open_with_save, status_shown, type_letters, word_shown }
+import ./hands { open_first_nest, open_with_save, type_letters }
+import ./readings { score_and_hints, status_shown, whereabouts, word_shown }
 
 with test_tabs
 
@@ -22,10 +23,6 @@ fn take_back(tab: BrowserTab, words: Int) {
   for _ in 0..words { tab.click("Take back") }
 }
 
-fn totals(tab: BrowserTab) -> Text {
-  "{tab.texts(css(".score")).join("")}. {tab.name_of(css(".hint"))}"
-}
-
 test "a hint still halves its foam's word when that foam is taken back and comes again" {
   set_time_limit(5m)
   tab = still(open_first_nest())
@@ -36,9 +33,11 @@ test "a hint still halves its foam's word when that foam is taken back and comes
   tab.click("Hint, 2 left")
   expect word_shown(tab) == "ARDOURS" and status_shown(tab).starts_with("18 points")
   tab.press("enter")
-  expect totals(tab) == "Score 42. Hint, 2 left"
+  expect score_and_hints(tab) == "Score 42. Hint, 2 left"
   tab.reload()
-  for either in [tab, open_first_nest()] { expect totals(either) == "Score 42. Hint, 2 left" }
+  for either in [tab, open_first_nest()] {
+    expect score_and_hints(either) == "Score 42. Hint, 2 left"
+  }
 }
 
 test "another foam on a hint's turn isn't halved and costs a hint, and a new game starts afresh" {
@@ -48,18 +47,18 @@ test "another foam on a hint's turn isn't halved and costs a hint, and a new gam
   tab.click("Hint, 3 left")
   take_back(tab, 2)
   play(tab, ["toads", "carol"])
-  expect totals(tab) == "Score 48. Hint, 2 left"
+  expect score_and_hints(tab) == "Score 48. Hint, 2 left"
   tab.click("Hint, 2 left")
   take_back(tab, 2)
   play(tab, ["torch", "par", "bolero"])
   expect tab.texts(css(".words li")) == ["TORCH 24 points", "PAR 5 points", "BOLERO 18 points"]
-  expect totals(tab) == "Score 47. Hint, 1 left"
+  expect score_and_hints(tab) == "Score 47. Hint, 1 left"
 
   tab.click("New nest")
   tab.type(css("dialog input"), "1")
   tab.click("Start")
   play(tab, ["torch", "par", "bolero"])
-  expect totals(tab) == "Score 65. Hint, 3 left"
+  expect score_and_hints(tab) == "Score 65. Hint, 3 left"
 }
 
 test "an older save's hint stays with its foam, and one that it had dropped halves nothing" {
@@ -72,10 +71,10 @@ test "an older save's hint stays with its foam, and one that it had dropped halv
         + `]}`
     )
   )
-  expect totals(tab) == said
+  expect score_and_hints(tab) == said
   take_back(tab, 2)
   play(tab, ["torch", "ardours"])
-  expect totals(tab) == said
+  expect score_and_hints(tab) == said
 }
 
 // Words that can follow these in nest 1, each with its points when it isn't halved.
@@ -109,7 +108,7 @@ test "however a game wanders, just the foams that had a hint are halved, and at 
       else => tab.reload()
     }
 
-    expect totals(tab) == "Score {points.sum()}. Hint, {3 - hinted.size} left"
+    expect score_and_hints(tab) == "Score {points.sum()}. Hint, {3 - hinted.size} left"
   }
 }
 
@@ -120,7 +119,7 @@ test "on a full disk, a hint isn't given if a reload would bring back its foam w
   tab.set_storage_full(true)
   tab.click("Hint, 3 left")
   expect status_shown(tab) == "No hint was given, since the game couldn't be saved."
-  expect word_shown(tab) == "" and totals(tab) == "Score 24. Hint, 3 left"
+  expect word_shown(tab) == "" and score_and_hints(tab) == "Score 24. Hint, 3 left"
   tab.set_storage_full(false)
   tab.click("Hint, 3 left")
   tab.set_storage_full(true)
@@ -136,17 +135,17 @@ test "on a full disk, a hint is refused after an unsaved word too, but is given 
   play(tab, ["par"])
   tab.click("Hint, 3 left")
   expect status_shown(tab) == "No hint was given, since the game couldn't be saved."
-  expect totals(tab) == "Score 29. Hint, 3 left"
+  expect score_and_hints(tab) == "Score 29. Hint, 3 left"
 
   tab.click("New nest")
   tab.type(css("dialog input"), "2")
   tab.click("Start")
   tab.click("Hint, 3 left")
   expect word_shown(tab) == "AERATE" and status_shown(tab).starts_with("18 points")
-  expect totals(tab) == "Score 0. Hint, 2 left"
+  expect score_and_hints(tab) == "Score 0. Hint, 2 left"
   tab.reload()
-  expect tab.texts(css(".turn h2, .about-nest")) == ["Turn 2 of 20", "This is nest 1."]
-  expect totals(tab) == "Score 24. Hint, 3 left"
+  expect whereabouts(tab) == "Turn 2 of 20. This is nest 1."
+  expect score_and_hints(tab) == "Score 24. Hint, 3 left"
 }
 
 test "a game that has never been saved still has its hints" {
@@ -156,5 +155,5 @@ test "a game that has never been saved still has its hints" {
   play(tab, ["torch"])
   tab.click("Hint, 3 left")
   tab.press("enter")
-  expect totals(tab) == "Score 42. Hint, 2 left"
+  expect score_and_hints(tab) == "Score 42. Hint, 2 left"
 }

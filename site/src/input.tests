@@ -1,12 +1,14 @@
 import json
 import random
-import test_tabs { BrowserTab, css, wait }
+import test_tabs { BrowserTab, css, role, wait }
+import ./browser_storage { game_key, store_game }
 import ./game { Game }
 import ./hands {
-  canvas, click_each, drag_through, open_first_nest, open_with_save, pixel_of, point_at,
-  status_shown, type_letters, wait_for_foam, word_shown,
+  canvas, click_each, drag_through, open_first_nest, open_with_save, pixel_of, play_word, point_at,
+  type_letters, wait_for_foam,
 }
 import ./players { fern_dries_out }
+import ./readings { score_shown, status_shown, word_shown }
 import ./save { Save }
 
 with test_tabs
@@ -72,7 +74,7 @@ test "a typed word that can't be traced isn't played as the shorter one that can
 test "the arrow keys move a typed word between its chains, and Enter plays the one that's shown" {
   set_time_limit(120s)
   tab = open_first_nest()
-  hands.play_word(tab, "torch")
+  play_word(tab, "torch")
   type_letters(tab, "lot")
   first = "1 point (1 × 1 egg). 5 eggs would lose water."
   second = "4 points (1 × 4 eggs). Sunny and Fern would lose water."
@@ -84,7 +86,7 @@ test "the arrow keys move a typed word between its chains, and Enter plays the o
 
   tab.press("enter")
   wait_for_foam()
-  expect tab.texts(css(".score")) == ["Score 28"]
+  expect score_shown(tab) == "Score 28"
 }
 
 test "letters after the ninth are ignored, and a word that's too long isn't cut short" {
@@ -211,15 +213,15 @@ test "wherever the focus is, holding Enter does nothing more than its press did"
   tab = open_first_nest()
   tab.set_reduced_motion(true)
   for stop in 0..tab.count(css("button, [tabindex='0']")) {
-    tab.store(:local, "foam-nest", json.encode(Save { traces: [torch()] }))
+    store_game(tab, Save { traces: [torch()] })
     tab.press("escape")
     type_letters(tab, "par")
     for _ in 0..stop { tab.press("tab") }
     tab.key_down("enter")
-    pressed = (tab.screen(), tab.stored(:local, "foam-nest"))
+    pressed = (tab.screen(), tab.stored(:local, game_key))
     for _ in 0..2 {
       tab.key_repeat("enter")
-      expect (tab.screen(), tab.stored(:local, "foam-nest")) == pressed
+      expect (tab.screen(), tab.stored(:local, game_key)) == pressed
     }
 
     tab.key_up("enter")

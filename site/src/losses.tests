@@ -1,8 +1,10 @@
 // What the page says when a saved game doesn't come back whole.
 import json
 import test_tabs { BrowserTab, css, wait }
-import ./hands { open_first_nest, open_with_save, play_word, status_shown, type_letters }
+import ./browser_storage { game_key, store_game }
+import ./hands { open_first_nest, open_with_save, play_word, type_letters }
 import ./players { fern_dries_out }
+import ./readings { status_shown, told_of_save, whereabouts }
 import ./save { Save }
 
 with test_tabs
@@ -17,10 +19,6 @@ const usual_advice = "Each letter of a word whips up one more bubble."
 
 const kraut_and_radish =
   `{"nest_number":159,"traces":[[43,11,45,21,35],[38,39,12,29,19,25]],` + `"hinted_turns":[]}`
-
-fn whereabouts(tab: BrowserTab) -> Text {
-  (tab.texts(css(".turn h2")) + tab.texts(css(".about-nest"))).join(". ")
-}
 
 test "a save that played a word that's no longer listed says what was dropped, until play goes on" {
   set_time_limit(120s)
@@ -58,20 +56,12 @@ test "a save that can't be read says so, but a first visit doesn't" {
 // TORCH, PAR and BOLERO, in nest 1.
 const legal_traces: List<List<Int>> = [[9, 19, 12, 27, 30], [11, 33, 22], [33, 34, 35, 37, 39, 41]]
 
-// Any sentence about the save that's on the page. A screen reader speaks an alert even if it's
-// there from the start, which it doesn't do for a status.
-fn told(tab: BrowserTab) -> List<Text> {
-  alerts = tab.texts(css("[role=alert]")).filter(text => text.contains("saved game"))
-  expect tab.screen().contains("saved game") == not alerts.is_empty()
-  alerts
-}
-
 // The page says this whether another tab saves the text or it's there on opening, and leaves it be.
 fn expect_told_of(tab: BrowserTab, text: Str, said: List<Text>) {
-  tab.store(:local, "foam-nest", text)
-  expect told(tab) == said
+  tab.store(:local, game_key, text)
+  expect told_of_save(tab) == said
   tab.reload()
-  expect told(tab) == said and tab.stored(:local, "foam-nest") == text
+  expect told_of_save(tab) == said and tab.stored(:local, game_key) == text
 }
 
 test "wherever a save goes wrong, the player is told just how many of its words are missing" {
@@ -112,8 +102,8 @@ test "what's said goes by the save that's there now, whichever one another tab h
   for earlier in saves {
     for later in saves {
       for (text, said) in [earlier, later] {
-        tab.store(:local, "foam-nest", text)
-        expect told(tab) == said
+        tab.store(:local, game_key, text)
+        expect told_of_save(tab) == said
       }
     }
   }
@@ -122,12 +112,12 @@ test "what's said goes by the save that's there now, whichever one another tab h
 test "a game that another tab spoils gives way to a new nest, which is then saved" {
   set_time_limit(120s)
   tab = open_with_save(json.encode(Save { traces: legal_traces[..1] }))
-  tab.store(:local, "foam-nest", `{"nest_nu`)
-  expect whereabouts(tab) == "Turn 1 of 20. This is nest 1." and told(tab) == [unreadable]
+  tab.store(:local, game_key, `{"nest_nu`)
+  expect whereabouts(tab) == "Turn 1 of 20. This is nest 1." and told_of_save(tab) == [unreadable]
   play_word(tab, "torch")
   expect status_shown(tab).starts_with("TORCH split 5 bubbles")
   tab.reload()
-  expect tab.texts(css(".words .spelling")) == ["TORCH"] and told(tab).is_empty()
+  expect tab.texts(css(".words .spelling")) == ["TORCH"] and told_of_save(tab).is_empty()
 }
 
 test "play goes on after a save that can't be read, even if there's no room to replace it" {
@@ -138,17 +128,17 @@ test "play goes on after a save that can't be read, even if there's no room to r
   tab.set_storage_full(false)
   play_word(tab, "par")
   tab.reload()
-  expect tab.texts(css(".words .spelling")) == ["TORCH", "PAR"] and told(tab).is_empty()
+  expect tab.texts(css(".words .spelling")) == ["TORCH", "PAR"] and told_of_save(tab).is_empty()
 }
 
 test "taking a word back from a save that was cut short replaces the sentence, for good" {
   set_time_limit(120s)
   tab = open_with_save(json.encode(Save { traces: legal_traces[..2] + [[0, 0, 0]] }))
-  expect told(tab) == [one_dropped]
+  expect told_of_save(tab) == [one_dropped]
   tab.click("Take back")
-  expect told(tab).is_empty() and status_shown(tab) == "PAR was taken back."
+  expect told_of_save(tab).is_empty() and status_shown(tab) == "PAR was taken back."
   tab.reload()
-  expect told(tab).is_empty() and tab.texts(css(".words .spelling")) == ["TORCH"]
+  expect told_of_save(tab).is_empty() and tab.texts(css(".words .spelling")) == ["TORCH"]
 }
 
 type Deed = look_around | start_word | play | take_hint | start_nest
@@ -176,9 +166,9 @@ test "the sentence stays until a word or a nest is begun, and comes back until s
     }
   }
 
-  expect told(tab).has(said) == (deed == :look_around)
+  expect told_of_save(tab).has(said) == (deed == :look_around)
   tab.reload()
-  expect told(tab).has(said) == (deed is :look_around | :start_word)
+  expect told_of_save(tab).has(said) == (deed is :look_around | :start_word)
 }
 
 test "moves that come after the end are dropped too, and the result card says so" {
@@ -191,7 +181,7 @@ test "moves that come after the end are dropped too, and the result card says so
 
   type_letters(tab, "to")
   expect tab.texts(css(".ending [role=alert] p")) == [verdict, two_dropped]
-  tab.store(:local, "foam-nest", json.encode(fern_dries_out))
+  store_game(tab, fern_dries_out)
   expect tab.texts(css(".ending [role=alert] p")) == [verdict]
 }
 
@@ -211,6 +201,6 @@ test "a hint that was used on a turn that's been dropped isn't given again when 
 test "a save that played a word that the frog won't suggest comes back whole" {
   set_time_limit(120s)
   tab = open_with_save(`{"nest_number":8902,"traces":[[38,0,32,7,40,15]],"hinted_turns":[]}`)
-  expect whereabouts(tab) == "Turn 2 of 20. This is nest 8902." and told(tab).is_empty()
+  expect whereabouts(tab) == "Turn 2 of 20. This is nest 8902." and told_of_save(tab).is_empty()
   expect tab.texts(css(".score, .words .spelling")) == ["Score 36", "INCEST"]
 }

@@ -1,4 +1,5 @@
 import test_tabs { css, role, wait }
+import ./browser_storage { game_key }
 import ./hands { open_first_nest, play_word }
 
 with test_tabs
@@ -21,7 +22,7 @@ test "wherever the focus is, pressing one key over and over keeps the game" {
     tab.reload()
     for _ in 0..=stop { tab.press("tab") }
     is_on_take_back = tab.is_focused(role(:button, "Take back"))
-    (words, kept) = (tab.count(css(".words li")), tab.stored(:local, "foam-nest"))
+    (words, kept) = (tab.count(css(".words li")), tab.stored(:local, game_key))
     for _ in 0..3 {
       tab.press(key)
       wait(1s)
@@ -30,7 +31,7 @@ test "wherever the focus is, pressing one key over and over keeps the game" {
     // That button is there to undo a word for each press, and no more.
     if is_on_take_back {
       expect tab.count(css(".words li")) == max(words - 3, 0)
-      tab.store(:local, "foam-nest", kept)
+      tab.store(:local, game_key, kept)
     }
 
     expect tab.texts(css(".words .spelling")).first() == "TORCH"

@@ -1,5 +1,6 @@
 import test_tabs { css, wait }
-import ./hands { open_first_nest, open_nest, play_word, status_shown, type_letters }
+import ./hands { open_first_nest, open_nest, play_word, type_letters }
+import ./readings { status_shown }
 
 with test_tabs
 

@@ -1,8 +1,9 @@
 // The page on small screens, where a finger is the only way to get about.
-import json
 import test_tabs { BrowserTab, css, open_blank_tab, wait }
-import ./hands { open_first_nest, type_letters, word_shown }
+import ./browser_storage { store_game }
+import ./hands { open_first_nest, type_letters }
 import ./players { fern_dries_out }
+import ./readings { word_shown }
 import ./save { Save }
 
 with test_tabs
@@ -65,7 +66,7 @@ test "the bar has room for its buttons and for any eight-letter word, on a phone
   if each(false, true) { tab.add_touch_screen() }
   tab.set_frame_rate(4)
   kept = Save { ..fern_dries_out, traces: fern_dries_out.traces[..3] }
-  tab.store(:local, "foam-nest", json.encode(kept))
+  store_game(tab, kept)
   tab.visit("/")
   for word in ["", "grandams", "woodworm"] {
     tab.press("escape")

@@ -1,14 +1,11 @@
 // The points that the page promises and gives.
 import json
-import test_tabs { BrowserTab, css, wait }
-import ./hands {
-  open_first_nest, open_with_save, play_word, status_shown, type_letters, wait_for_foam,
-}
+import test_tabs { css, wait }
+import ./hands { open_first_nest, open_with_save, play_word, type_letters, wait_for_foam }
 import ./players { about_to_repeat }
+import ./readings { score_shown, status_shown }
 
 with test_tabs
-
-fn score_shown(tab: BrowserTab) -> Text { tab.texts(css(".score[role=status]")).join("") }
 
 test "the forecast gives a word's points, which the report, the list and the score then have" {
   set_time_limit(120s)

@@ -1,39 +1,13 @@
-import test_tabs { BrowserTab, css }
-import ./hands { open_first_nest, open_with_save, play_last_word, play_word, wait_for_foam }
+import test_tabs { css }
+import ./browser_storage { game_key, records_key, records_text, stored_records }
+import ./hands {
+  open_first_nest, open_still_tab, open_with_save, play_last_word, play_word, wait_for_foam,
+}
 import ./players { all_dry_out, fern_dries_out }
+import ./readings { card, chase }
 import ./save { Save }
 
 with test_tabs
-
-// With reduced motion, the result card is there at once.
-pub fn open_still_tab() -> BrowserTab {
-  tab = open_first_nest()
-  tab.set_reduced_motion(true)
-  tab
-}
-
-// The points for the words, those for the tadpoles, the total and what's said of the record.
-pub fn card(tab: BrowserTab) -> Text {
-  tab.texts(css(".ending [role=alert] :is(dd, .nest-record)")).join(" ")
-}
-
-// Each line has a nest, its score and its tadpoles.
-fn stored_records(tab: BrowserTab) -> List<Text> {
-  text = tab.stored(:local, storage_key) else return []
-  json.decode<Records>(text)
-    .highest()
-    .map(entry => { "{entry.nest_number} {entry.score} {entry.tadpoles}" })
-}
-
-// The text of some records, each with five tadpoles and one word.
-pub fn records_text(scores: [(NestNumber, u32)]) -> Text {
-  var records = Records()
-  for (nest_number, score) in scores {
-    _ = records.offer(nest_number, Record { score, tadpoles: 5, word_points: [1] })
-  }
-
-  json.encode(records)
-}
 
 test "opening a finished save sets no record, and nor does abandoning a game" {
   set_time_limit(5m)
@@ -78,7 +52,7 @@ test "a tab that has missed another's records neither loses them nor lowers them
     (u32(56), "New record!", "36 57 0"),
     (u32(57), "Your record in this nest is 57.", "36 57 5"),
   )
-  tab.store(:local, storage_key, records_text([(2, 900), (36, theirs)]), is_heard: false)
+  tab.store(:local, records_key, records_text([(2, 900), (36, theirs)]), is_heard: false)
   play_last_word(tab, all_dry_out)
   expect card(tab) == "57 0 57 {said}" and stored_records(tab) == ["2 900 5", left]
 }
@@ -91,13 +65,11 @@ test "a record that there was no room for is saved with the next, beside another
   play_word(tab, "maw")
   expect card(tab) == "57 0 57 New record!" and stored_records(tab).is_empty()
   tab.set_storage_full(false)
-  tab.store(:local, storage_key, records_text([(7, 900)]))
+  tab.store(:local, records_key, records_text([(7, 900)]))
   tab.click("Next nest")
   play_last_word(tab, fern_dries_out)
   expect stored_records(tab) == ["2 1496 5", "7 900 5", "36 57 0"]
 }
-
-pub fn chase(tab: BrowserTab) -> List<Text> { tab.texts(css(".chase[role=status] span")) }
 
 test "a game is compared with its nest's record, which a damaged save doesn't touch" {
   set_time_limit(10m)
@@ -114,7 +86,7 @@ test "a game is compared with its nest's record, which a damaged save doesn't to
   play_word(tab, "dosages")
   expect chase(tab) == ["Record 1496", "27 behind your record"]
 
-  tab.store(:local, "foam-nest", `{"nest_nu`)
+  tab.store(:local, game_key, `{"nest_nu`)
   tab.reload()
   expect tab.has_text(css(".about-nest"), "This is nest 1.") and chase(tab).is_empty()
   expect stored_records(tab) == ["2 1496 5"]
@@ -124,7 +96,7 @@ test "while the last word's foam settles, the record is still the one that it be
   set_time_limit(5m)
   tab = open_first_nest()
   has_record = each(false, true)
-  if has_record { tab.store(:local, storage_key, records_text([(36, 40)])) }
+  if has_record { tab.store(:local, records_key, records_text([(36, 40)])) }
   play_last_word(tab, all_dry_out)
   expect stored_records(tab) == ["36 57 0"] and tab.is_visible("Turn 18 of 20")
 
@@ -140,7 +112,7 @@ test "records that can't be read are started afresh by the next finished game, e
   set_time_limit(10m)
   (tab, spoiling) = (open_still_tab(), each(Spoiling.all))
   play_last_word(tab, all_dry_out)
-  tab.store(:local, storage_key, `{"by_ne`, is_heard: spoiling == :heard)
+  tab.store(:local, records_key, `{"by_ne`, is_heard: spoiling == :heard)
   if spoiling == :before_opening { tab.reload() }
   play_last_word(tab, all_dry_out)
   expect card(tab) == "57 0 57 New record!" and stored_records(tab) == ["36 57 0"]
@@ -152,7 +124,7 @@ test "the best count of tadpoles outlasts a worse game, and records that can't b
   for whole in [fern_dries_out, all_dry_out] { play_last_word(tab, whole) }
   footer = "This is nest 36. Your best is 5 tadpoles."
   expect tab.texts(css(".ending h2, .about-nest")) == ["No tadpoles", footer]
-  tab.store(:local, storage_key, "?")
+  tab.store(:local, records_key, "?")
   tab.reload()
   expect card(tab) == "57 0 57" and tab.texts(css(".about-nest")) == [footer]
 }

@@ -1,13 +1,13 @@
 import json
 import test_tabs { BrowserTab, css, wait }
-import ./hands { open_first_nest, open_with_save, play_last_word, play_word }
+import ./browser_storage { records_key, records_text }
+import ./hands { open_first_nest, open_still_tab, open_with_save, play_last_word, play_word }
 import ./players { all_dry_out, fern_dries_out }
-import ./record_book { card, open_still_tab, records_text }
+import ./readings { card }
 import ./records { Record, Records }
 
 with test_tabs
 
-const records_key = "foam-nest-records"
 const none_yet = "There are none yet. Play a nest to its end, and your score becomes its record."
 
 const unreadable =

@@ -1,10 +1,10 @@
-import json
 import test_tabs { css }
+import ./browser_storage { game_key, store_game }
 import ./game { Game }
 import ./hands {
-  click_each, open_first_nest, open_saved, play_word, status_shown, type_letters, wait_for_foam,
-  word_shown,
+  click_each, open_first_nest, open_saved, open_with_save, play_word, type_letters, wait_for_foam,
 }
+import ./readings { status_shown, word_shown }
 import ./save { Save }
 import ./words { word_list }
 
@@ -27,10 +27,10 @@ test "the stored text gives a hint's foam, and its turn for as long as the game 
   tab = open_first_nest()
   play_word(tab, "torch")
   for label in ["Hint, 3 left", "Take back"] { tab.click(label) }
-  expect tab.stored(:local, "foam-nest")
+  expect tab.stored(:local, game_key)
     == `{"nest_number":1,"traces":[],"hinted_turns":[-1],"hinted_foams":[[[9,19,12,27,30]]]}`
   play_word(tab, "torch")
-  expect tab.stored(:local, "foam-nest")
+  expect tab.stored(:local, game_key)
     == `{"nest_number":1,"traces":[[9,19,12,27,30]],"hinted_turns":[1],`
       + `"hinted_foams":[[[9,19,12,27,30]]]}`
 }
@@ -43,16 +43,16 @@ test "a save's hints go by its foams, and by its turns only if it has no foams" 
     (`"hinted_turns":[0],"hinted_foams":[[[9,19,12,27,30]]]}`, 24, 18),
     (`"hinted_turns":[0]}`, 12, 36),
   )
-  tab = hands.open_with_save(torch_and_ardours + ending)
+  tab = open_with_save(torch_and_ardours + ending)
   expect tab.texts(css(".words li")) == ["TORCH {torch} points", "ARDOURS {ardours} points"]
   expect tab.is_enabled("Hint, 2 left")
 }
 
 test "a hint that an older save had dropped is stored with no foam" {
   set_time_limit(120s)
-  tab = hands.open_with_save(torch_and_ardours + `"hinted_turns":[-1]}`)
+  tab = open_with_save(torch_and_ardours + `"hinted_turns":[-1]}`)
   tab.click("Take back")
-  expect tab.stored(:local, "foam-nest")
+  expect tab.stored(:local, game_key)
     == `{"nest_number":1,"traces":[[9,19,12,27,30]],"hinted_turns":[-1],"hinted_foams":[null]}`
 }
 
@@ -70,7 +70,7 @@ test "a damaged save is followed as far as it makes sense, and play goes on from
   set_time_limit(120s)
   tab = open_first_nest()
   torch = Game(1).board.chains_for("torch")[0]
-  tab.store(:local, "foam-nest", json.encode(Save { traces: [torch, [-1, 900, 2], torch] }))
+  store_game(tab, Save { traces: [torch, [-1, 900, 2], torch] })
   tab.reload()
   play_word(tab, "par")
   tab.reload()

@@ -1,14 +1,10 @@
-import test_tabs { BrowserTab, TestColor, css, wait }
+import test_tabs { BrowserTab, css, wait }
 import ./game { Game }
-import ./hands { open_first_nest, open_nest, open_saved, pixel_of, play_word, type_letters }
+import ./hands { open_first_nest, open_nest, open_saved, play_word, point_at, type_letters }
 import ./players { after_words, play_through }
+import ./readings { color_near, word_shown }
 
 with test_tabs
-
-fn color_near(tab: BrowserTab, position: Game, cell: Int, offset: Vector) -> TestColor {
-  pixel = pixel_of(tab, position, cell, offset: offset)
-  tab.color_at(hands.canvas, pixel.x, pixel.y)
-}
 
 // The bubbles' colors just below their letters, which are larger in larger bubbles.
 fn tints(tab: BrowserTab, position: Game, bubbles: [Int]) -> List<Text> {
@@ -76,7 +72,7 @@ test "pointing at an egg shows where the air would get in" {
   set_time_limit(120s)
   tab = open_first_nest()
   expect not shows_way_in(tab, Game(1), 4)
-  hands.point_at(tab, Game(1), 46 + 4)
+  point_at(tab, Game(1), 46 + 4)
   expect shows_way_in(tab, Game(1), 4) and not shows_way_in(tab, Game(1), 3)
 }
 
@@ -94,10 +90,10 @@ test "each egg's key shows what pointing at it does, hides it again, and leaves 
   for egg in 0..position.eggs.size {
     for is_shown in [true, false] {
       tab.press("{egg + 1}")
-      expect shows_way_in(tab, position, egg) == is_shown and hands.word_shown(tab) == "TO"
+      expect shows_way_in(tab, position, egg) == is_shown and word_shown(tab) == "TO"
     }
 
-    hands.point_at(tab, position, 46 + egg)
+    point_at(tab, position, 46 + egg)
     expect shows_way_in(tab, position, egg)
   }
 }

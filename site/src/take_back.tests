@@ -1,21 +1,17 @@
 // Taking a word back, on the page.
 import json
 import test_tabs { BrowserTab, css, wait }
+import ./browser_storage { game_key, records_key, records_text, store_game }
 import ./game { Game }
 import ./hands {
   canvas, click_each, drag_through, open_first_nest, open_with_save, play_word, point_at,
-  status_shown, type_letters, wait_for_foam, word_shown,
+  type_letters, wait_for_foam,
 }
 import ./players { about_to_repeat, after_words, all_dry_out, fern_dries_out }
-import ./record_book { card, chase, records_text }
+import ./readings { card, chase, standing, status_shown, word_shown }
 import ./save { Save }
 
 with test_tabs
-
-// The turn, the score and the list of words.
-fn standing(tab: BrowserTab) -> Text {
-  tab.texts(css(".turn h2, .score, .words .spelling")).join(", ")
-}
 
 // The eggs are in the order Pearl, Coral, Sunny, Fern, Iris, Rose.
 fn drops_of(tab: BrowserTab, egg: Int) -> Int {
@@ -227,7 +223,7 @@ test "Ctrl+Z abandons a drag, so that letting go plays nothing" {
 test "Ctrl+Z takes nothing back while a dialog is open" {
   set_time_limit(120s)
   tab = open_first_nest()
-  tab.store(:local, "foam-nest-records", records_text([(2, 900)]))
+  tab.store(:local, records_key, records_text([(2, 900)]))
   play_word(tab, "torch")
   tab.click("New nest")
   tab.type(css("dialog input"), "42")
@@ -266,14 +262,14 @@ test "a tab that missed a word being taken back catches up, and doesn't save tha
   set_time_limit(5m)
   (tab, request) = (open_part_of(three_words, 2), each(Request.all))
   theirs = json.encode(Save {})
-  tab.store(:local, "foam-nest", theirs, is_heard: false)
+  tab.store(:local, game_key, theirs, is_heard: false)
   match request {
     :play => play_word(tab, "bolero")
     :hint => tab.click("Hint, 3 left")
     :take_back => tab.click("Take back")
   }
 
-  expect standing(tab) == "Turn 1 of 20, Score 0" and tab.stored(:local, "foam-nest") == theirs
+  expect standing(tab) == "Turn 1 of 20, Score 0" and tab.stored(:local, game_key) == theirs
   play_word(tab, "toads")
   tab.reload()
   expect standing(tab) == "Turn 2 of 20, Score 24, TOADS" and tab.is_enabled("Hint, 3 left")
@@ -284,10 +280,10 @@ test "a tab that missed a hint doesn't play the word whose points that changed" 
   tab = open_part_of(three_words, 1)
   type_letters(tab, "par")
   theirs = `{"nest_number":1,"traces":[[9,19,12,27,30]],"hinted_turns":[1]}`
-  tab.store(:local, "foam-nest", theirs, is_heard: false)
+  tab.store(:local, game_key, theirs, is_heard: false)
   tab.press("enter")
   expect standing(tab) == "Turn 2 of 20, Score 24, TORCH" and word_shown(tab) == ""
-  expect tab.is_enabled("Hint, 2 left") and tab.stored(:local, "foam-nest") == theirs
+  expect tab.is_enabled("Hint, 2 left") and tab.stored(:local, game_key) == theirs
   play_word(tab, "par")
   expect tab.texts(css(".score, .words li")) == ["Score 26", "TORCH 24 points", "PAR 2 points"]
 }
@@ -295,9 +291,9 @@ test "a tab that missed a hint doesn't play the word whose points that changed" 
 test "a tab that missed the last word of a game can't take anything back" {
   set_time_limit(5m)
   tab = open_part_of(all_dry_out, 17)
-  tab.store(:local, "foam-nest", json.encode(all_dry_out), is_heard: false)
+  store_game(tab, all_dry_out, is_heard: false)
   tab.press("ctrl+z")
-  expect card(tab) == "57 0 57" and tab.stored(:local, "foam-nest") == json.encode(all_dry_out)
+  expect card(tab) == "57 0 57" and tab.stored(:local, game_key) == json.encode(all_dry_out)
 }
 
 test "a tab that had no room to save a word doesn't bring back one that another took back" {
@@ -308,9 +304,9 @@ test "a tab that had no room to save a word doesn't bring back one that another 
   tab.set_storage_full(false)
   theirs = json.encode(Save {})
   is_heard = each(false, true)
-  tab.store(:local, "foam-nest", theirs, is_heard: is_heard)
+  tab.store(:local, game_key, theirs, is_heard: is_heard)
   if not is_heard { play_word(tab, "bolero") }
-  expect standing(tab) == "Turn 1 of 20, Score 0" and tab.stored(:local, "foam-nest") == theirs
+  expect standing(tab) == "Turn 1 of 20, Score 0" and tab.stored(:local, game_key) == theirs
 }
 
 test "on a full disk, a word is only taken back if a reload wouldn't bring it back" {

@@ -1,6 +1,7 @@
 import test_tabs { css }
 import ./game { Game }
-import ./hands { click_each, open_first_nest, open_nest, play_word, status_shown }
+import ./hands { click_each, open_first_nest, open_nest, play_word }
+import ./readings { status_shown }
 
 with test_tabs
 

@@ -2,9 +2,9 @@
 // and one that she won't suggest.
 import test_tabs { BrowserTab, css, wait }
 import ./game { Game, Turn }
-import ./hands {
-  open_first_nest, open_nest, pixel_of, play_word, status_shown, type_letters, word_shown,
-}
+import ./hands { click_each, open_first_nest, open_nest, play_word, type_letters }
+import ./readings { color_near, status_shown, word_shown }
+import ./vector { Vector }
 import ./words { pond_words }
 
 with test_tabs
@@ -19,8 +19,7 @@ fn bubbles_shown(tab: BrowserTab) -> List<Text> { tab.texts(css(".bubbles li")) 
 // The bubbles that are green in the middle.
 fn glowing(tab: BrowserTab, position: Game) -> List<Int> {
   List.filled_by(position.board.letters.size, bubble => bubble).filter(bubble => {
-    pixel = pixel_of(tab, position, bubble)
-    seen = tab.color_at(hands.canvas, pixel.x, pixel.y)
+    seen = color_near(tab, position, bubble, Vector {})
     seen.g > seen.r + 15 and seen.g > seen.b + 30
   })
 }
@@ -58,7 +57,7 @@ test "a turn tells the player the same things with reduced motion as without" {
   told = [false, true].map(is_reduced => {
     tab = open_nest(nest_number)
     tab.set_reduced_motion(is_reduced)
-    hands.click_each(tab, position, trace)
+    click_each(tab, position, trace)
     play_word(tab, "")
     seen = (tab.screen(), glowing(tab, after))
     tab.close()

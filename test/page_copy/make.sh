@@ -8,6 +8,8 @@ copy_page() {
   cp package.stet "$copy"
   cp -R site/index.html site/style.css site/public "$copy/site"
   cp site/src/*.stet site/src/*.css site/src/*.txt "$copy/site/src"
-  for helpers in hands; do cp "site/src/$helpers.tests" "$copy/site/src"; done
+  for helpers in browser_storage hands players readings; do
+    cp "site/src/$helpers.tests" "$copy/site/src"
+  done
   cp "$1" "$copy/site/src/app.tests"
 }
