@@ -1,5 +1,5 @@
 import test_tabs { css }
-import ./hands { canvas, open_first_nest, play_word, type_letters }
+import ./hands { canvas, open_first_nest, play_word, still, type_letters }
 import ./readings { word_shown }
 
 with test_tabs
@@ -53,8 +53,7 @@ test "the page fits a phone, with the nest and the word in view together" {
 
 test "with reduced motion, a turn's result is there at once" {
   set_time_limit(120s)
-  tab = open_first_nest()
-  tab.set_reduced_motion(true)
+  tab = still(open_first_nest())
   type_letters(tab, "torch")
   tab.press("enter")
   expect tab.texts(css(".turn h2")) == ["Turn 2 of 20"]

@@ -2,8 +2,8 @@ import test_tabs { BrowserTab, wait }
 import ./badges { is_badge, read_badges }
 import ./board { Board }
 import ./game { Game }
-import ./hands { open_saved, play_word, type_letters }
-import ./players { Style, after_words, play_through }
+import ./hands { open_with_save, play_chosen_word, type_letters }
+import ./players { Style, after_words, play_through, save_of }
 import ./readings { color_near }
 import ./save { Save }
 import ./shape { share_wall }
@@ -19,31 +19,31 @@ fn badges_shown(tab: BrowserTab, position: Game) -> List<Text> {
 test "each egg's badge has its safety, and what a word would change that to" {
   set_time_limit(5m)
   before = after_words(1, ["torch"])
-  tab = open_saved(before)
+  tab = open_with_save(save_of(before))
   type_letters(tab, "par")
   expect badges_shown(tab, before) == ["2", "2", "2", "1→2", "1", "2"]
-  play_word(tab, "")
+  play_chosen_word(tab)
   expect badges_shown(tab, after_words(1, ["torch", "par"])) == ["2", "2", "2", "2", "1", "2"]
 }
 
 test "the badges are right for a deep egg, and for one that's in the air" {
   set_time_limit(5m)
   deep = after_words(252, ["ape"])
-  expect badges_shown(open_saved(deep), deep) == ["3", "2", "2", "2", "2", "2"]
+  expect badges_shown(open_with_save(save_of(deep)), deep) == ["3", "2", "2", "2", "2", "2"]
   bare = after_words(46, ["rifle", "wager", "crops"])
-  expect badges_shown(open_saved(bare), bare) == ["2", "2", "1", "2", "1", "0"]
+  expect badges_shown(open_with_save(save_of(bare)), bare) == ["2", "2", "1", "2", "1", "0"]
 }
 
 test "an egg that has dried out has no badge, and the others keep their own" {
   set_time_limit(5m)
   position = play_through(94, :shortest).first_where(game => game.living_eggs() < 6)
     else panic("no egg was lost")
-  expect badges_shown(open_saved(position), position)
+  expect badges_shown(open_with_save(save_of(position)), position)
     == position.eggs.map(egg => if egg.is_alive() { "{egg.safety()}" } else { "" })
 }
 
 fn expect_letters_uncovered(position: Game) {
-  tab = open_saved(position)
+  tab = open_with_save(save_of(position))
   wait(300ms)
   Board { letters, shapes } = position.board
   for bubble in 0..letters.size {
@@ -96,7 +96,7 @@ test "a squeezed egg's ring is whole, and inside its cell" {
     [50, 43, 39, 44, 35, 46], [51, 45, 48, 52, 57, 49, 40, 54], [38, 42, 50, 26, 49, 52, 41, 51],
   ]
   position = Save { nest_number: 130, traces }.replayed()
-  tab = open_saved(position)
+  tab = open_with_save(save_of(position))
   tab.resize(1280, 800, pixel_ratio: 2.0)
   wait(300ms)
 

@@ -1,5 +1,5 @@
 import test_tabs { BrowserTab, wait }
-import ./hands { canvas, open_saved }
+import ./hands { canvas, open_with_save }
 import ./players { tall_nest }
 
 with test_tabs
@@ -13,7 +13,7 @@ fn shows_skin(tab: BrowserTab, y: F64) -> Bool {
 
 test "on a tall nest, the frog's head is near the top of the picture and doesn't run off it" {
   set_time_limit(5m)
-  tab = open_saved(tall_nest.replayed())
+  tab = open_with_save(tall_nest)
   wait(300ms)
   expect shows_skin(tab, 40.0) and not shows_skin(tab, 0.0)
 }

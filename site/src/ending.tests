@@ -1,11 +1,10 @@
 import test_tabs { BrowserTab, css, wait }
 import ./camera { pond_depth }
 import ./game { about_to_fall_apart }
-import ./hands { canvas, open_first_nest, open_with_save, play_last_word }
+import ./hands { canvas, open_first_nest, open_with_text, play_last_word }
 import ./names { EggName }
-import ./players { all_moves, fern_dries_out, play_through }
+import ./players { all_moves, fern_dries_out, play_through, save_of }
 import ./save { Save }
-import ./used_hints { UsedHints }
 
 with test_tabs
 
@@ -60,7 +59,7 @@ test "after the twentieth turn the tadpoles are counted, and the best count is k
 
 test "a single tadpole isn't plural, and has the verdict of a dry week" {
   set_time_limit(5m)
-  tab = open_with_save(
+  tab = open_with_text(
     `{"nest_number":7,"traces":[[36,6,12],[22,39,31],[29,12,15],[39,5,23],[1,43,42],[15,40,44],`
       + `[12,8,19],[19,27,29],[27,33,31],[40,39,38],[33,42,18],[23,2,0],[24,22,5],[19,21,26],`
       + `[20,19,38],[19,18,21],[13,34,12],[29,32,33],[11,10,9],[9,11,7]],"hinted_turns":[]}`
@@ -73,7 +72,7 @@ test "a single tadpole isn't plural, and has the verdict of a dry week" {
 test "the game ends early if every egg dries out, and the nest can be tried again" {
   set_time_limit(10m)
   history = play_through(94, :shortest)
-  tab = finish(Save.of(history[history.size - 1], UsedHints {}))
+  tab = finish(save_of(history[history.size - 1]))
   wait(4s)
   expect tab.texts(css(".ending h2")) == ["No tadpoles"] and tab.count(css(".words li")) == 18
   expect tab.texts(css(".ending p"))

@@ -1,23 +1,10 @@
 // What a hint costs, on the page, as words are taken back and played again.
 import random
 import test_tabs { BrowserTab, css }
-import ./hands { open_first_nest, open_with_save, type_letters }
+import ./hands { open_first_nest, open_with_text, play_word, play_words, start_nest, still }
 import ./readings { score_and_hints, status_shown, whereabouts, word_shown }
 
 with test_tabs
-
-// With reduced motion, there's no waiting for the foam.
-fn still(tab: BrowserTab) -> BrowserTab {
-  tab.set_reduced_motion(true)
-  tab
-}
-
-fn play(tab: BrowserTab, words: [Str]) {
-  for word in words {
-    type_letters(tab, word)
-    tab.press("enter")
-  }
-}
 
 fn take_back(tab: BrowserTab, words: Int) {
   for _ in 0..words { tab.click("Take back") }
@@ -26,10 +13,10 @@ fn take_back(tab: BrowserTab, words: Int) {
 test "a hint still halves its foam's word when that foam is taken back and comes again" {
   set_time_limit(5m)
   tab = still(open_first_nest())
-  play(tab, ["torch"])
+  play_word(tab, "torch")
   for label in ["Hint, 3 left", "Take back"] { tab.click(label) }
   tab.reload()
-  play(tab, ["torch"])
+  play_word(tab, "torch")
   tab.click("Hint, 2 left")
   expect word_shown(tab) == "ARDOURS" and status_shown(tab).starts_with("18 points")
   tab.press("enter")
@@ -43,21 +30,19 @@ test "a hint still halves its foam's word when that foam is taken back and comes
 test "another foam on a hint's turn isn't halved and costs a hint, and a new game starts afresh" {
   set_time_limit(5m)
   tab = still(open_first_nest())
-  play(tab, ["torch", "par"])
+  play_words(tab, ["torch", "par"])
   tab.click("Hint, 3 left")
   take_back(tab, 2)
-  play(tab, ["toads", "carol"])
+  play_words(tab, ["toads", "carol"])
   expect score_and_hints(tab) == "Score 48. Hint, 2 left"
   tab.click("Hint, 2 left")
   take_back(tab, 2)
-  play(tab, ["torch", "par", "bolero"])
+  play_words(tab, ["torch", "par", "bolero"])
   expect tab.texts(css(".words li")) == ["TORCH 24 points", "PAR 5 points", "BOLERO 18 points"]
   expect score_and_hints(tab) == "Score 47. Hint, 1 left"
 
-  tab.click("New nest")
-  tab.type(css("dialog input"), "1")
-  tab.click("Start")
-  play(tab, ["torch", "par", "bolero"])
+  start_nest(tab, 1)
+  play_words(tab, ["torch", "par", "bolero"])
   expect score_and_hints(tab) == "Score 65. Hint, 3 left"
 }
 
@@ -65,7 +50,7 @@ test "an older save's hint stays with its foam, and one that it had dropped halv
   set_time_limit(5m)
   (turn, said) = each(("-1", "Score 60. Hint, 2 left"), ("1", "Score 42. Hint, 2 left"))
   tab = still(
-    open_with_save(
+    open_with_text(
       `{"nest_number":1,"traces":[[9,19,12,27,30],[33,22,37,7,0,19,38]],"hinted_turns":[`
         + turn
         + `]}`
@@ -73,7 +58,7 @@ test "an older save's hint stays with its foam, and one that it had dropped halv
   )
   expect score_and_hints(tab) == said
   take_back(tab, 2)
-  play(tab, ["torch", "ardours"])
+  play_words(tab, ["torch", "ardours"])
   expect score_and_hints(tab) == said
 }
 
@@ -96,7 +81,7 @@ test "however a game wanders, just the foams that had a hint are halved, and at 
     expect tab.is_enabled(css(".hint")) == can_hint
     match rng.below(10) {
       0..=3 => if rng.choice(words_after(foam)) is some((word, full)) {
-        play(tab, [word])
+        play_word(tab, word)
         words.push(word)
         points.push(if hinted.has(foam) { full / 2 } else { full })
       }
@@ -115,7 +100,7 @@ test "however a game wanders, just the foams that had a hint are halved, and at 
 test "on a full disk, a hint isn't given if a reload would bring back its foam without it" {
   set_time_limit(5m)
   tab = still(open_first_nest())
-  play(tab, ["torch"])
+  play_word(tab, "torch")
   tab.set_storage_full(true)
   tab.click("Hint, 3 left")
   expect status_shown(tab) == "No hint was given, since the game couldn't be saved."
@@ -130,16 +115,14 @@ test "on a full disk, a hint isn't given if a reload would bring back its foam w
 test "on a full disk, a hint is refused after an unsaved word too, but is given in an unsaved nest" {
   set_time_limit(5m)
   tab = still(open_first_nest())
-  play(tab, ["torch"])
+  play_word(tab, "torch")
   tab.set_storage_full(true)
-  play(tab, ["par"])
+  play_word(tab, "par")
   tab.click("Hint, 3 left")
   expect status_shown(tab) == "No hint was given, since the game couldn't be saved."
   expect score_and_hints(tab) == "Score 29. Hint, 3 left"
 
-  tab.click("New nest")
-  tab.type(css("dialog input"), "2")
-  tab.click("Start")
+  start_nest(tab, 2)
   tab.click("Hint, 3 left")
   expect word_shown(tab) == "AERATE" and status_shown(tab).starts_with("18 points")
   expect score_and_hints(tab) == "Score 0. Hint, 2 left"
@@ -152,7 +135,7 @@ test "a game that has never been saved still has its hints" {
   set_time_limit(5m)
   tab = still(open_first_nest())
   tab.set_storage_full(true)
-  play(tab, ["torch"])
+  play_word(tab, "torch")
   tab.click("Hint, 3 left")
   tab.press("enter")
   expect score_and_hints(tab) == "Score 42. Hint, 2 left"

@@ -1,15 +1,13 @@
-import json
 import random
 import test_tabs { BrowserTab, css, role, wait }
 import ./browser_storage { game_key, store_game }
 import ./game { Game }
 import ./hands {
-  canvas, click_each, drag_through, open_first_nest, open_with_save, pixel_of, play_word, point_at,
-  type_letters, wait_for_foam,
+  canvas, click_each, drag_through, open_first_nest, open_with_save, pixel_of, play_chosen_word,
+  play_word, point_at, still, type_letters, wait_for_foam,
 }
-import ./players { fern_dries_out }
+import ./players { fern_dries_out, first_words, three_words }
 import ./readings { score_shown, status_shown, word_shown }
-import ./save { Save }
 
 with test_tabs
 
@@ -58,8 +56,7 @@ test "a typed word can be corrected, and is played by Enter" {
   expect status_shown(tab) == "No chain of touching bubbles spells TORZ."
   tab.press("backspace")
   type_letters(tab, "ch")
-  tab.press("enter")
-  wait_for_foam()
+  play_chosen_word(tab)
   expect status_shown(tab) == torch_played
 }
 
@@ -84,8 +81,7 @@ test "the arrow keys move a typed word between its chains, and Enter plays the o
     expect word_shown(tab) == "LOT" and status_shown(tab) == forecast
   }
 
-  tab.press("enter")
-  wait_for_foam()
+  play_chosen_word(tab)
   expect score_shown(tab) == "Score 28"
 }
 
@@ -168,8 +164,7 @@ test "Enter plays the word after a click on the word itself" {
   tab = open_first_nest()
   type_letters(tab, "torch")
   tab.click(css(".word"))
-  tab.press("enter")
-  wait_for_foam()
+  play_chosen_word(tab)
   expect status_shown(tab) == torch_played
 }
 
@@ -195,8 +190,7 @@ test "Enter on a button presses that button, and doesn't play the word" {
 
 test "holding Enter on Hint only shows the word, and a fresh press plays it" {
   set_time_limit(10m)
-  tab = open_with_save(json.encode(Save { ..fern_dries_out, traces: fern_dries_out.traces[..19] }))
-  tab.set_reduced_motion(true)
+  tab = still(open_with_save(first_words(fern_dries_out, 19)))
   tab.focus("Hint, 3 left")
   tab.key_down("enter")
   for _ in 0..4 { tab.key_repeat("enter") }
@@ -210,10 +204,9 @@ test "holding Enter on Hint only shows the word, and a fresh press plays it" {
 
 test "wherever the focus is, holding Enter does nothing more than its press did" {
   set_time_limit(10m)
-  tab = open_first_nest()
-  tab.set_reduced_motion(true)
+  tab = still(open_first_nest())
   for stop in 0..tab.count(css("button, [tabindex='0']")) {
-    store_game(tab, Save { traces: [torch()] })
+    store_game(tab, first_words(three_words, 1))
     tab.press("escape")
     type_letters(tab, "par")
     for _ in 0..stop { tab.press("tab") }

@@ -2,8 +2,10 @@
 import json
 import test_tabs { BrowserTab, css, wait }
 import ./browser_storage { game_key, store_game }
-import ./hands { open_first_nest, open_with_save, play_word, type_letters }
-import ./players { fern_dries_out }
+import ./hands {
+  open_first_nest, open_with_save, open_with_text, play_word, start_nest, type_letters,
+}
+import ./players { fern_dries_out, first_words, three_words }
 import ./readings { status_shown, told_of_save, whereabouts }
 import ./save { Save }
 
@@ -22,7 +24,7 @@ const kraut_and_radish =
 
 test "a save that played a word that's no longer listed says what was dropped, until play goes on" {
   set_time_limit(120s)
-  tab = open_with_save(kraut_and_radish)
+  tab = open_with_text(kraut_and_radish)
   for _ in 0..2 {
     expect whereabouts(tab) == "Turn 1 of 20. This is nest 159."
     expect status_shown(tab) == two_dropped
@@ -37,7 +39,7 @@ test "a save that played a word that's no longer listed says what was dropped, u
 test "a save with one illegal move says so, and is otherwise the game without that move" {
   set_time_limit(120s)
   (ending, said) = each((",[0,0,0]", one_dropped), ("", usual_advice))
-  tab = open_with_save(
+  tab = open_with_text(
     `{"nest_number":1,"traces":[[9,19,12,27,30],[11,33,22]` + ending + `],"hinted_turns":[0]}`
   )
   expect whereabouts(tab) == "Turn 3 of 20. This is nest 1." and tab.is_enabled("Hint, 2 left")
@@ -49,12 +51,9 @@ test "a save that can't be read says so, but a first visit doesn't" {
   newcomer = open_first_nest()
   expect status_shown(newcomer) == "{usual_advice} Can you find TOADS?"
   newcomer.close()
-  tab = open_with_save(`{"nest_nu`)
+  tab = open_with_text(`{"nest_nu`)
   expect whereabouts(tab) == "Turn 1 of 20. This is nest 1." and status_shown(tab) == unreadable
 }
-
-// TORCH, PAR and BOLERO, in nest 1.
-const legal_traces: List<List<Int>> = [[9, 19, 12, 27, 30], [11, 33, 22], [33, 34, 35, 37, 39, 41]]
 
 // The page says this whether another tab saves the text or it's there on opening, and leaves it be.
 fn expect_told_of(tab: BrowserTab, text: Str, said: List<Text>) {
@@ -69,7 +68,7 @@ test "wherever a save goes wrong, the player is told just how many of its words 
   (tab, kept) = (open_first_nest(), each(0..3))
   three_dropped =
     "Your saved game couldn't be followed to its end, so its last 3 words were dropped."
-  next = legal_traces[kept]
+  (legal, next) = (three_words.traces[..kept], three_words.traces[kept])
   endings: List<(List<List<Int>>, List<Text>)> = [
     ([next[..2]], [one_dropped]),
     ([], []),
@@ -77,7 +76,7 @@ test "wherever a save goes wrong, the player is told just how many of its words 
     ([[-1, 900, 2], next, next], [three_dropped]),
   ]
   for (ending, said) in endings {
-    expect_told_of(tab, json.encode(Save { traces: legal_traces[..kept] + ending }), said)
+    expect_told_of(tab, json.encode(Save { traces: legal + ending }), said)
     expect tab.count(css(".words li")) == kept
   }
 }
@@ -111,7 +110,7 @@ test "what's said goes by the save that's there now, whichever one another tab h
 
 test "a game that another tab spoils gives way to a new nest, which is then saved" {
   set_time_limit(120s)
-  tab = open_with_save(json.encode(Save { traces: legal_traces[..1] }))
+  tab = open_with_save(first_words(three_words, 1))
   tab.store(:local, game_key, `{"nest_nu`)
   expect whereabouts(tab) == "Turn 1 of 20. This is nest 1." and told_of_save(tab) == [unreadable]
   play_word(tab, "torch")
@@ -122,7 +121,7 @@ test "a game that another tab spoils gives way to a new nest, which is then save
 
 test "play goes on after a save that can't be read, even if there's no room to replace it" {
   set_time_limit(120s)
-  tab = open_with_save("?")
+  tab = open_with_text("?")
   tab.set_storage_full(true)
   play_word(tab, "torch")
   tab.set_storage_full(false)
@@ -133,7 +132,7 @@ test "play goes on after a save that can't be read, even if there's no room to r
 
 test "taking a word back from a save that was cut short replaces the sentence, for good" {
   set_time_limit(120s)
-  tab = open_with_save(json.encode(Save { traces: legal_traces[..2] + [[0, 0, 0]] }))
+  tab = open_with_save(Save { traces: three_words.traces[..2] + [[0, 0, 0]] })
   expect told_of_save(tab) == [one_dropped]
   tab.click("Take back")
   expect told_of_save(tab).is_empty() and status_shown(tab) == "PAR was taken back."
@@ -146,7 +145,7 @@ type Deed = look_around | start_word | play | take_hint | start_nest
 test "the sentence stays until a word or a nest is begun, and comes back until something is saved" {
   set_time_limit(5m)
   (text, said) = each((`{"traces":[[]]}`, one_dropped), (`{"nest_nu`, unreadable))
-  (tab, deed) = (open_with_save(text), each(Deed.all))
+  (tab, deed) = (open_with_text(text), each(Deed.all))
   match deed {
     :look_around => {
       for key in ["5", "escape", "backspace", "enter", "right"] { tab.press(key) }
@@ -159,11 +158,7 @@ test "the sentence stays until a word or a nest is begun, and comes back until s
     :start_word => for key in ["t", "escape"] { tab.press(key) }
     :play => play_word(tab, "torch")
     :take_hint => tab.click("Hint, 3 left")
-    :start_nest => {
-      tab.click("New nest")
-      tab.type(css("dialog input"), "1")
-      tab.click("Start")
-    }
+    :start_nest => start_nest(tab, 1)
   }
 
   expect told_of_save(tab).has(said) == (deed == :look_around)
@@ -174,11 +169,7 @@ test "the sentence stays until a word or a nest is begun, and comes back until s
 test "moves that come after the end are dropped too, and the result card says so" {
   set_time_limit(10m)
   verdict = "All but one! The frog is very proud."
-  tab = open_with_save(json.encode(Save {
-    ..fern_dries_out,
-    traces: fern_dries_out.traces + [[1], [2]],
-  }))
-
+  tab = open_with_save(Save { ..fern_dries_out, traces: fern_dries_out.traces + [[1], [2]] })
   type_letters(tab, "to")
   expect tab.texts(css(".ending [role=alert] p")) == [verdict, two_dropped]
   store_game(tab, fern_dries_out)
@@ -187,7 +178,7 @@ test "moves that come after the end are dropped too, and the result card says so
 
 test "a hint that was used on a turn that's been dropped isn't given again when that turn comes" {
   set_time_limit(5m)
-  tab = open_with_save(json.encode(Save { traces: [[], [], []], hinted_turns: [0, 1, 2] }))
+  tab = open_with_save(Save { traces: [[], [], []], hinted_turns: [0, 1, 2] })
 
   // The game is back at the very foam that the first hint was paid for.
   expect tab.is_enabled("Hint, 0 left")
@@ -200,7 +191,7 @@ test "a hint that was used on a turn that's been dropped isn't given again when 
 
 test "a save that played a word that the frog won't suggest comes back whole" {
   set_time_limit(120s)
-  tab = open_with_save(`{"nest_number":8902,"traces":[[38,0,32,7,40,15]],"hinted_turns":[]}`)
+  tab = open_with_text(`{"nest_number":8902,"traces":[[38,0,32,7,40,15]],"hinted_turns":[]}`)
   expect whereabouts(tab) == "Turn 2 of 20. This is nest 8902." and told_of_save(tab).is_empty()
   expect tab.texts(css(".score, .words .spelling")) == ["Score 36", "INCEST"]
 }

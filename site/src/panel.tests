@@ -1,5 +1,5 @@
 import test_tabs { css, wait }
-import ./hands { open_first_nest, open_nest, play_word, type_letters }
+import ./hands { open_first_nest, open_nest, play_chosen_word, play_word, play_words, type_letters }
 import ./readings { status_shown }
 
 with test_tabs
@@ -30,7 +30,7 @@ test "a word's forecast is what then happens" {
   expect status_shown(tab) == "5 points (1 × 5 eggs). Iris would lose water."
   expect tab.texts(css(".eggs b")) == ["2", "2", "2", "1 → 2", "1", "2"]
   expect tab.count(css(".losing")) == 1 and tab.count(css("li:nth-child(5) .losing")) == 1
-  play_word(tab, "")
+  play_chosen_word(tab)
   expect status_shown(tab)
     == "PAR split 3 bubbles for 5 points, then 2 merged and 1 burst. Iris lost water."
   expect tab.texts(css(".eggs b")) == ["2", "2", "2", "2", "1", "2"]
@@ -41,10 +41,10 @@ test "a word's forecast is what then happens" {
 test "an egg beside a closed hole isn't forecast to lose water, and loses none" {
   set_time_limit(120s)
   tab = open_nest(46)
-  for word in ["rifle", "wager"] { play_word(tab, word) }
+  play_words(tab, ["rifle", "wager"])
   type_letters(tab, "crops")
   expect status_shown(tab) == "20 points (4 × 5 eggs). Rose would lose water."
-  play_word(tab, "")
+  play_chosen_word(tab)
   expect status_shown(tab)
     == "CROPS split 5 bubbles for 20 points, then 1 merged and 2 burst. Rose lost water."
   expect tab.texts(css(".eggs b")) == ["2", "2", "1", "2", "1", "0"]

@@ -2,9 +2,8 @@
 import test_tabs { BrowserTab, css, open_blank_tab, wait }
 import ./browser_storage { store_game }
 import ./hands { open_first_nest, type_letters }
-import ./players { fern_dries_out }
+import ./players { fern_dries_out, first_words }
 import ./readings { word_shown }
-import ./save { Save }
 
 with test_tabs
 
@@ -65,8 +64,7 @@ test "the bar has room for its buttons and for any eight-letter word, on a phone
   tab = open_blank_tab()
   if each(false, true) { tab.add_touch_screen() }
   tab.set_frame_rate(4)
-  kept = Save { ..fern_dries_out, traces: fern_dries_out.traces[..3] }
-  store_game(tab, kept)
+  store_game(tab, first_words(fern_dries_out, 3))
   tab.visit("/")
   for word in ["", "grandams", "woodworm"] {
     tab.press("escape")

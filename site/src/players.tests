@@ -1,7 +1,8 @@
-// Players for the tests, who stand in for a person.
+// Players for the tests, who stand in for a person, and some games that have been written down.
 import random
 import ./game { Game }
 import ./save { Save }
+import ./used_hints { UsedHints }
 import ./words { word_list }
 
 pub fn all_moves(position: Game) -> List<List<Int>> {
@@ -37,6 +38,19 @@ pub fn play_through(nest_number: Int, style: Style) -> List<Game> {
   }
 
   history
+}
+
+// The save of a game that has had no hints.
+pub fn save_of(position: Game) -> Save { Save.of(position, UsedHints {}) }
+
+// The save as it was after this many words.
+pub fn first_words(whole: Save, count: Int) -> Save {
+  Save { ..whole, traces: whole.traces[..count] }
+}
+
+// TORCH, PAR and BOLERO, in nest 1.
+pub const three_words = Save {
+  traces: [[9, 19, 12, 27, 30], [11, 33, 22], [33, 34, 35, 37, 39, 41]],
 }
 
 // Twenty long words, after which only Fern has dried out. They're written down because any change

@@ -1,7 +1,9 @@
 // The points that the page promises and gives.
-import json
 import test_tabs { css, wait }
-import ./hands { open_first_nest, open_with_save, play_word, type_letters, wait_for_foam }
+import ./hands {
+  open_first_nest, open_with_save, open_with_text, play_chosen_word, play_word, play_words,
+  type_letters, wait_for_foam,
+}
 import ./players { about_to_repeat }
 import ./readings { score_shown, status_shown }
 
@@ -18,7 +20,7 @@ test "the forecast gives a word's points, which the report, the list and the sco
   ] {
     type_letters(tab, word)
     expect status_shown(tab) == promised
-    play_word(tab, "")
+    play_chosen_word(tab)
     expect status_shown(tab).contains(reported)
   }
 
@@ -48,7 +50,7 @@ test "a hint halves any word on its turn, even after a reload, and no word on th
   if each(false, true) { tab.reload() }
   type_letters(tab, "par")
   expect status_shown(tab) == "2 points (1 × 5 eggs, halved for the hint). Iris would lose water."
-  play_word(tab, "")
+  play_chosen_word(tab)
   expect status_shown(tab).starts_with("PAR split 3 bubbles for 2 points,")
   play_word(tab, "bolero")
   expect status_shown(tab).starts_with("BOLERO split 6 bubbles for 36 points,")
@@ -59,11 +61,11 @@ test "a hint halves any word on its turn, even after a reload, and no word on th
 
 test "a hint from a dropped turn halves nothing" {
   set_time_limit(120s)
-  tab = open_with_save(
+  tab = open_with_text(
     `{"nest_number":1,"traces":[[9,19,12,27,30],[0,0,0],[11,33,22]],"hinted_turns":[2]}`
   )
   expect score_shown(tab) == "Score 24"
-  for word in ["par", "bolero"] { play_word(tab, word) }
+  play_words(tab, ["par", "bolero"])
   expect score_shown(tab) == "Score 65"
   tab.reload()
   expect score_shown(tab) == "Score 65"
@@ -71,18 +73,18 @@ test "a hint from a dropped turn halves nothing" {
 
 test "a hint that can still be seen where a save was cut short halves that turn" {
   set_time_limit(120s)
-  tab = open_with_save(`{"nest_number":1,"traces":[[9,19,12,27,30],[0,0,0]],"hinted_turns":[1]}`)
+  tab = open_with_text(`{"nest_number":1,"traces":[[9,19,12,27,30],[0,0,0]],"hinted_turns":[1]}`)
   play_word(tab, "par")
   expect score_shown(tab) == "Score 26"
 }
 
 test "a repeat is forecast as one, and still plays" {
   set_time_limit(120s)
-  tab = open_with_save(json.encode(about_to_repeat))
+  tab = open_with_save(about_to_repeat)
   expect score_shown(tab) == "Score 18"
   type_letters(tab, "ate")
   expect status_shown(tab).starts_with("0 points, since it's a repeat.")
-  play_word(tab, "")
+  play_chosen_word(tab)
   expect status_shown(tab).starts_with("ATE split 3 bubbles for 0 points,")
   expect tab.texts(css(".turn h2")) == ["Turn 5 of 20"] and score_shown(tab) == "Score 18"
 }

@@ -1,17 +1,16 @@
 import test_tabs { css }
 import ./browser_storage { game_key, records_key, records_text, stored_records }
 import ./hands {
-  open_first_nest, open_still_tab, open_with_save, play_last_word, play_word, wait_for_foam,
+  open_first_nest, open_with_save, play_last_word, play_word, start_nest, still, wait_for_foam,
 }
-import ./players { all_dry_out, fern_dries_out }
+import ./players { all_dry_out, fern_dries_out, first_words }
 import ./readings { card, chase }
-import ./save { Save }
 
 with test_tabs
 
 test "opening a finished save sets no record, and nor does abandoning a game" {
   set_time_limit(5m)
-  tab = open_with_save(json.encode(fern_dries_out))
+  tab = open_with_save(fern_dries_out)
   expect card(tab) == "1026 470 1496"
   tab.click("Try this nest again")
   play_word(tab, "dosages")
@@ -21,7 +20,7 @@ test "opening a finished save sets no record, and nor does abandoning a game" {
 
 test "a nest's first finish is a new record, as is a higher one, but not a tie or a lower one" {
   set_time_limit(10m)
-  tab = open_still_tab()
+  tab = still(open_first_nest())
   for (takes_hint, said) in [
     (true, "996 470 1466 New record!"),
     (false, "1026 470 1496 New record!"),
@@ -37,7 +36,7 @@ test "a nest's first finish is a new record, as is a higher one, but not a tie o
 
 test "another tab and a reload give the record, without calling it new" {
   set_time_limit(5m)
-  (tab, other) = (open_still_tab(), open_still_tab())
+  (tab, other) = (still(open_first_nest()), still(open_first_nest()))
   play_last_word(tab, all_dry_out)
   expect card(tab) == "57 0 57 New record!"
   expect card(other) == "57 0 57 Your record in this nest is 57."
@@ -47,7 +46,7 @@ test "another tab and a reload give the record, without calling it new" {
 
 test "a tab that has missed another's records neither loses them nor lowers them" {
   set_time_limit(5m)
-  tab = open_still_tab()
+  tab = still(open_first_nest())
   (theirs, said, left) = each(
     (u32(56), "New record!", "36 57 0"),
     (u32(57), "Your record in this nest is 57.", "36 57 5"),
@@ -59,8 +58,8 @@ test "a tab that has missed another's records neither loses them nor lowers them
 
 test "a record that there was no room for is saved with the next, beside another tab's" {
   set_time_limit(5m)
-  tab = open_still_tab()
-  play_last_word(tab, Save { ..all_dry_out, traces: all_dry_out.traces[..17] })
+  tab = still(open_first_nest())
+  play_last_word(tab, first_words(all_dry_out, 17))
   tab.set_storage_full(true)
   play_word(tab, "maw")
   expect card(tab) == "57 0 57 New record!" and stored_records(tab).is_empty()
@@ -73,16 +72,15 @@ test "a record that there was no room for is saved with the next, beside another
 
 test "a game is compared with its nest's record, which a damaged save doesn't touch" {
   set_time_limit(10m)
-  tab = open_still_tab()
+  tab = still(open_first_nest())
   play_last_word(tab, fern_dries_out)
   tab.click("Try this nest again")
   expect chase(tab) == ["Record 1496"]
   play_word(tab, "dosages")
   expect chase(tab) == ["Record 1496", "Level with your record"]
 
-  tab.click("New nest")
-  tab.type(css("dialog input"), "2")
-  for label in ["Start", "Hint, 3 left", "Clear"] { tab.click(label) }
+  start_nest(tab, 2)
+  for label in ["Hint, 3 left", "Clear"] { tab.click(label) }
   play_word(tab, "dosages")
   expect chase(tab) == ["Record 1496", "27 behind your record"]
 
@@ -110,7 +108,7 @@ type Spoiling = before_opening | heard | unheard
 
 test "records that can't be read are started afresh by the next finished game, even the same one" {
   set_time_limit(10m)
-  (tab, spoiling) = (open_still_tab(), each(Spoiling.all))
+  (tab, spoiling) = (still(open_first_nest()), each(Spoiling.all))
   play_last_word(tab, all_dry_out)
   tab.store(:local, records_key, `{"by_ne`, is_heard: spoiling == :heard)
   if spoiling == :before_opening { tab.reload() }
@@ -120,7 +118,7 @@ test "records that can't be read are started afresh by the next finished game, e
 
 test "the best count of tadpoles outlasts a worse game, and records that can't be read" {
   set_time_limit(10m)
-  tab = open_still_tab()
+  tab = still(open_first_nest())
   for whole in [fern_dries_out, all_dry_out] { play_last_word(tab, whole) }
   footer = "This is nest 36. Your best is 5 tadpoles."
   expect tab.texts(css(".ending h2, .about-nest")) == ["No tadpoles", footer]

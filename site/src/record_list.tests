@@ -1,7 +1,7 @@
 import json
 import test_tabs { BrowserTab, css, wait }
 import ./browser_storage { records_key, records_text }
-import ./hands { open_first_nest, open_still_tab, open_with_save, play_last_word, play_word }
+import ./hands { open_first_nest, open_with_save, play_last_word, play_word, still }
 import ./players { all_dry_out, fern_dries_out }
 import ./readings { card }
 import ./records { Record, Records }
@@ -23,14 +23,14 @@ fn listed(tab: BrowserTab) -> List<Text> {
 
 test "an empty list says how to earn a record, and a finished save doesn't fill it" {
   set_time_limit(5m)
-  expect listed(open_with_save(json.encode(fern_dries_out))) == [none_yet]
+  expect listed(open_with_save(fern_dries_out)) == [none_yet]
 }
 
 test "every tab lists the finished nests, and Play asks first only if a game is under way" {
   set_time_limit(10m)
-  tab = open_still_tab()
+  tab = still(open_first_nest())
   play_last_word(tab, fern_dries_out)
-  other = open_still_tab()
+  other = still(open_first_nest())
   expect listed(other) == ["2 1496 5 Play"]
   play_last_word(tab, all_dry_out)
   expect card(tab) == "57 0 57 New record!"
@@ -67,7 +67,7 @@ test "one Enter too many on Play doesn't throw the game away" {
 
 test "the list says when the records can't be read, and the game goes on" {
   set_time_limit(10m)
-  tab = open_still_tab()
+  tab = still(open_first_nest())
   play_word(tab, "torch")
   sound = `{"by_nest":[[1,{"score":900,"tadpoles":5,"word_points":[1]}]]}`
   spoiled: List<Text> = [
@@ -99,7 +99,7 @@ test "with a record in every nest, ten are listed, the rest are kept, and the li
     _ = all.offer(nest_number, Record { score, tadpoles: 6, word_points: List.filled(20, u32(72)) })
   }
 
-  tab = open_still_tab()
+  tab = still(open_first_nest())
   tab.store(:local, records_key, json.encode(all))
   play_last_word(tab, all_dry_out)
   expect card(tab) == "57 0 57 New record!"

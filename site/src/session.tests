@@ -2,7 +2,8 @@ import test_tabs { css }
 import ./browser_storage { game_key, store_game }
 import ./game { Game }
 import ./hands {
-  click_each, open_first_nest, open_saved, open_with_save, play_word, type_letters, wait_for_foam,
+  click_each, open_first_nest, open_with_save, open_with_text, play_word, play_words, start_nest,
+  type_letters, wait_for_foam,
 }
 import ./readings { status_shown, word_shown }
 import ./save { Save }
@@ -13,7 +14,7 @@ with test_tabs
 test "a reload carries on with the same foam" {
   set_time_limit(120s)
   tab = open_first_nest()
-  for word in ["torch", "par"] { play_word(tab, word) }
+  play_words(tab, ["torch", "par"])
   bubbles = tab.texts(css(".bubbles li"))
   tab.reload()
   expect bubbles.size == 48 and tab.texts(css(".bubbles li")) == bubbles
@@ -43,14 +44,14 @@ test "a save's hints go by its foams, and by its turns only if it has no foams" 
     (`"hinted_turns":[0],"hinted_foams":[[[9,19,12,27,30]]]}`, 24, 18),
     (`"hinted_turns":[0]}`, 12, 36),
   )
-  tab = open_with_save(torch_and_ardours + ending)
+  tab = open_with_text(torch_and_ardours + ending)
   expect tab.texts(css(".words li")) == ["TORCH {torch} points", "ARDOURS {ardours} points"]
   expect tab.is_enabled("Hint, 2 left")
 }
 
 test "a hint that an older save had dropped is stored with no foam" {
   set_time_limit(120s)
-  tab = open_with_save(torch_and_ardours + `"hinted_turns":[-1]}`)
+  tab = open_with_text(torch_and_ardours + `"hinted_turns":[-1]}`)
   tab.click("Take back")
   expect tab.stored(:local, game_key)
     == `{"nest_number":1,"traces":[[9,19,12,27,30]],"hinted_turns":[-1],"hinted_foams":[null]}`
@@ -102,9 +103,7 @@ test "a new nest can be chosen by its number, or called off" {
 
   tab.click("Cancel")
   expect tab.texts(css(".words .spelling")) == ["TORCH"] and word_shown(tab) == "PAR"
-  tab.click("New nest")
-  tab.type(css("dialog input"), "42")
-  tab.click("Start")
+  start_nest(tab, 42)
   expect tab.count(css(".words li")) == 0 and word_shown(tab) == ""
   tab.reload()
   expect tab.texts(css(".about-nest")) == ["This is nest 42."]
@@ -148,7 +147,7 @@ test "in a real game the frog reletters for free, and her word can be played aft
   expect not word_list().any(word => unhelped.can_trace(word))
   expect capitals(turn.after.board.spell(turn.relettered)) == "HATCH"
 
-  tab = open_saved(before)
+  tab = open_with_save(nearly_stuck)
   click_each(tab, before, trace)
   tab.click("Whip")
   wait_for_foam()

@@ -1,7 +1,8 @@
 import test_tabs { BrowserTab, css, wait }
+import ./browser_storage { store_game }
 import ./game { Game }
-import ./hands { open_first_nest, open_nest, open_saved, play_word, point_at, type_letters }
-import ./players { after_words, play_through }
+import ./hands { open_first_nest, open_nest, play_word, play_words, point_at, type_letters }
+import ./players { after_words, play_through, save_of }
 import ./readings { color_near, word_shown }
 
 with test_tabs
@@ -26,13 +27,12 @@ test "the oldest bubbles are amber, and tracing one passes the mark to the next"
 
 test "four bubbles are amber from turn 9, and five from turn 17" {
   set_time_limit(5m)
-  history = play_through(2, :careless)
+  (tab, history) = (open_first_nest(), play_through(2, :careless))
   for (turn, going) in [(8, 3), (9, 4), (16, 4), (17, 5)] {
-    tab = open_saved(history[turn - 1])
+    store_game(tab, save_of(history[turn - 1]))
     expect tints(tab, history[turn - 1], [0, 1, 2, 3, 4, 5])
       == List<Text>.filled_by(6, bubble => if bubble < going { "amber" } else { "pale" })
     expect tab.is_visible("The {going} oldest bubbles go after this turn.")
-    tab.close()
   }
 }
 
@@ -49,7 +49,7 @@ test "the eggs that are too shallow have a red badge" {
 test "an egg's ring shows the drop that it has lost" {
   set_time_limit(120s)
   tab = open_first_nest()
-  for word in ["torch", "par"] { play_word(tab, word) }
+  play_words(tab, ["torch", "par"])
   wait(2s)
   position = after_words(1, ["torch", "par"])
   last_drop = Vector.at_angle(6.0) * 20.5

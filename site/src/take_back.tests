@@ -4,10 +4,12 @@ import test_tabs { BrowserTab, css, wait }
 import ./browser_storage { game_key, records_key, records_text, store_game }
 import ./game { Game }
 import ./hands {
-  canvas, click_each, drag_through, open_first_nest, open_with_save, play_word, point_at,
-  type_letters, wait_for_foam,
+  canvas, click_each, drag_through, open_first_nest, open_with_save, play_chosen_word, play_word,
+  play_words, point_at, type_letters, wait_for_foam,
 }
-import ./players { about_to_repeat, after_words, all_dry_out, fern_dries_out }
+import ./players {
+  about_to_repeat, after_words, all_dry_out, fern_dries_out, first_words, three_words,
+}
 import ./readings { card, chase, standing, status_shown, word_shown }
 import ./save { Save }
 
@@ -25,10 +27,6 @@ const iris = 4
 fn figures(tab: BrowserTab) -> List<Text> {
   tab.texts(css(".bubbles li, .words li, .eggs li, .turn"))
     + List.filled_by(6, egg => "{drops_of(tab, egg)}")
-}
-
-fn open_part_of(whole: Save, words: Int) -> BrowserTab {
-  open_with_save(json.encode(Save { ..whole, traces: whole.traces[..words] }))
 }
 
 fn drag_word(tab: BrowserTab, word: Str) {
@@ -55,19 +53,20 @@ test "a drag that was let go too early is taken back, and the longer word is pla
 test "a word that's taken back gives its water back, and isn't a repeat of itself" {
   set_time_limit(120s)
   tab = open_first_nest()
-  for word in ["torch", "par"] { play_word(tab, word) }
+  play_words(tab, ["torch", "par"])
   expect standing(tab) == "Turn 3 of 20, Score 29, TORCH, PAR" and drops_of(tab, iris) == 4
   tab.click("Take back")
   expect standing(tab) == "Turn 2 of 20, Score 24, TORCH" and drops_of(tab, iris) == 5
   type_letters(tab, "par")
   expect status_shown(tab) == "5 points (1 × 5 eggs). Iris would lose water."
-  for word in ["", "bolero"] { play_word(tab, word) }
+  play_chosen_word(tab)
+  play_word(tab, "bolero")
   expect standing(tab) == "Turn 4 of 20, Score 65, TORCH, PAR, BOLERO"
 }
 
 test "a repeat that's taken back is still a repeat of the earlier word" {
   set_time_limit(120s)
-  tab = open_with_save(json.encode(about_to_repeat))
+  tab = open_with_save(about_to_repeat)
   play_word(tab, "ate")
   tab.click("Take back")
   type_letters(tab, "ate")
@@ -93,7 +92,7 @@ test "a word can be taken back before its foam has settled" {
 
 test "after a reload, taking back the word that dried an egg out brings it back to life" {
   set_time_limit(10m)
-  tab = open_part_of(fern_dries_out, 14)
+  tab = open_with_save(first_words(fern_dries_out, 14))
   opened = figures(tab)
   expect standing(tab).starts_with("Turn 15 of 20, Score 735,")
   expect tab.texts(css(".eggs .lost .name")) == ["Fern"]
@@ -108,7 +107,7 @@ test "after a reload, taking back the word that dried an egg out brings it back 
 test "the button can be pressed again from the keyboard, and hands the focus on at turn 1" {
   set_time_limit(120s)
   tab = open_first_nest()
-  for word in ["torch", "par"] { play_word(tab, word) }
+  play_words(tab, ["torch", "par"])
   type_letters(tab, "bolero")
   tab.press_in("Take back", "enter")
   expect status_shown(tab) == "PAR was taken back." and word_shown(tab) == ""
@@ -144,11 +143,11 @@ test "a hint from a turn that's been undone stays used, and comes back with its 
 
 test "a finished game is final, and sets a record though a word was taken back" {
   set_time_limit(10m)
-  tab = open_part_of(all_dry_out, 17)
+  tab = open_with_save(first_words(all_dry_out, 17))
   tab.click("Take back")
   expect status_shown(tab) == "AID was taken back."
-  click_each(tab, Save { ..all_dry_out, traces: all_dry_out.traces[..16] }.replayed(), [1, 2, 0])
-  play_word(tab, "")
+  click_each(tab, first_words(all_dry_out, 16).replayed(), [1, 2, 0])
+  play_chosen_word(tab)
   type_letters(tab, "maw")
   expect tab.is_enabled("Take back")
   tab.press("enter")
@@ -169,7 +168,7 @@ test "a finished game is final, and sets a record though a word was taken back" 
 test "Ctrl+Z clears the word that's being traced, and other tabs and a reload follow it" {
   set_time_limit(5m)
   (tab, other) = (open_first_nest(), open_first_nest())
-  for word in ["torch", "par", "bolero"] { play_word(tab, word) }
+  play_words(tab, ["torch", "par", "bolero"])
   type_letters(tab, "e")
   expect word_shown(tab) == "E"
   tab.press("ctrl+z")
@@ -199,7 +198,7 @@ test "Cmd+Z takes a word back too, but not other keys with Z, nor any at turn 1"
 test "holding down Ctrl+Z, or Enter on the button, takes back one word" {
   set_time_limit(120s)
   tab = open_first_nest()
-  for word in ["torch", "par"] { play_word(tab, word) }
+  play_words(tab, ["torch", "par"])
   keys: List<Text> = if each(false, true) { ["enter"] } else { ["control", "z"] }
   tab.focus("Take back")
   for key in keys { tab.key_down(key) }
@@ -253,14 +252,11 @@ test "How to play mentions the button and its keys" {
   for mention in ["Take back", "Ctrl+Z", "Cmd+Z"] { expect tab.has_text(css("dialog"), mention) }
 }
 
-// TORCH, PAR and BOLERO.
-const three_words = Save { traces: [[9, 19, 12, 27, 30], [11, 33, 22], [33, 34, 35, 37, 39, 41]] }
-
 type Request = play | hint | take_back
 
 test "a tab that missed a word being taken back catches up, and doesn't save that word again" {
   set_time_limit(5m)
-  (tab, request) = (open_part_of(three_words, 2), each(Request.all))
+  (tab, request) = (open_with_save(first_words(three_words, 2)), each(Request.all))
   theirs = json.encode(Save {})
   tab.store(:local, game_key, theirs, is_heard: false)
   match request {
@@ -277,7 +273,7 @@ test "a tab that missed a word being taken back catches up, and doesn't save tha
 
 test "a tab that missed a hint doesn't play the word whose points that changed" {
   set_time_limit(120s)
-  tab = open_part_of(three_words, 1)
+  tab = open_with_save(first_words(three_words, 1))
   type_letters(tab, "par")
   theirs = `{"nest_number":1,"traces":[[9,19,12,27,30]],"hinted_turns":[1]}`
   tab.store(:local, game_key, theirs, is_heard: false)
@@ -290,7 +286,7 @@ test "a tab that missed a hint doesn't play the word whose points that changed" 
 
 test "a tab that missed the last word of a game can't take anything back" {
   set_time_limit(5m)
-  tab = open_part_of(all_dry_out, 17)
+  tab = open_with_save(first_words(all_dry_out, 17))
   store_game(tab, all_dry_out, is_heard: false)
   tab.press("ctrl+z")
   expect card(tab) == "57 0 57" and tab.stored(:local, game_key) == json.encode(all_dry_out)
@@ -298,7 +294,7 @@ test "a tab that missed the last word of a game can't take anything back" {
 
 test "a tab that had no room to save a word doesn't bring back one that another took back" {
   set_time_limit(5m)
-  tab = open_part_of(three_words, 1)
+  tab = open_with_save(first_words(three_words, 1))
   tab.set_storage_full(true)
   play_word(tab, "par")
   tab.set_storage_full(false)
@@ -311,7 +307,7 @@ test "a tab that had no room to save a word doesn't bring back one that another 
 
 test "on a full disk, a word is only taken back if a reload wouldn't bring it back" {
   set_time_limit(5m)
-  tab = open_part_of(three_words, 2)
+  tab = open_with_save(first_words(three_words, 2))
   tab.set_storage_full(true)
   play_word(tab, "bolero")
   for said in [

@@ -2,7 +2,9 @@
 // and one that she won't suggest.
 import test_tabs { BrowserTab, css, wait }
 import ./game { Game, Turn }
-import ./hands { click_each, open_first_nest, open_nest, play_word, type_letters }
+import ./hands {
+  click_each, open_first_nest, open_nest, play_chosen_word, play_word, still, type_letters,
+}
 import ./readings { color_near, status_shown, word_shown }
 import ./vector { Vector }
 import ./words { pond_words }
@@ -41,8 +43,7 @@ test "the frog reletters for free, says so, and lights up her word" {
 
 test "she lights up her word with reduced motion too" {
   set_time_limit(120s)
-  (tab, turn) = (open_nest(5), first_turn())
-  tab.set_reduced_motion(true)
+  (tab, turn) = (still(open_nest(5)), first_turn())
   play_word(tab, "foam")
   expect glowing(tab, turn.after) == turn.relettered.sorted()
 }
@@ -58,7 +59,7 @@ test "a turn tells the player the same things with reduced motion as without" {
     tab = open_nest(nest_number)
     tab.set_reduced_motion(is_reduced)
     click_each(tab, position, trace)
-    play_word(tab, "")
+    play_chosen_word(tab)
     seen = (tab.screen(), glowing(tab, after))
     tab.close()
     seen
