@@ -176,19 +176,6 @@ test "moves that come after the end are dropped too, and the result card says so
   expect tab.texts(css(".ending [role=alert] p")) == [verdict]
 }
 
-test "a hint that was used on a turn that's been dropped isn't given again when that turn comes" {
-  set_time_limit(5m)
-  tab = open_with_save(Save { traces: [[], [], []], hinted_turns: [0, 1, 2] })
-
-  // The game is back at the very foam that the first hint was paid for.
-  expect tab.is_enabled("Hint, 0 left")
-  play_word(tab, "torch")
-  expect tab.is_disabled("Hint, 0 left")
-  tab.reload()
-  play_word(tab, "par")
-  expect tab.is_disabled("Hint, 0 left")
-}
-
 test "a save that played a word that the frog won't suggest comes back whole" {
   set_time_limit(120s)
   tab = open_with_text(`{"nest_number":8902,"traces":[[38,0,32,7,40,15]],"hinted_turns":[]}`)

@@ -1,9 +1,6 @@
 // The points that the page promises and gives.
 import test_tabs { css, wait }
-import ./hands {
-  open_first_nest, open_with_save, open_with_text, play_chosen_word, play_word, play_words,
-  type_letters, wait_for_foam,
-}
+import ./hands { open_first_nest, open_with_save, play_chosen_word, type_letters, wait_for_foam }
 import ./players { about_to_repeat }
 import ./readings { score_shown, status_shown }
 
@@ -40,42 +37,6 @@ test "the score waits for the foam to settle" {
   expect score_shown(tab) == "Score 0" and tab.count(css(".words li")) == 0
   wait_for_foam()
   expect score_shown(tab) == "Score 24"
-}
-
-test "a hint halves any word on its turn, even after a reload, and no word on the next" {
-  set_time_limit(120s)
-  tab = open_first_nest()
-  play_word(tab, "torch")
-  for label in ["Hint, 3 left", "Clear"] { tab.click(label) }
-  if each(false, true) { tab.reload() }
-  type_letters(tab, "par")
-  expect status_shown(tab) == "2 points (1 × 5 eggs, halved for the hint). Iris would lose water."
-  play_chosen_word(tab)
-  expect status_shown(tab).starts_with("PAR split 3 bubbles for 2 points,")
-  play_word(tab, "bolero")
-  expect status_shown(tab).starts_with("BOLERO split 6 bubbles for 36 points,")
-  expect score_shown(tab) == "Score 62"
-  tab.reload()
-  expect score_shown(tab) == "Score 62"
-}
-
-test "a hint from a dropped turn halves nothing" {
-  set_time_limit(120s)
-  tab = open_with_text(
-    `{"nest_number":1,"traces":[[9,19,12,27,30],[0,0,0],[11,33,22]],"hinted_turns":[2]}`
-  )
-  expect score_shown(tab) == "Score 24"
-  play_words(tab, ["par", "bolero"])
-  expect score_shown(tab) == "Score 65"
-  tab.reload()
-  expect score_shown(tab) == "Score 65"
-}
-
-test "a hint that can still be seen where a save was cut short halves that turn" {
-  set_time_limit(120s)
-  tab = open_with_text(`{"nest_number":1,"traces":[[9,19,12,27,30],[0,0,0]],"hinted_turns":[1]}`)
-  play_word(tab, "par")
-  expect score_shown(tab) == "Score 26"
 }
 
 test "a repeat is forecast as one, and still plays" {

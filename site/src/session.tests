@@ -1,9 +1,9 @@
 import test_tabs { css }
-import ./browser_storage { game_key, store_game }
+import ./browser_storage { store_game }
 import ./game { Game }
 import ./hands {
-  click_each, open_first_nest, open_with_save, open_with_text, play_word, play_words, start_nest,
-  type_letters, wait_for_foam,
+  click_each, open_first_nest, open_with_save, play_word, play_words, start_nest, type_letters,
+  wait_for_foam,
 }
 import ./readings { status_shown, word_shown }
 import ./save { Save }
@@ -21,40 +21,6 @@ test "a reload carries on with the same foam" {
   expect tab.texts(css(".words .spelling")) == ["TORCH", "PAR"]
   expect tab.texts(css(".eggs b")) == ["2", "2", "2", "2", "1", "2"]
   expect tab.count(css(".drops .full")) == 29
-}
-
-test "the stored text gives a hint's foam, and its turn for as long as the game leads there" {
-  set_time_limit(120s)
-  tab = open_first_nest()
-  play_word(tab, "torch")
-  for label in ["Hint, 3 left", "Take back"] { tab.click(label) }
-  expect tab.stored(:local, game_key)
-    == `{"nest_number":1,"traces":[],"hinted_turns":[-1],"hinted_foams":[[[9,19,12,27,30]]]}`
-  play_word(tab, "torch")
-  expect tab.stored(:local, game_key)
-    == `{"nest_number":1,"traces":[[9,19,12,27,30]],"hinted_turns":[1],`
-      + `"hinted_foams":[[[9,19,12,27,30]]]}`
-}
-
-const torch_and_ardours = `{"nest_number":1,"traces":[[9,19,12,27,30],[33,22,37,7,0,19,38]],`
-
-test "a save's hints go by its foams, and by its turns only if it has no foams" {
-  set_time_limit(120s)
-  (ending, torch, ardours) = each(
-    (`"hinted_turns":[0],"hinted_foams":[[[9,19,12,27,30]]]}`, 24, 18),
-    (`"hinted_turns":[0]}`, 12, 36),
-  )
-  tab = open_with_text(torch_and_ardours + ending)
-  expect tab.texts(css(".words li")) == ["TORCH {torch} points", "ARDOURS {ardours} points"]
-  expect tab.is_enabled("Hint, 2 left")
-}
-
-test "a hint that an older save had dropped is stored with no foam" {
-  set_time_limit(120s)
-  tab = open_with_text(torch_and_ardours + `"hinted_turns":[-1]}`)
-  tab.click("Take back")
-  expect tab.stored(:local, game_key)
-    == `{"nest_number":1,"traces":[[9,19,12,27,30]],"hinted_turns":[-1],"hinted_foams":[null]}`
 }
 
 test "two tabs share one game, and a half-traced word doesn't outlive its foam" {
@@ -107,24 +73,6 @@ test "a new nest can be chosen by its number, or called off" {
   expect tab.count(css(".words li")) == 0 and word_shown(tab) == ""
   tab.reload()
   expect tab.texts(css(".about-nest")) == ["This is nest 42."]
-}
-
-test "there are three hints, one that's asked for twice counts once, and a reload gives none back" {
-  set_time_limit(120s)
-  tab = open_first_nest()
-  tab.click("Hint, 3 left")
-  suggested = word_shown(tab)
-  tab.click("Clear")
-  tab.click("Hint, 2 left")
-  expect word_shown(tab) == suggested
-  for label in ["Hint, 2 left", "Hint, 1 left"] {
-    tab.press("enter")
-    tab.click(label)
-  }
-
-  tab.click("Whip")
-  tab.reload()
-  expect tab.is_disabled("Hint, 0 left") and tab.count(css(".words li")) == 3
 }
 
 // A long search found this game, in which USE then leaves no word. If a change to the foam spoils

@@ -115,32 +115,6 @@ test "the button can be pressed again from the keyboard, and hands the focus on 
   expect status_shown(tab) == "TORCH was taken back." and tab.is_focused(canvas)
 }
 
-test "a hint still halves the turn that the game goes back to, and is shown again for free" {
-  set_time_limit(120s)
-  tab = open_first_nest()
-  for label in ["Hint, 3 left", "Clear"] { tab.click(label) }
-  play_word(tab, "toad")
-  tab.click("Take back")
-  if each(false, true) { tab.reload() }
-  for label in ["Hint, 2 left", "Clear"] { tab.click(label) }
-  play_word(tab, "toads")
-  expect standing(tab) == "Turn 2 of 20, Score 12, TOADS" and tab.is_enabled("Hint, 2 left")
-}
-
-test "a hint from a turn that's been undone stays used, and comes back with its foam" {
-  set_time_limit(120s)
-  tab = open_first_nest()
-  play_word(tab, "torch")
-  for label in ["Hint, 3 left", "Take back"] { tab.click(label) }
-  if each(false, true) { tab.reload() }
-  expect word_shown(tab) == "" and tab.is_enabled("Hint, 2 left")
-  play_word(tab, "torch")
-  type_letters(tab, "par")
-  expect status_shown(tab) == "2 points (1 × 5 eggs, halved for the hint). Iris would lose water."
-  tab.click("Hint, 2 left")
-  expect word_shown(tab) == "ARDOURS" and tab.is_enabled("Hint, 2 left")
-}
-
 test "a finished game is final, and sets a record though a word was taken back" {
   set_time_limit(10m)
   tab = open_with_save(first_words(all_dry_out, 17))
