@@ -1,4 +1,4 @@
-// What a hint costs, on the page.
+// What a hint costs, on the page. failed_saves.tests has the hints that can't be saved.
 import random
 import test_tabs { BrowserTab, css }
 import ./browser_storage { game_key }
@@ -6,7 +6,7 @@ import ./hands {
   open_first_nest, open_with_save, open_with_text, play_chosen_word, play_word, play_words,
   start_nest, still, type_letters,
 }
-import ./readings { score_and_hints, score_shown, standing, status_shown, whereabouts, word_shown }
+import ./readings { score_and_hints, score_shown, standing, status_shown, word_shown }
 import ./save { Save }
 
 with test_tabs
@@ -215,48 +215,4 @@ test "a hint that was used on a turn that's been dropped isn't given again when 
   tab.reload()
   play_word(tab, "par")
   expect tab.is_disabled("Hint, 0 left")
-}
-
-test "on a full disk, a hint isn't given if a reload would bring back its foam without it" {
-  set_time_limit(5m)
-  tab = still(open_first_nest())
-  play_word(tab, "torch")
-  tab.set_storage_full(true)
-  tab.click("Hint, 3 left")
-  expect status_shown(tab) == "No hint was given, since the game couldn't be saved."
-  expect word_shown(tab) == "" and score_and_hints(tab) == "Score 24. Hint, 3 left"
-  tab.set_storage_full(false)
-  tab.click("Hint, 3 left")
-  tab.set_storage_full(true)
-  for label in ["Clear", "Hint, 2 left"] { tab.click(label) }
-  expect word_shown(tab) == "ARDOURS"
-}
-
-test "on a full disk, a hint is refused after an unsaved word too, but is given in an unsaved nest" {
-  set_time_limit(5m)
-  tab = still(open_first_nest())
-  play_word(tab, "torch")
-  tab.set_storage_full(true)
-  play_word(tab, "par")
-  tab.click("Hint, 3 left")
-  expect status_shown(tab) == "No hint was given, since the game couldn't be saved."
-  expect score_and_hints(tab) == "Score 29. Hint, 3 left"
-
-  start_nest(tab, 2)
-  tab.click("Hint, 3 left")
-  expect word_shown(tab) == "AERATE" and status_shown(tab).starts_with("18 points")
-  expect score_and_hints(tab) == "Score 0. Hint, 2 left"
-  tab.reload()
-  expect whereabouts(tab) == "Turn 2 of 20. This is nest 1."
-  expect score_and_hints(tab) == "Score 24. Hint, 3 left"
-}
-
-test "a game that has never been saved still has its hints" {
-  set_time_limit(5m)
-  tab = still(open_first_nest())
-  tab.set_storage_full(true)
-  play_word(tab, "torch")
-  tab.click("Hint, 3 left")
-  tab.press("enter")
-  expect score_and_hints(tab) == "Score 42. Hint, 2 left"
 }

@@ -4,10 +4,10 @@ import ./browser_storage { game_key, store_game }
 import ./game { Game }
 import ./hands {
   canvas, click_each, drag_through, open_first_nest, open_with_save, pixel_of, play_chosen_word,
-  play_word, point_at, still, type_letters, wait_for_foam,
+  play_word, play_words, point_at, still, type_letters, wait_for_foam,
 }
 import ./players { fern_dries_out, first_words, three_words }
-import ./readings { score_shown, status_shown, word_shown }
+import ./readings { score_shown, standing, status_shown, word_shown }
 
 with test_tabs
 
@@ -200,6 +200,19 @@ test "holding Enter on Hint only shows the word, and a fresh press plays it" {
   expect tab.is_enabled("Hint, 2 left")
   tab.press("enter")
   expect tab.texts(css(".ending .total dd")) == ["1466"]
+}
+
+test "holding down Ctrl+Z, or Enter on the button, takes back one word" {
+  set_time_limit(120s)
+  tab = open_first_nest()
+  play_words(tab, ["torch", "par"])
+  keys: List<Text> = if each(false, true) { ["enter"] } else { ["control", "z"] }
+  tab.focus("Take back")
+  for key in keys { tab.key_down(key) }
+  tab.key_repeat(keys[keys.size - 1])
+  for key in keys { tab.key_up(key) }
+  expect word_shown(tab) == ""
+  expect standing(tab) == "Turn 2 of 20, Score 24, TORCH"
 }
 
 test "wherever the focus is, holding Enter does nothing more than its press did" {

@@ -1,8 +1,29 @@
 import test_tabs { css, role, wait }
 import ./browser_storage { game_key }
-import ./hands { open_first_nest, play_word }
+import ./hands { open_first_nest, play_word, start_nest, type_letters }
+import ./readings { word_shown }
 
 with test_tabs
+
+test "a new nest can be chosen by its number, or called off" {
+  set_time_limit(120s)
+  tab = open_first_nest()
+  play_word(tab, "torch")
+  type_letters(tab, "par")
+  tab.click("New nest")
+  expect tab.is_visible("This ends the game that you're playing.")
+  for mistake in ["", "0", "frog"] {
+    tab.type(css("dialog input"), mistake)
+    expect tab.is_disabled("Start")
+  }
+
+  tab.click("Cancel")
+  expect tab.texts(css(".words .spelling")) == ["TORCH"] and word_shown(tab) == "PAR"
+  start_nest(tab, 42)
+  expect tab.count(css(".words li")) == 0 and word_shown(tab) == ""
+  tab.reload()
+  expect tab.texts(css(".about-nest")) == ["This is nest 42."]
+}
 
 test "one Enter too many on New nest doesn't throw the game away" {
   set_time_limit(120s)

@@ -3,7 +3,7 @@ import ./browser_storage { game_key, records_key, records_text, stored_records }
 import ./hands {
   open_first_nest, open_with_save, play_last_word, play_word, start_nest, still, wait_for_foam,
 }
-import ./players { all_dry_out, fern_dries_out, first_words }
+import ./players { all_dry_out, fern_dries_out }
 import ./readings { card, chase }
 
 with test_tabs
@@ -54,20 +54,6 @@ test "a tab that has missed another's records neither loses them nor lowers them
   tab.store(:local, records_key, records_text([(2, 900), (36, theirs)]), is_heard: false)
   play_last_word(tab, all_dry_out)
   expect card(tab) == "57 0 57 {said}" and stored_records(tab) == ["2 900 5", left]
-}
-
-test "a record that there was no room for is saved with the next, beside another tab's" {
-  set_time_limit(5m)
-  tab = still(open_first_nest())
-  play_last_word(tab, first_words(all_dry_out, 17))
-  tab.set_storage_full(true)
-  play_word(tab, "maw")
-  expect card(tab) == "57 0 57 New record!" and stored_records(tab).is_empty()
-  tab.set_storage_full(false)
-  tab.store(:local, records_key, records_text([(7, 900)]))
-  tab.click("Next nest")
-  play_last_word(tab, fern_dries_out)
-  expect stored_records(tab) == ["2 1496 5", "7 900 5", "36 57 0"]
 }
 
 test "a game is compared with its nest's record, which a damaged save doesn't touch" {

@@ -1,17 +1,13 @@
 // Taking a word back, on the page.
-import json
 import test_tabs { BrowserTab, css, wait }
-import ./browser_storage { game_key, records_key, records_text, store_game }
+import ./browser_storage { records_key, records_text }
 import ./game { Game }
 import ./hands {
   canvas, click_each, drag_through, open_first_nest, open_with_save, play_chosen_word, play_word,
   play_words, point_at, type_letters, wait_for_foam,
 }
-import ./players {
-  about_to_repeat, after_words, all_dry_out, fern_dries_out, first_words, three_words,
-}
+import ./players { about_to_repeat, after_words, all_dry_out, fern_dries_out, first_words }
 import ./readings { card, chase, standing, status_shown, word_shown }
-import ./save { Save }
 
 with test_tabs
 
@@ -169,19 +165,6 @@ test "Cmd+Z takes a word back too, but not other keys with Z, nor any at turn 1"
   expect word_shown(tab) == "TOAD"
 }
 
-test "holding down Ctrl+Z, or Enter on the button, takes back one word" {
-  set_time_limit(120s)
-  tab = open_first_nest()
-  play_words(tab, ["torch", "par"])
-  keys: List<Text> = if each(false, true) { ["enter"] } else { ["control", "z"] }
-  tab.focus("Take back")
-  for key in keys { tab.key_down(key) }
-  tab.key_repeat(keys[keys.size - 1])
-  for key in keys { tab.key_up(key) }
-  expect word_shown(tab) == ""
-  expect standing(tab) == "Turn 2 of 20, Score 24, TORCH"
-}
-
 test "Ctrl+Z abandons a drag, so that letting go plays nothing" {
   set_time_limit(120s)
   tab = open_first_nest()
@@ -224,77 +207,4 @@ test "How to play mentions the button and its keys" {
   tab = open_first_nest()
   tab.click("How to play")
   for mention in ["Take back", "Ctrl+Z", "Cmd+Z"] { expect tab.has_text(css("dialog"), mention) }
-}
-
-type Request = play | hint | take_back
-
-test "a tab that missed a word being taken back catches up, and doesn't save that word again" {
-  set_time_limit(5m)
-  (tab, request) = (open_with_save(first_words(three_words, 2)), each(Request.all))
-  theirs = json.encode(Save {})
-  tab.store(:local, game_key, theirs, is_heard: false)
-  match request {
-    :play => play_word(tab, "bolero")
-    :hint => tab.click("Hint, 3 left")
-    :take_back => tab.click("Take back")
-  }
-
-  expect standing(tab) == "Turn 1 of 20, Score 0" and tab.stored(:local, game_key) == theirs
-  play_word(tab, "toads")
-  tab.reload()
-  expect standing(tab) == "Turn 2 of 20, Score 24, TOADS" and tab.is_enabled("Hint, 3 left")
-}
-
-test "a tab that missed a hint doesn't play the word whose points that changed" {
-  set_time_limit(120s)
-  tab = open_with_save(first_words(three_words, 1))
-  type_letters(tab, "par")
-  theirs = `{"nest_number":1,"traces":[[9,19,12,27,30]],"hinted_turns":[1]}`
-  tab.store(:local, game_key, theirs, is_heard: false)
-  tab.press("enter")
-  expect standing(tab) == "Turn 2 of 20, Score 24, TORCH" and word_shown(tab) == ""
-  expect tab.is_enabled("Hint, 2 left") and tab.stored(:local, game_key) == theirs
-  play_word(tab, "par")
-  expect tab.texts(css(".score, .words li")) == ["Score 26", "TORCH 24 points", "PAR 2 points"]
-}
-
-test "a tab that missed the last word of a game can't take anything back" {
-  set_time_limit(5m)
-  tab = open_with_save(first_words(all_dry_out, 17))
-  store_game(tab, all_dry_out, is_heard: false)
-  tab.press("ctrl+z")
-  expect card(tab) == "57 0 57" and tab.stored(:local, game_key) == json.encode(all_dry_out)
-}
-
-test "a tab that had no room to save a word doesn't bring back one that another took back" {
-  set_time_limit(5m)
-  tab = open_with_save(first_words(three_words, 1))
-  tab.set_storage_full(true)
-  play_word(tab, "par")
-  tab.set_storage_full(false)
-  theirs = json.encode(Save {})
-  is_heard = each(false, true)
-  tab.store(:local, game_key, theirs, is_heard: is_heard)
-  if not is_heard { play_word(tab, "bolero") }
-  expect standing(tab) == "Turn 1 of 20, Score 0" and tab.stored(:local, game_key) == theirs
-}
-
-test "on a full disk, a word is only taken back if a reload wouldn't bring it back" {
-  set_time_limit(5m)
-  tab = open_with_save(first_words(three_words, 2))
-  tab.set_storage_full(true)
-  play_word(tab, "bolero")
-  for said in [
-    "BOLERO was taken back.",
-    "PAR couldn't be taken back, since the game couldn't be saved.",
-  ] {
-    tab.click("Take back")
-    expect status_shown(tab) == said and standing(tab) == "Turn 3 of 20, Score 29, TORCH, PAR"
-  }
-
-  tab.set_storage_full(false)
-  tab.click("Take back")
-  expect status_shown(tab) == "PAR was taken back."
-  tab.reload()
-  expect standing(tab) == "Turn 2 of 20, Score 24, TORCH"
 }

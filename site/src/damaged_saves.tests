@@ -1,7 +1,8 @@
-// What the page says when a saved game doesn't come back whole.
+// What the page does and says when a saved game doesn't come back whole.
 import json
 import test_tabs { BrowserTab, css, wait }
 import ./browser_storage { game_key, store_game }
+import ./game { Game }
 import ./hands {
   open_first_nest, open_with_save, open_with_text, play_word, start_nest, type_letters,
 }
@@ -44,6 +45,17 @@ test "a save with one illegal move says so, and is otherwise the game without th
   )
   expect whereabouts(tab) == "Turn 3 of 20. This is nest 1." and tab.is_enabled("Hint, 2 left")
   expect tab.texts(css(".words .spelling")) == ["TORCH", "PAR"] and status_shown(tab) == said
+}
+
+test "a damaged save is followed as far as it makes sense, and play goes on from there" {
+  set_time_limit(120s)
+  tab = open_first_nest()
+  torch = Game(1).board.chains_for("torch")[0]
+  store_game(tab, Save { traces: [torch, [-1, 900, 2], torch] })
+  tab.reload()
+  play_word(tab, "par")
+  tab.reload()
+  expect tab.texts(css(".words .spelling")) == ["TORCH", "PAR"]
 }
 
 test "a save that can't be read says so, but a first visit doesn't" {
@@ -117,17 +129,6 @@ test "a game that another tab spoils gives way to a new nest, which is then save
   expect status_shown(tab).starts_with("TORCH split 5 bubbles")
   tab.reload()
   expect tab.texts(css(".words .spelling")) == ["TORCH"] and told_of_save(tab).is_empty()
-}
-
-test "play goes on after a save that can't be read, even if there's no room to replace it" {
-  set_time_limit(120s)
-  tab = open_with_text("?")
-  tab.set_storage_full(true)
-  play_word(tab, "torch")
-  tab.set_storage_full(false)
-  play_word(tab, "par")
-  tab.reload()
-  expect tab.texts(css(".words .spelling")) == ["TORCH", "PAR"] and told_of_save(tab).is_empty()
 }
 
 test "taking a word back from a save that was cut short replaces the sentence, for good" {
