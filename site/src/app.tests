@@ -1,6 +1,6 @@
 import test_tabs { css }
-import ./hands { canvas, open_first_nest, play_word, still, type_letters }
-import ./readings { word_shown }
+import ./hands { canvas, open_first_nest, play_chosen_word, play_word, still, type_letters }
+import ./readings { standing, status_shown, word_shown }
 
 with test_tabs
 
@@ -11,6 +11,16 @@ test "the page opens on a nest, and names a word that is in it" {
   expect tab.has_text(css(".tray"), "Can you find TOADS?")
   type_letters(tab, "toads")
   expect tab.is_enabled("Whip")
+}
+
+test "the first turn goes as README.md shows" {
+  set_time_limit(120s)
+  tab = open_first_nest()
+  type_letters(tab, "torch")
+  expect status_shown(tab) == "24 points (4 × 6 eggs). No egg would lose water."
+  play_chosen_word(tab)
+  expect standing(tab) == "Turn 2 of 20, Score 24, TORCH"
+  expect status_shown(tab) == "TORCH split 5 bubbles for 24 points, then 0 merged and 3 burst."
 }
 
 test "sound stays off once it's turned off" {
